@@ -1,0 +1,18 @@
+# Notes
+
+## Open questions
+- **May touching colors share a thread if they aren't marked as distinct?** The spec combines colors
+  "where they don't meet", so here they may not: they get different threads, however alike. A design
+  tool that wants to allow it leaves the pair out.
+- **How is contrast measured?** The spec doesn't say. It's the CIEDE2000 difference between the two
+  threads' measured colors, which counts hue as well as lightness.
+- **Can a match be too poor to accept?** Here it can't. A set is acceptable if it keeps the rules
+  below, so too few needles can put unlike colors on one thread. Those matches are flagged.
+
+## Rules that must always hold
+1. Touching colors that I marked as distinct get threads with at least the contrast that I asked for.
+2. Colors that touch are never sewn with the same thread.
+3. I'm never given more threads than my machine has needles.
+4. A color that I pinned keeps its thread.
+5. Each of my colors gets one thread, which the shop has in stock or is already on my machine.
+6. If no acceptable set is found, I'm told so. I'm never told that there is none when there is one.
