@@ -1,0 +1,61 @@
+// The shop's measured threads, which are read from a CSV file.
+import csv
+import ./color { Lab }
+
+pub const max_threads = 4096
+
+// A code or a name is limited so that the largest reply fits in one datagram.
+pub type Code = Text
+  where 1 <= it.size <= 32, "must be 1 to 32 bytes",
+    is_printable(it), "can't have control characters"
+
+pub type Name = Text
+  where 1 <= it.size <= 64, "must be 1 to 64 bytes",
+    is_printable(it), "can't have control characters"
+
+fn is_printable(text: Str) -> Bool { text.bytes.all(byte => byte >= ' ' and byte != 0x7f) }
+
+pub data Thread { code: Code, name: Name, color: Lab, is_in_stock: Bool }
+
+// Other modules refer to a thread by its position in `threads`.
+pub type Chart { pub readonly threads: List<Thread> }
+
+pub type Error = no_threads | too_many_threads | repeated_code(Text)
+
+pub Error is Shown {
+  fn text(self) -> LogLine {
+    match self {
+      :no_threads => "it has no threads"
+      :too_many_threads => "it has more than {max_threads} threads"
+      :repeated_code(code) => "two threads have the code {code}"
+    }
+  }
+}
+
+pub fn Chart.new(take threads: List<Thread>) -> Chart fails Error {
+  if threads.is_empty() { fail :no_threads }
+  if threads.size > max_threads { fail :too_many_threads }
+  for at, thread in threads {
+    if threads[..at].any(earlier => earlier.code == thread.code) {
+      fail :repeated_code(thread.code)
+    }
+  }
+
+  Chart { threads }
+}
+
+type Lightness = F64 where 0.0 <= it <= 100.0, "must be 0 to 100"
+type Axis = F64 where -200.0 <= it <= 200.0, "must be -200 to 200"
+
+data Row { code: Code, name: Name, l: Lightness, a: Axis, b: Axis, spools: Size }
+Row is csv.Csv { l as "L" }
+
+pub fn parse(text: Str) -> Chart {
+  rows = csv.decode<Row>(text, ',', csv.RecordOptions { trim_cells: true })
+  Chart(rows.map(row => Thread {
+    code: row.code,
+    name: row.name,
+    color: Lab { l: row.l, a: row.a, b: row.b },
+    is_in_stock: row.spools > 0,
+  }))
+}

@@ -1,0 +1,62 @@
+// thread-matcher --listen HOST:PORT --chart FILE
+//
+// A UDP server that matches a design's colors to the threads in a chart. It keeps nothing between
+// requests, so a client whose request or reply is lost just asks again.
+
+import cli
+import io
+import net
+import serving
+import tasks
+import ./chart { Chart }
+import ./protocol
+
+const max_datagram_size = 65_535
+
+data Options is cli.Cli {
+  listen: net.Address,  // where design tools send their requests
+  chart: cli.File,      // the shop's measured threads, as CSV
+}
+
+data Datagram { sender: net.Peer, bytes: List<u8> }
+
+fn next_request(socket: net.Socket) -> tasks.Next<Datagram> {
+  var bytes = List<u8>()
+  match Udp.receive(socket, edit bytes, max_datagram_size) {
+    :ok(_, sender) if protocol.is_request(bytes) => :ok(Datagram { sender, bytes })
+    :ok(_, _) | :refused | :timed_out => :not_yet
+    :closed | :canceled | :malformed => :done
+  }
+}
+
+fn handle_request(socket: net.Socket, chart: Chart, request: Datagram) {
+  _ = Udp.reply(socket, request.sender, protocol.reply_to(chart, request.bytes))
+}
+
+// Returns true if it was canceled, and false if the socket failed.
+fn serve(socket: net.Socket, chart: Chart) -> Bool {
+  tasks.workers<Datagram>(
+    limits: tasks.request_limits,
+    () => next_request(socket),
+    request => handle_request(socket, chart, request),
+  )
+  tasks.is_canceled()
+}
+
+fn main() -> u8 {
+  options = cli.read<Options>("thread-matcher") catch e { return cli.report(e) }
+  threads = chart.parse(io.read_text(options.chart.path())) catch e {
+    return io.report(2, "thread-matcher: can't use the chart: {e}")
+  }
+
+  _serving = serving.begin()
+  socket = net.listen_udp(options.listen.host, options.listen.port) catch e {
+    return io.report(1, "thread-matcher: {e}")
+  }
+
+  port = LocalPort.of_socket(socket) else panic("a socket that listens has a port")
+  Console.line("listening on {options.listen.line_with_port(port)}")
+  was_told_to_stop =
+    tasks.cancel_when(() => serve(socket, threads), () => { _ = Signal.wait_for_term() })
+  if was_told_to_stop { 0 } else { io.report(1, "thread-matcher: the socket failed") }
+}

@@ -1,0 +1,50 @@
+// These tests run the real main on a simulated network and clock.
+import server/scenarios { checkpoint, send_sigterm, udp_connect_to, write_bytes }
+
+with scenarios
+
+const server_port: net.Port = 8090
+const settings: List<Str> = ["--listen", "127.0.0.1:8090", "--chart", "chart.csv"]
+const chart_file = "code,name,L,a,b,spools\nK,Black,0,0,0,1\nW,White,100,0,0,1\n"
+
+fn with_server(scenario: fn()) {
+  scenarios.run(main, settings: settings, files: [("chart.csv", chart_file)], scenario)
+}
+
+// Sends a datagram, and returns the reply, which is empty if none comes within a second.
+fn ask(client: Str, request: [u8]) -> Text {
+  udp_connect_to(client, server_port)
+  write_bytes(client, request, 1s).bytes().utf8_lossy()
+}
+
+test "a request gets its threads" {
+  with_server(() => {
+    expect ask("tool", `{"colors":[{"name":"ink","color":"#000000"}]}`)
+      == `{"status":"matched","matches":[{"color":"ink","thread":"K","difference":0.00}]}`
+  })
+}
+
+test "a broken request is refused, but a reply or another protocol gets no answer" {
+  with_server(() => {
+    complaint = ask("tool", `{"colors":`)
+    expect complaint.starts_with(`{"status":"invalid",`)
+    expect ask("tool", complaint) == ""
+    expect ask("tool", [0, 1, 0, 0, 0x21, 0x12, 0xa4, 0x42]) == ""
+  })
+}
+
+test "the server stops promptly when it's told to" {
+  with_server(() => {
+    since = checkpoint()
+    send_sigterm()
+    expect since.exit_codes() == [0] and checkpoint().at - since.at < 1000
+  })
+}
+
+test "the server doesn't start with a bad chart, and says why" {
+  bad_file = "{chart_file}G,Gray,fifty,0,0,1\n"
+  scenarios.run(main, autostart: false, files: [("chart.csv", bad_file)], () => {
+    result = scenarios.run_command(settings.join(" "))
+    expect result.exit_code == 2 and result.stderr.contains("L: must be a number, on line 4")
+  })
+}
