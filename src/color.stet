@@ -33,7 +33,50 @@ fn perceived(share: F64) -> F64 {
 
 // Rounds down, so that two threads are never credited with more contrast than they have.
 pub fn difference(one: Lab, other: Lab) -> Difference {
-  distance =
-    ((one.l - other.l).powi(2) + (one.a - other.a).powi(2) + (one.b - other.b).powi(2)).sqrt()
+  // The formula is symmetric, and a fixed order keeps its rounding errors symmetric too.
+  is_in_order = (one.l, one.a, one.b) <= (other.l, other.a, other.b)
+  distance = if is_in_order { ciede2000(one, other) } else { ciede2000(other, one) }
   DeltaE.from_float(distance, :down) else panic("two colors are a finite distance apart")
 }
+
+// The CIE's color difference, as set out by Sharma, Wu and Dalal (2005). Hues are in degrees.
+fn ciede2000(one: Lab, other: Lab) -> F64 {
+  stretch = 1.5 - 0.5 * vividness((one.a.hypot(one.b) + other.a.hypot(other.b)) / 2.0)
+  (chroma_1, hue_1) = chroma_and_hue(one.a * stretch, one.b)
+  (chroma_2, hue_2) = chroma_and_hue(other.a * stretch, other.b)
+
+  // The hues are compared the short way around the circle. A gray has no hue, but its chroma of 0
+  // then cancels every term that depends on one.
+  gap = hue_2 - hue_1
+  turn = if gap > 180.0 { gap - 360.0 } else if gap < -180.0 { gap + 360.0 } else { gap }
+  mean_hue = on_circle(hue_1 + turn / 2.0)
+  mean_chroma = (chroma_1 + chroma_2) / 2.0
+  from_mid_gray = ((one.l + other.l) / 2.0 - 50.0).powi(2)
+
+  lightness = (other.l - one.l) / (1.0 + 0.015 * from_mid_gray / (20.0 + from_mid_gray).sqrt())
+  chroma = (chroma_2 - chroma_1) / (1.0 + 0.045 * mean_chroma)
+  hue_chord = 2.0 * (chroma_1 * chroma_2).sqrt() * sine(turn / 2.0)
+  hue = hue_chord / (1.0 + 0.015 * mean_chroma * hue_tolerance(mean_hue))
+
+  // Among the blues, chroma and hue aren't seen independently.
+  blueness = (-((mean_hue - 275.0) / 25.0).powi(2)).exp()
+  rotation = -2.0 * vividness(mean_chroma) * sine(60.0 * blueness)
+  (lightness.powi(2) + chroma.powi(2) + hue.powi(2) + rotation * chroma * hue).sqrt()
+}
+
+// Rises from 0 for a gray to nearly 1 for a strong color.
+fn vividness(chroma: F64) -> F64 { (chroma.powi(7) / (chroma.powi(7) + F64(25).powi(7))).sqrt() }
+
+fn chroma_and_hue(a: F64, b: F64) -> (F64, F64) { (a.hypot(b), on_circle(b.atan2(a).to_degrees())) }
+
+fn hue_tolerance(hue: F64) -> F64 {
+  1.0
+    - 0.17 * cosine(hue - 30.0)
+    + 0.24 * cosine(2.0 * hue)
+    + 0.32 * cosine(3.0 * hue + 6.0)
+    - 0.2 * cosine(4.0 * hue - 63.0)
+}
+
+fn on_circle(degrees: F64) -> F64 { degrees - 360.0 * (degrees / 360.0).floor() }
+fn sine(degrees: F64) -> F64 { degrees.to_radians().sin() }
+fn cosine(degrees: F64) -> F64 { degrees.to_radians().cos() }
