@@ -18,7 +18,7 @@ fn is_printable(text: Str) -> Bool { text.bytes.all(byte => byte >= ' ' and byte
 pub data Thread { code: Code, name: Name, color: Lab, is_in_stock: Bool }
 
 // Other modules refer to a thread by its position in `threads`.
-pub type Chart { pub readonly threads: List<Thread> }
+pub type Chart { pub readonly threads: List<Thread>, positions: Map<Text, Size> }
 
 pub type Error = no_threads | too_many_threads | repeated_code(Text)
 
@@ -35,14 +35,16 @@ pub Error is Shown {
 pub fn Chart.new(take threads: List<Thread>) -> Chart fails Error {
   if threads.is_empty() { fail :no_threads }
   if threads.size > max_threads { fail :too_many_threads }
+  var positions = Map<Text, Size>()
   for at, thread in threads {
-    if threads[..at].any(earlier => earlier.code == thread.code) {
-      fail :repeated_code(thread.code)
-    }
+    if positions.has(thread.code) { fail :repeated_code(thread.code) }
+    positions[thread.code] = at
   }
 
-  Chart { threads }
+  Chart { threads, positions }
 }
+
+pub fn Chart.find(self, code: Str) -> Size? { @positions.get(code) }
 
 type Lightness = F64 where 0.0 <= it <= 100.0, "must be 0 to 100"
 type Axis = F64 where -200.0 <= it <= 200.0, "must be -200 to 200"

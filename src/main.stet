@@ -5,6 +5,7 @@
 
 import cli
 import io
+import json
 import net
 import serving
 import tasks
@@ -30,7 +31,7 @@ fn next_request(socket: net.Socket) -> tasks.Next<Datagram> {
 }
 
 fn handle_request(socket: net.Socket, chart: Chart, request: Datagram) {
-  _ = Udp.reply(socket, request.sender, protocol.reply_to(chart, request.bytes))
+  _ = Udp.reply(socket, request.sender, json.encode(protocol.reply_to(chart, request.bytes)))
 }
 
 // Returns true if it was canceled, and false if the socket failed.

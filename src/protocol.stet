@@ -1,20 +1,9 @@
-// Turns a request into its reply. Each is one JSON object in one datagram.
-import colors
-import json { Json }
-import ./chart { Chart, Code, Name }
-import ./color { Difference }
-
-data Request is Json { colors: List<DesignColor> }
-data DesignColor { name: Name, color: colors.Color }
-
-type Reply = matched(Matched) | invalid(Invalid)
-Reply is Json { tag = :member("status") }
-
-data Matched { matches: List<Match> }
-data Match { color: Name, thread: Code, difference: Difference }
-data Invalid { message: Text }
-
-const max_message_size = 300
+// Turns a request's datagram into its reply.
+import json
+import ./chart { Chart, Name }
+import ./color { DeltaE }
+import ./design { Design }
+import ./messages { Match, Matched, Problem, Reply, Request, Spool }
 
 // Replies, and datagrams in other protocols, get no answer. Two servers that answered each other's
 // complaints would never stop.
@@ -22,27 +11,53 @@ pub fn is_request(datagram: [u8]) -> Bool {
   datagram.trim_start().starts_with("\{") and not datagram.starts_with(`{"status":`)
 }
 
+pub fn reply_to(chart: Chart, datagram: [u8]) -> Reply {
+  request = json.decode_strict<Request>(datagram) catch e {
+    return :invalid(problem(datagram, "{e}"))
+  }
+
+  answer(chart, request)
+}
+
+// The id is echoed if it can be read, even when the rest of the request can't.
+fn problem(datagram: [u8], message: Str) -> Problem {
+  id = json.parse(datagram).at("id").decode<Name?>() catch json.Error(_) { none }
+  Problem { id, message }
+}
+
 fn answer(chart: Chart, request: Request) -> Reply {
-  stocked = chart.threads.filter(thread => thread.is_in_stock)
-  var matches = List<Match>()
-  for wanted in request.colors {
-    lab = color.from_screen(wanted.color)
-    nearest = stocked.min_by(thread => color.difference(lab, thread.color))
-      else return :invalid(Invalid { message: "no thread is in stock" })
-    matches.push(Match {
-      color: wanted.name,
-      thread: nearest.code,
-      difference: color.difference(lab, nearest.color),
+  design = Design(chart, request) catch e {
+    return :invalid(Problem { id: request.id, message: e.message() })
+  }
+
+  if design.shades.any(shade => shade.candidates.is_empty()) {
+    return :invalid(Problem { id: request.id, message: "no thread is in stock" })
+  }
+
+  :matched(describe(chart, request, design, design.shades.map(shade => shade.candidates[0])))
+}
+
+// `chosen` has a thread for each color.
+fn describe(chart: Chart, request: Request, design: Design, chosen: [Size]) -> Matched {
+  var matches = List<Match>(), threads = List<Spool>()
+  for at, position in chosen {
+    thread = chart.threads[position]
+    difference = DeltaE.units(design.shades[at].misses[position])
+    matches.push(Match { color: request.colors[at].name, thread: thread.code, difference })
+    threads.push_unique(Spool {
+      code: thread.code,
+      name: thread.name,
+      loaded: design.is_loaded[position],
     })
   }
 
-  :matched(Matched { matches })
+  poor = poorest(matches, request.tolerance)
+  Matched { id: request.id, matches, threads, poor }
 }
 
-pub fn reply_to(chart: Chart, datagram: [u8]) -> Text {
-  request = json.decode_strict<Request>(datagram) catch e {
-    return json.encode(Reply.invalid(Invalid { message: "{e}".first_bytes(max_message_size) }))
-  }
-
-  json.encode(answer(chart, request))
+fn poorest(matches: [Match], tolerance: DeltaE) -> List<Name> {
+  matches
+    .filter(found => found.difference > tolerance)
+    .sorted_by(found => -found.difference.units)
+    .map(found => found.color)
 }

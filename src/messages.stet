@@ -1,0 +1,32 @@
+// What a design tool sends, and what it gets back. Each is one JSON object in one datagram.
+import colors
+import json { Json }
+import ./chart { Code, Name }
+import ./color { Difference }
+
+pub const max_colors = 100  // With more, a reply might not fit in one datagram.
+
+pub data Request is Json {
+  id: Name? = none,
+  colors: DesignColors,
+  loaded: List<Code> = [],
+  tolerance: Difference = 5,  // A match that's further off than this is flagged.
+}
+
+pub type DesignColors = List<DesignColor> where 1 <= it.size <= max_colors
+pub data DesignColor { name: Name, color: Opaque, pin: Code? = none }
+pub type Opaque = colors.Color where it.alpha() == 255, "can't be transparent"
+
+pub type Reply = matched(Matched) | invalid(Problem)
+pub Reply is Json { tag = :member("status") }
+
+pub data Matched {
+  id: Name?,
+  matches: List<Match>,  // in the order of the request's colors
+  threads: List<Spool>,  // each thread that's used, once
+  poor: List<Name>,      // the colors whose match is over the tolerance, poorest first
+}
+
+pub data Match { color: Name, thread: Code, difference: Difference }
+pub data Spool { code: Code, name: Name, loaded: Bool }
+pub data Problem { id: Name?, message: Text }
