@@ -18,7 +18,11 @@ fn is_printable(text: Str) -> Bool { text.bytes.all(byte => byte >= ' ' and byte
 pub data Thread { code: Code, name: Name, color: Lab, is_in_stock: Bool }
 
 // Other modules refer to a thread by its position in `threads`.
-pub type Chart { pub readonly threads: List<Thread>, positions: Map<Text, Size> }
+pub type Chart {
+  pub readonly threads: List<Thread>,
+  positions: Map<Text, Size>,
+  contrasts: List<u16>,  // in hundredths, with a row for each thread
+}
 
 pub type Error = no_threads | too_many_threads | repeated_code(Text)
 
@@ -41,7 +45,25 @@ pub fn Chart.new(take threads: List<Thread>) -> Chart fails Error {
     positions[thread.code] = at
   }
 
-  Chart { threads, positions }
+  Chart { contrasts: contrasts_among(threads), threads, positions }
+}
+
+fn contrasts_among(threads: [Thread]) -> List<u16> {
+  var contrasts = List.filled(threads.size * threads.size, u16(0))
+  for row, one in threads {
+    for column, other in threads[..row] {
+      contrast = u16(color.difference(one.color, other.color).units)
+      contrasts[row * threads.size + column] = contrast
+      contrasts[column * threads.size + row] = contrast
+    }
+  }
+
+  contrasts
+}
+
+// Whether these are two different threads, with at least `contrast` hundredths between them.
+pub fn Chart.separates(self, one: Size, other: Size, contrast: Int) -> Bool {
+  one != other and @contrasts[one * @threads.size + other] >= contrast
 }
 
 pub fn Chart.find(self, code: Str) -> Size? { @positions.get(code) }

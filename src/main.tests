@@ -19,7 +19,7 @@ fn ask(client: Str, request: [u8]) -> Text {
 
 test "a request gets its threads" {
   with_server(() => {
-    expect ask("tool", `{"colors":[{"name":"ink","color":"#000000"}]}`)
+    expect ask("tool", `{"needles":1,"colors":[{"name":"ink","color":"#000000"}]}`)
       == `{"status":"matched","matches":[{"color":"ink","thread":"K","difference":0.00}],`
         + `"threads":[{"code":"K","name":"Black","loaded":false}],"poor":[]}`
   })

@@ -8,16 +8,22 @@ pub const max_colors = 100  // With more, a reply might not fit in one datagram.
 
 pub data Request is Json {
   id: Name? = none,
+  needles: Needles,
   colors: DesignColors,
+  touching: List<Pair> = [],  // colors that meet, and so need different threads
+  distinct: List<Pair> = [],  // colors that meet, and whose threads need `contrast` between them
+  contrast: Difference = 15,
   loaded: List<Code> = [],
   tolerance: Difference = 5,  // A match that's further off than this is flagged.
 }
 
+pub type Needles = Int where it >= 1
+pub type Pair = (Name, Name)
 pub type DesignColors = List<DesignColor> where 1 <= it.size <= max_colors
 pub data DesignColor { name: Name, color: Opaque, pin: Code? = none }
 pub type Opaque = colors.Color where it.alpha() == 255, "can't be transparent"
 
-pub type Reply = matched(Matched) | invalid(Problem)
+pub type Reply = matched(Matched) | no_match(NoMatch) | invalid(Problem)
 pub Reply is Json { tag = :member("status") }
 
 pub data Matched {
@@ -29,4 +35,11 @@ pub data Matched {
 
 pub data Match { color: Name, thread: Code, difference: Difference }
 pub data Spool { code: Code, name: Name, loaded: Bool }
+pub data NoMatch { id: Name?, reason: Reason, message: Text }
+
+pub table Reason | message: Str {
+  impossible     | "no set of the available threads keeps these colors apart with this many needles"
+  gave_up        | "the search found no acceptable set, though there may be one"
+}
+
 pub data Problem { id: Name?, message: Text }

@@ -3,7 +3,10 @@ import json
 import ./chart { Chart, Name }
 import ./color { DeltaE }
 import ./design { Design }
-import ./messages { Match, Matched, Problem, Reply, Request, Spool }
+import ./exact_search
+import ./messages { Match, Matched, NoMatch, Problem, Reason, Reply, Request, Spool }
+
+const exact_steps = 20_000_000
 
 // Replies, and datagrams in other protocols, get no answer. Two servers that answered each other's
 // complaints would never stop.
@@ -30,11 +33,13 @@ fn answer(chart: Chart, request: Request) -> Reply {
     return :invalid(Problem { id: request.id, message: e.message() })
   }
 
-  if design.shades.any(shade => shade.candidates.is_empty()) {
-    return :invalid(Problem { id: request.id, message: "no thread is in stock" })
+  outcome = exact_search.run(chart, design, exact_steps)
+  choice = outcome.best else {
+    reason: Reason = if outcome.is_complete { :impossible } else { :gave_up }
+    return :no_match(NoMatch { id: request.id, reason, message: reason.message })
   }
 
-  :matched(describe(chart, request, design, design.shades.map(shade => shade.candidates[0])))
+  :matched(describe(chart, request, design, choice.threads))
 }
 
 // `chosen` has a thread for each color.

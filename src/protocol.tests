@@ -21,7 +21,7 @@ fn matched(request: Str) -> Matched {
 fn codes(request: Str) -> List<Text> { matched(request).matches.map(found => Text(found.thread)) }
 
 test "a reply has the request's id, each color's thread and the spools" {
-  request = `{"id":"7","loaded":["W"],"colors":[{"name":"ink","color":"#000"},`
+  request = `{"id":"7","needles":2,"loaded":["W"],"colors":[{"name":"ink","color":"#000"},`
     + `{"name":"paper","color":"white"},{"name":"line","color":"#000000"}]}`
   expect json.encode(reply(request))
     == `{"status":"matched","id":"7","matches":[`
@@ -33,17 +33,63 @@ test "a reply has the request's id, each color's thread and the spools" {
 }
 
 test "a pinned color keeps its thread, however poor the match" {
-  expect codes(`{"colors":[{"name":"a","color":"#000","pin":"W"}]}`) == ["W"]
+  expect codes(`{"needles":1,"colors":[{"name":"a","color":"#000","pin":"W"}]}`) == ["W"]
 }
 
 test "a thread that's out of stock is only used if it's loaded" {
-  expect codes(`{"colors":[{"name":"a","color":"#f00"}]}`) == ["D"]
-  expect codes(`{"loaded":["R"],"colors":[{"name":"a","color":"#f00"}]}`) == ["R"]
-  expect codes(`{"loaded":["R"],"colors":[{"name":"a","color":"#000","pin":"R"}]}`) == ["R"]
+  expect codes(`{"needles":1,"colors":[{"name":"a","color":"#f00"}]}`) == ["D"]
+  expect codes(`{"needles":1,"loaded":["R"],"colors":[{"name":"a","color":"#f00"}]}`) == ["R"]
+  expect codes(`{"needles":1,"loaded":["R"],"colors":[{"name":"a","color":"#000","pin":"R"}]}`)
+    == ["R"]
+}
+
+// Each of these is nearest to a thread of its own: G50 and G51.
+const grays = `"colors":[{"name":"a","color":"#777777"},{"name":"b","color":"#7a7a7a"}]`
+
+test "similar colors share a thread unless they touch" {
+  expect codes(`{"needles":9,` + grays + "}") == ["G50", "G50"]
+  expect codes(`{"needles":9,"touching":[["a","b"]],` + grays + "}") == ["G50", "G51"]
+}
+
+test "a letter doesn't vanish into its background" {
+  marked = `{"needles":9,"touching":[["a","b"]],"distinct":[["b","a"]],` + grays
+  expect codes(marked + "}") == ["G50", "G70"]
+  expect codes(marked + `,"contrast":4}`) == ["G50", "G55"]
+}
+
+test "exactly the required contrast is enough" {
+  marked = `{"needles":2,"distinct":[["a","b"]],` + grays
+  expect codes(marked + `,"contrast":100}`).sorted() == ["K", "W"]
+  expect reply(marked + `,"contrast":100.01}`) is :no_match(NoMatch { reason: :impossible, .. })
+}
+
+test "a loaded spool is favored, unless it's much further off" {
+  gray = `{"needles":9,"colors":[{"name":"a","color":"#777777"}]`
+  expect codes(gray + "}") == ["G50"]
+  expect codes(gray + `,"loaded":["G51"]}`) == ["G51"]
+  expect codes(gray + `,"loaded":["G55"]}`) == ["G50"]
+}
+
+test "with too few needles, the most alike colors that don't meet are combined" {
+  three = `{"colors":[{"name":"a","color":"#fff"},{"name":"b","color":"#ababab","pin":"G70"},`
+    + `{"name":"c","color":"#000"}]`
+  expect codes(three + `,"needles":3}`) == ["W", "G70", "K"]
+  expect codes(three + `,"needles":2}`) == ["G70", "G70", "K"]
+  expect codes(three + `,"needles":2,"touching":[["a","b"]]}`) == ["W", "G70", "G70"]
+}
+
+test "with nothing in stock, there's no match" {
+  empty = chart.parse("code,name,L,a,b,spools\nK,Black,0,0,0,0\n")
+  expect reply_to(empty, `{"needles":2,` + grays + "}")
+    is :no_match(NoMatch { reason: :impossible, .. })
+}
+
+test "a machine needs a needle" {
+  expect reply(each(`{"needles":0,`, "\{") + grays + "}") is :invalid(_)
 }
 
 test "matches over the tolerance are flagged, poorest first" {
-  colors = `"colors":[{"name":"red","color":"#f00"},{"name":"gray","color":"#777"},`
+  colors = `"needles":3,"colors":[{"name":"red","color":"#f00"},{"name":"gray","color":"#777"},`
     + `{"name":"ink","color":"#000","pin":"W"}]`
   expect matched("\{{colors}}").poor == ["ink", "red"]
   expect matched("\{\"tolerance\":99.99,{colors}}").poor == ["ink"]
@@ -62,8 +108,11 @@ test "a request that makes no sense is refused, with its id and the reason" {
     (`"colors":[{"name":"a","color":"red","pin":"X"}]`, "thread X isn't in the chart"),
     (`"colors":[{"name":"a","color":"red"}],"loaded":["X"]`, "thread X isn't in the chart"),
     (`"colors":[{"name":"a","color":"red","pin":"R"}]`, "neither in stock nor loaded"),
+    (`"colors":[{"name":"a","color":"red"}],"distinct":[["a","b"]]`, "no color is named b"),
+    (`"colors":[{"name":"a","color":"red"}],"touching":[["a","a"]]`, "a is paired with itself"),
+    (`"colors":[{"name":"a","color":"red"}],"touching":[["a"]]`, "touching[0]"),
   )
-  :invalid(refusal) = reply("\{\"id\":\"7\",{members}}") else panic("it was accepted")
+  :invalid(refusal) = reply("\{\"id\":\"7\",\"needles\":2,{members}}") else panic("it was accepted")
   expect refusal.id == "7" and refusal.message.contains(reason)
 }
 

@@ -1,0 +1,125 @@
+// A branch-and-bound search, which tries every set that could beat the best one so far. It settles
+// a small design outright. On a large one it runs out of steps, and returns the best that it saw.
+import ./chart { Chart }
+import ./design { Choice, Design }
+
+// If the search is complete, no set is cheaper than `best`, and none means that there is no set.
+pub data Outcome { best: Choice?, is_complete: Bool }
+
+// A step is about one look at a thread or a neighbor. Counting them, and not the time, means that
+// a request always gets the same reply.
+pub fn run(chart: Chart, design: Design, steps: Int) -> Outcome {
+  var search = Search {
+    chart,
+    design,
+    order: hardest_first(design),
+    threads: List.filled(design.shades.size, none),
+    is_threaded: List.filled(chart.threads.size, false),
+    best: none,
+    steps_left: steps,
+  }
+
+  search.extend(0, 0)
+  Outcome { best: take search.best, is_complete: search.steps_left > 0 }
+}
+
+type Search {
+  chart: read Chart,
+  design: read Design,
+  order: List<Size>,         // the colors, in the order that they get their threads
+  threads: List<Size?>,      // for each color
+  palette: List<Size> = [],  // the threads in use
+  is_threaded: List<Bool>,   // for each thread, whether it's in the palette
+  best: Choice?,
+  steps_left: Int,
+}
+
+// Pinned colors come first, and then whichever touches the most earlier ones, so that a dead end
+// shows early.
+fn hardest_first(design: Design) -> List<Size> {
+  var order = List<Size>(), links = List.filled(design.shades.size, 0)
+  var waiting = List.filled_by(design.shades.size, at => Size(at))
+  while waiting.find_max_by(at => {
+    shade = design.shades[at]
+    (shade.is_pinned, links[at], shade.neighbors.size)
+  }) is some(found) {
+    next = waiting.remove(found)
+    order.push(next)
+    for neighbor in design.shades[next].neighbors { links[neighbor.color] += 1 }
+  }
+
+  order
+}
+
+// The first `done` colors have threads, which come to `cost`. Tries the ways to finish.
+fn Search.extend(edit self, done: Size, cost: Int) {
+  color = @order.get(done) else return @keep(cost)
+
+  // The other colors can't add less than this.
+  var rest = 0
+  for at in done + 1..@order.size { rest += @least_miss(@order[at]) else return }
+
+  design = @design
+  shade = design.shades[color]
+  for thread in shade.candidates {
+    new_cost = cost + shade.misses[thread]
+    if @steps_left <= 0 or not @could_win(new_cost + rest) { break }
+    if not @fits(color, thread) { continue }
+    @threads[color] = thread
+    if @is_threaded[thread] {
+      @extend(done + 1, new_cost)
+    } else {
+      @is_threaded[thread] = true
+      @palette.push(thread)
+      @extend(done + 1, new_cost + design.fee(thread))
+      _ = @palette.pop()
+      @is_threaded[thread] = false
+    }
+
+    @threads[color] = none
+  }
+}
+
+fn Search.could_win(self, cost: Int) -> Bool {
+  if @best is some(best) { cost < best.cost } else { true }
+}
+
+fn Search.keep(edit self, cost: Int) {
+  if not @could_win(cost) { return }
+  @best = Choice { threads: @threads.map(thread => thread else panic("every color has one")), cost }
+}
+
+fn Search.is_full(self) -> Bool { @palette.size >= @design.needles }
+
+fn Search.fits(edit self, color: Size, thread: Size) -> Bool {
+  @steps_left -= 1
+  if @is_full() and not @is_threaded[thread] { return false }
+  neighbors = @design.shades[color].neighbors
+  @steps_left -= neighbors.size
+  neighbors.all(neighbor => {
+    other = @threads[neighbor.color] else return true
+    @chart.separates(other, thread, neighbor.contrast)
+  })
+}
+
+// Returns how near the color can still come, or none if no thread fits it any more.
+fn Search.least_miss(edit self, color: Size) -> Int? {
+  design = @design
+  shade = design.shades[color]
+  if shade.is_pinned or not @is_full() {
+    for thread in shade.candidates {
+      if @fits(color, thread) { return shade.misses[thread] }
+    }
+
+    return none
+  }
+
+  var least: Int? = none
+  for at in 0..@palette.size {
+    thread = @palette[at]
+    miss = shade.misses[thread]
+    if @fits(color, thread) { least = min(miss, least else miss) }
+  }
+
+  least
+}
