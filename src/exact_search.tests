@@ -1,0 +1,22 @@
+import ./model
+
+test "a small design gets its cheapest set, or is rightly called impossible" {
+  var possible = 0
+  for seed in 0..600 {
+    (shop, request) = model.small_problem(seed)
+    outcome = run(shop, Design(shop, request), 1_000_000)
+    expect outcome.is_complete and outcome.best?.cost == model.least_cost(shop, request)
+    if outcome.best is some(best) {
+      expect model.cost_of(request, best.threads.map(at => shop.threads[at])) == best.cost
+      possible += 1
+    }
+  }
+
+  expect 200 < possible < 500  // Both outcomes are well represented.
+}
+
+test "a search that's cut short doesn't pass for a complete one" (seed: Int, steps: u8) {
+  (shop, request) = model.small_problem(seed)
+  outcome = run(shop, Design(shop, request), steps)
+  expect not outcome.is_complete or outcome.best?.cost == model.least_cost(shop, request)
+}

@@ -1,0 +1,105 @@
+// Made-up charts and requests for the tests, and a slow matcher that's written from the README.
+// It shares only the color formulas with the real one.
+import colors
+import random
+import ./chart { Chart, Thread }
+import ./color { DeltaE, Difference }
+import ./messages { DesignColor, Pair, Request }
+
+// Colors with a small `spread` are alike, so they compete for the same threads.
+pub fn random_color(edit rng: random.Rng, spread: Int) -> colors.Color {
+  low = (256 - spread) / 2
+  colors.rgb(u8(low + rng.below(spread)), u8(low + rng.below(spread)), u8(low + rng.below(spread)))
+}
+
+// About one thread in ten is out of stock.
+pub fn random_chart(edit rng: random.Rng, size: Int, spread: Int = 256) -> Chart {
+  var threads = List<Thread>()
+  for at in 0..size {
+    lab = color.from_screen(random_color(edit rng, spread))
+    threads.push(Thread {
+      code: "T{at}",
+      name: "Thread {at}",
+      color: lab,
+      is_in_stock: rng.chance(0.9),
+    })
+  }
+
+  Chart(threads) catch _ { panic("the codes differ") }
+}
+
+// Returns a problem that's small enough to try every set. Many have no answer.
+pub fn small_problem(seed: Int) -> (Chart, Request) {
+  var rng = random.new(seed)
+  spread = [4, 40, 256][rng.below(3)]
+  shop = random_chart(edit rng, 1 + rng.below(6), spread)
+  loaded = shop.threads.filter(_ => rng.chance(0.3)).map(thread => thread.code)
+  usable = shop.threads.filter(thread => thread.is_in_stock or loaded.has(thread.code))
+
+  var wanted = List<DesignColor>(), touching = List<Pair>(), distinct = List<Pair>()
+  for at in 0..1 + rng.below(5) {
+    pin = if rng.chance(0.2) { rng.choice(usable)?.code } else { none }
+    wanted.push(DesignColor { name: "c{at}", color: random_color(edit rng, spread), pin })
+    for earlier in 0..at {
+      if rng.chance(0.25) { touching.push(("c{earlier}", "c{at}")) }
+      if rng.chance(0.25) { distinct.push(("c{at}", "c{earlier}")) }
+    }
+  }
+
+  // A contrast that two threads have exactly puts the limit itself to the test.
+  contrast =
+    color.difference(shop.threads[0].color, shop.threads[rng.below(shop.threads.size)].color)
+  needles = 1 + rng.below(4)
+  (shop, Request { needles, colors: wanted, touching, distinct, contrast, loaded })
+}
+
+fn thread_of(request: Request, threads: [Thread], name: Str) -> Thread {
+  threads[request.colors.find_where(wanted => wanted.name == name) else panic("no such color")]
+}
+
+// Returns what a set costs, in hundredths, or none if it isn't acceptable.
+pub fn cost_of(request: Request, threads: [Thread]) -> Int? {
+  spools = Set.of(threads.map(thread => Text(thread.code)))
+  if spools.size > request.needles { return none }
+  for (one, other) in request.touching + request.distinct {
+    if thread_of(request, threads, one).code == thread_of(request, threads, other).code {
+      return none
+    }
+  }
+
+  for (one, other) in request.distinct {
+    contrast = color.difference(
+      thread_of(request, threads, one).color,
+      thread_of(request, threads, other).color,
+    )
+    if contrast < request.contrast { return none }
+  }
+
+  var cost = 0
+  for at, wanted in request.colors {
+    thread = threads[at]
+    if wanted.pin is some(pin) and pin != thread.code { return none }
+    if not thread.is_in_stock and not request.loaded.has(thread.code) { return none }
+    cost += color.difference(color.from_screen(wanted.color), thread.color).units
+  }
+
+  for code in spools {
+    cost += if request.loaded.any(loaded => loaded == code) { 100 } else { 300 }
+  }
+
+  cost
+}
+
+// Returns every way to give each color a thread.
+pub fn all_sets(shop: Chart, request: Request) -> List<List<Thread>> {
+  var sets: List<List<Thread>> = [[]]
+  for _ in request.colors {
+    sets = sets.flat_map(set => shop.threads.map(thread => set + [thread]))
+  }
+
+  sets
+}
+
+pub fn least_cost(shop: Chart, request: Request) -> Int? {
+  all_sets(shop, request).filter_map(set => cost_of(request, set)).min()
+}
