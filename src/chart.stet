@@ -23,6 +23,9 @@ pub type Chart {
   positions: Map<Text, Size>,
   contrasts: List<u16>,  // in hundredths, with a row for each thread
 }
+  // A code names one thread, and looking it up finds that thread.
+  claim every at, thread in @threads { @positions.get(thread.code) == at }
+  claim every code, at in @positions { at < @threads.size and @threads[at].code == code }
 
 pub type Error = no_threads | too_many_threads | repeated_code(Text)
 

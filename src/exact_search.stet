@@ -52,7 +52,11 @@ fn hardest_first(design: Design) -> List<Size> {
 }
 
 // The first `done` colors have threads, which come to `cost`. Tries the ways to finish.
+// allow(deep-input): there's one level for each color, and a request has at most 100.
 fn Search.extend(edit self, done: Size, cost: Int) {
+  claim terminates
+  decreases @order.size - done
+
   color = @order.get(done) else return @keep(cost)
 
   // The other colors can't add less than this.

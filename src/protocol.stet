@@ -5,6 +5,7 @@ import ./color { DeltaE }
 import ./design { Design }
 import ./exact_search
 import ./messages { Match, Matched, NoMatch, Problem, Reason, Reply, Request, Spool }
+import ./rules
 
 const exact_steps = 20_000_000
 
@@ -15,6 +16,12 @@ pub fn is_request(datagram: [u8]) -> Bool {
 }
 
 pub fn reply_to(chart: Chart, datagram: [u8]) -> Reply {
+  claim if result is :matched(set) {
+    any json.decode_strict<Request>(given, _, _) returned request {
+      given == datagram and rules.keeps_rules(chart, request, set)
+    }
+  }
+
   request = json.decode_strict<Request>(datagram) catch e {
     return :invalid(problem(datagram, "{e}"))
   }
@@ -29,6 +36,8 @@ fn problem(datagram: [u8], message: Str) -> Problem {
 }
 
 fn answer(chart: Chart, request: Request) -> Reply {
+  claim if result is :matched(set) { rules.keeps_rules(chart, request, set) }
+
   design = Design(chart, request) catch e {
     return :invalid(Problem { id: request.id, message: e.message() })
   }
@@ -39,7 +48,9 @@ fn answer(chart: Chart, request: Request) -> Reply {
     return :no_match(NoMatch { id: request.id, reason, message: reason.message })
   }
 
-  :matched(describe(chart, request, design, choice.threads))
+  set = describe(chart, request, design, choice.threads)
+  if not rules.is_acceptable(chart, request, set) { panic("the search broke a rule") }
+  :matched(set)
 }
 
 // `chosen` has a thread for each color.
@@ -61,6 +72,15 @@ fn describe(chart: Chart, request: Request, design: Design, chosen: [Size]) -> M
 }
 
 fn poorest(matches: [Match], tolerance: DeltaE) -> List<Name> {
+  // A color is flagged exactly when its match is over the tolerance.
+  claim every found in matches {
+    if found.difference > tolerance { result.has(found.color) }
+  }
+
+  claim every name in result {
+    any found in matches { found.color == name and found.difference > tolerance }
+  }
+
   matches
     .filter(found => found.difference > tolerance)
     .sorted_by(found => -found.difference.units)

@@ -1,0 +1,101 @@
+// The rules that every set must keep, and the check that a set passes before it's sent. They
+// compare the reply with the request and the chart's measurements, so they don't rely on the search
+// or on any of its tables.
+import ./chart { Chart }
+import ./color { Difference }
+import ./messages { DesignColor, Match, Matched, Request }
+
+// Each color has a match, whose thread is in stock or loaded.
+pub spec fn covers_colors(chart: Chart, request: Request, set: Matched) -> Bool {
+  set.matches.size == request.colors.size
+    and (every at, found in set.matches { found.color == request.colors[at].name })
+    and every found in set.matches {
+      any thread in chart.threads {
+        thread.code == found.thread and (thread.is_in_stock or request.loaded.has(thread.code))
+      }
+    }
+}
+
+pub spec fn keeps_pins(request: Request, set: Matched) -> Bool {
+  every at, wanted in request.colors {
+    if wanted.pin is some(pin) { at < set.matches.size and set.matches[at].thread == pin }
+  }
+}
+
+pub spec fn fits_needles(request: Request, set: Matched) -> Bool {
+  set.threads.size <= request.needles and every found in set.matches {
+    any spool in set.threads { spool.code == found.thread }
+  }
+}
+
+// No shape disappears into one that it touches by being sewn with the same thread.
+pub spec fn keeps_edges(request: Request, set: Matched) -> Bool {
+  every one in set.matches {
+    every other in set.matches {
+      if request.touching.has((one.color, other.color))
+          or request.distinct.has((one.color, other.color)) {
+        one.thread != other.thread
+      }
+    }
+  }
+}
+
+pub spec fn keeps_contrast(chart: Chart, request: Request, set: Matched) -> Bool {
+  every one in set.matches {
+    every other in set.matches {
+      if request.distinct.has((one.color, other.color)) {
+        every first in chart.threads {
+          every second in chart.threads {
+            if first.code == one.thread and second.code == other.thread {
+              color.difference(first.color, second.color) >= request.contrast
+            }
+          }
+        }
+      }
+    }
+  }
+}
+
+pub spec fn keeps_rules(chart: Chart, request: Request, set: Matched) -> Bool {
+  covers_colors(chart, request, set)
+    and keeps_pins(request, set)
+    and fits_needles(request, set)
+    and keeps_edges(request, set)
+    and keeps_contrast(chart, request, set)
+}
+
+pub fn is_acceptable(chart: Chart, request: Request, set: Matched) -> Bool {
+  claim if result { keeps_rules(chart, request, set) }
+
+  set.matches.size == request.colors.size
+    and set.threads.size <= request.needles
+    and (every at, found in set.matches { is_allowed(chart, request, request.colors[at], found) })
+    and set.matches.all(found => set.threads.any(spool => spool.code == found.thread))
+    and are_apart(chart, request, set.matches)
+}
+
+fn is_allowed(chart: Chart, request: Request, wanted: DesignColor, found: Match) -> Bool {
+  thread = chart.threads[chart.find(found.thread) else return false]
+  found.color == wanted.name
+    and (wanted.pin is none or wanted.pin == found.thread)
+    and (thread.is_in_stock or request.loaded.has(thread.code))
+}
+
+fn are_apart(chart: Chart, request: Request, matches: [Match]) -> Bool {
+  touching = Set.of(request.touching)
+  distinct = Set.of(request.distinct)
+  matches.all(one => matches.all(other => {
+    pair = (one.color, other.color)
+    if distinct.has(pair) {
+      one.thread != other.thread and has_contrast(chart, one.thread, other.thread, request.contrast)
+    } else {
+      one.thread != other.thread or not touching.has(pair)
+    }
+  }))
+}
+
+fn has_contrast(chart: Chart, one: Str, other: Str, contrast: Difference) -> Bool {
+  first = chart.threads[chart.find(one) else return false]
+  second = chart.threads[chart.find(other) else return false]
+  color.difference(first.color, second.color) >= contrast
+}

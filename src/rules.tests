@@ -1,0 +1,42 @@
+import colors
+import ./chart { Thread }
+import ./messages { Spool }
+import ./model
+
+fn set_of(request: Request, threads: [Thread]) -> Matched {
+  var set = Matched { id: none, matches: [], threads: [], poor: [] }
+  for at, thread in threads {
+    set.matches.push(Match { color: request.colors[at].name, thread: thread.code, difference: 0 })
+    set.threads.push_unique(Spool { code: thread.code, name: thread.name, loaded: false })
+  }
+
+  set
+}
+
+test "the check passes just the sets that the model accepts" {
+  for seed in 0..100 {
+    (shop, request) = model.small_problem(seed)
+    for threads in model.all_sets(shop, request) {
+      is_allowed_by_model = model.cost_of(request, threads) is not none
+      expect is_acceptable(shop, request, set_of(request, threads)) == is_allowed_by_model
+    }
+  }
+}
+
+test "the check refuses a set with a part that's missing or made up" {
+  shop = chart.parse("code,name,L,a,b,spools\nK,Black,0,0,0,1\n")
+  ink = DesignColor { name: "ink", color: colors.rgb(0, 0, 0) }
+  request = Request { needles: 1, colors: [ink] }
+  set = set_of(request, shop.threads)
+  expect is_acceptable(shop, request, set)
+  expect not is_acceptable(shop, request, Matched { ..set, matches: [] })
+  expect not is_acceptable(shop, request, Matched { ..set, threads: [] })
+  expect not is_acceptable(
+    shop,
+    Request { ..request, colors: [DesignColor { ..ink, name: "sky" }] },
+    set,
+  )
+  expect not is_acceptable(shop, request, set_of(request, [
+    Thread { ..shop.threads[0], code: "X" },
+  ]))
+}
