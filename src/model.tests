@@ -103,3 +103,31 @@ pub fn all_sets(shop: Chart, request: Request) -> List<List<Thread>> {
 pub fn least_cost(shop: Chart, request: Request) -> Int? {
   all_sets(shop, request).filter_map(set => cost_of(request, set)).min()
 }
+
+// Returns a design that's built around a hidden answer, which is also returned. That uses every
+// needle, and the design's own colors give no hint of it. A `density` of the pairs that it keeps
+// `contrast` apart are marked as distinct.
+pub fn planted_problem(
+  edit rng: random.Rng,
+  shop: Chart,
+  size: Int,
+  needles: Int,
+  density: F64,
+  contrast: Difference,
+) -> (Request, List<Thread>) {
+  spools = rng.sample(shop.threads.filter(thread => thread.is_in_stock), needles)
+  hidden = List.filled_by(size, at => spools[at % needles])
+  var wanted = List<DesignColor>(), touching = List<Pair>(), distinct = List<Pair>()
+  for at, thread in hidden {
+    pin = if rng.chance(0.03) { thread.code } else { none }
+    wanted.push(DesignColor { name: "c{at}", color: random_color(edit rng, 256), pin })
+    for earlier, other in hidden[..at] {
+      if other.code == thread.code or not rng.chance(density) { continue }
+      is_far = color.difference(thread.color, other.color) >= contrast
+      edit pairs = if is_far { distinct } else { touching }
+      pairs.push(("c{earlier}", "c{at}"))
+    }
+  }
+
+  (Request { needles, colors: wanted, touching, distinct, contrast }, hidden)
+}

@@ -3,11 +3,9 @@ import json
 import ./chart { Chart, Name }
 import ./color { DeltaE }
 import ./design { Design }
-import ./exact_search
-import ./messages { Match, Matched, NoMatch, Problem, Reason, Reply, Request, Spool }
+import ./messages { Match, Matched, NoMatch, Problem, Reply, Request, Spool }
 import ./rules
-
-const exact_steps = 20_000_000
+import ./search
 
 // Replies, and datagrams in other protocols, get no answer. Two servers that answered each other's
 // complaints would never stop.
@@ -42,13 +40,11 @@ fn answer(chart: Chart, request: Request) -> Reply {
     return :invalid(Problem { id: request.id, message: e.message() })
   }
 
-  outcome = exact_search.run(chart, design, exact_steps)
-  choice = outcome.best else {
-    reason: Reason = if outcome.is_complete { :impossible } else { :gave_up }
-    return :no_match(NoMatch { id: request.id, reason, message: reason.message })
+  chosen = search.choose_threads(chart, design) catch e {
+    return :no_match(NoMatch { id: request.id, reason: e.reason, message: e.reason.message })
   }
 
-  set = describe(chart, request, design, choice.threads)
+  set = describe(chart, request, design, chosen)
   if not rules.is_acceptable(chart, request, set) { panic("the search broke a rule") }
   :matched(set)
 }

@@ -1,3 +1,7 @@
+import random
+import ./exact_search
+import ./model
+
 const shop_file = """
   code,name,L,a,b,spools
   K,Black,0,0,0,1
@@ -120,4 +124,28 @@ test "a refusal stays short, however long the request" {
   :invalid(refusal) =
     reply(`{"` + "é".repeat(30_000) + `":{"a":1,"a":2}}`) else panic("it was accepted")
   expect refusal.id is none and refusal.message.size <= 300
+}
+
+test "a design that's too large to search in full is still matched" {
+  var rng = random.new(1)
+  shop = model.random_chart(edit rng, 200)
+  (request, _) = model.planted_problem(edit rng, shop, 16, 6, 0.5, 20)
+  expect not exact_search.run(shop, Design(shop, request), 5_000_000).is_complete
+  expect reply_to(shop, json.encode(request)) is :matched(_)
+}
+
+// A ring of five needs three threads. The other colors come first in the search, and hide that.
+test "a search that runs out of steps says so, and doesn't call the design impossible" {
+  set_time_limit(120s)
+  var rng = random.new(1)
+  shop = model.random_chart(edit rng, 200)
+  (planted, _) = model.planted_problem(edit rng, shop, 40, 2, 0.0, 0)
+  var request = planted
+  for at in 0..5 { request.touching.push(("c{at}", "c{(at + 1) % 5}")) }
+
+  for at in 6..30 { request.touching.push(("c5", "c{at}")) }
+
+  for edit wanted in request.colors { wanted.pin = none }
+
+  expect reply_to(shop, json.encode(request)) is :no_match(NoMatch { reason: :gave_up, .. })
 }

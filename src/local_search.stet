@@ -1,0 +1,267 @@
+// A local search, for designs that are too large to search in full. Each round forces one color
+// onto another thread, repairs the clashes that this causes, and polishes the result. Pins and the
+// needle count hold throughout. Only neighbors may clash, and only in the middle of a round.
+import random
+import ./chart { Chart }
+import ./design { Choice, Design }
+
+const patience = 2000  // It stops after this many rounds without a cheaper set.
+const slack = 200      // A round's result is built on if it's within this much of the best.
+const max_repairs = 30
+const first_penalty = 200
+const forbidden = 1 << 40  // This is a penalty that no saving could outweigh.
+
+// Returns the cheapest set that it finds, which is no worse than `known`.
+pub fn run(chart: Chart, design: Design, known: Choice?, steps: Int) -> Choice? {
+  var search = try Search.start(chart, design, steps)
+  var best = known, base = known
+  var stale_rounds = 0
+  while search.steps_left > 0 and (best is none or stale_rounds < patience) {
+    stale_rounds += 1
+    if base is some(choice) { search.restore(choice.threads) }
+    search.kick()
+
+    // Until there's a set to fall back on, each round tries for longer.
+    if not search.repair(if best is none { max_repairs * stale_rounds } else { max_repairs }) {
+      continue
+    }
+
+    search.polish()
+    search.held = none
+    search.polish()
+
+    found = search.choice()
+    least = best?.cost else forbidden
+    if found.cost <= least + slack { base = found }
+    if found.cost < least {
+      best = found
+      stale_rounds = 0
+    }
+  }
+
+  best
+}
+
+type Search {
+  chart: read Chart,
+  design: read Design,
+  threads: List<Size?>,      // for each color, or none while it's being moved
+  uses: List<Int>,           // for each thread, how many colors have it
+  palette: List<Size> = [],  // the threads in use
+  held: Size? = none,        // the color that was kicked, which would otherwise move straight back
+  penalties: List<Int>,      // what a clash costs, with a row for each color
+  rng: random.Rng,
+  steps_left: Int,
+}
+
+// Returns none if the pins don't fit the needles, or no thread is available.
+fn Search.start(chart: Chart, design: Design, steps: Int) -> Search? {
+  var search = Search {
+    chart,
+    design,
+    threads: List.filled(design.shades.size, none),
+    uses: List.filled(chart.threads.size, 0),
+    penalties: List.filled(design.shades.size * design.shades.size, first_penalty),
+    rng: random.new(1),
+    steps_left: steps,
+  }
+
+  for color, shade in design.shades {
+    nearest = try shade.candidates.first()
+    if shade.is_pinned { search.place(color, nearest) }
+  }
+
+  if search.palette.size > design.needles { return none }
+  for color, shade in design.shades {
+    if not shade.is_pinned { search.place(color, search.cheapest_thread([color], none)) }
+  }
+
+  search
+}
+
+fn Search.place(edit self, color: Size, thread: Size) {
+  @threads[color] = thread
+  if @uses[thread] == 0 { @palette.push(thread) }
+  @uses[thread] += 1
+}
+
+fn Search.lift(edit self, color: Size) {
+  thread = @thread_of(color)
+  @threads[color] = none
+  @uses[thread] -= 1
+  if @uses[thread] == 0 { @palette.retain(used => used != thread) }
+}
+
+fn Search.restore(edit self, threads: [Size]) {
+  for color, thread in threads {
+    @lift(color)
+    @place(color, thread)
+  }
+}
+
+fn Search.thread_of(self, color: Size) -> Size { @threads[color] else panic("it has been placed") }
+fn Search.is_full(self) -> Bool { @palette.size >= @design.needles }
+
+fn Search.can_move(self, color: Size) -> Bool {
+  not @design.shades[color].is_pinned and @held != color
+}
+
+fn Search.movable_on(edit self, thread: Size) -> List<Size> {
+  @steps_left -= @threads.size
+  var group = List<Size>()
+  for color, used in @threads {
+    if used == thread and @can_move(color) { group.push(color) }
+  }
+
+  group
+}
+
+fn Search.choice(self) -> Choice {
+  threads = List.filled_by(@threads.size, color => @thread_of(color))
+  var cost = @palette.sum(thread => @design.fee(thread))
+  for color, thread in threads { cost += @design.shades[color].misses[thread] }
+
+  Choice { threads, cost }
+}
+
+// A neighbor's thread, and the penalty for not keeping `contrast` from it.
+type Demand { thread: Size, contrast: Int, penalty: Int }
+
+// Returns the cheapest thread for a group of colors that have been lifted, or on a tie `current`.
+fn Search.cheapest_thread(edit self, group: [Size], current: Size?) -> Size {
+  design = @design
+  demands = @demands_on(group)
+  lead = design.shades[group[0]]
+  var best = current, least = Int.max_value()
+  if current is some(thread) { least = @price(group, demands, thread, least) }
+
+  is_full = @is_full()
+  options = if is_full { copy @palette } else { [] }
+  for thread in if is_full { options[..] } else { lead.candidates[..] } {
+    if not is_full and lead.misses[thread] >= least { break }
+    price = @price(group, demands, thread, least)
+    if price < least {
+      best = thread
+      least = price
+    }
+  }
+
+  best else panic("there's a needle and a candidate")
+}
+
+fn Search.demands_on(edit self, group: [Size]) -> List<Demand> {
+  design = @design
+  var demands = List<Demand>()
+  for color in group {
+    @steps_left -= 10 + design.shades[color].neighbors.size
+    for neighbor in design.shades[color].neighbors {
+      thread = @threads[neighbor.color] else continue
+      penalty = @penalties[color * @threads.size + neighbor.color]
+      demands.push(Demand { thread, contrast: neighbor.contrast, penalty })
+    }
+  }
+
+  demands
+}
+
+// Returns what putting the group on this thread would add. It stops counting at `limit`.
+fn Search.price(edit self, group: [Size], demands: [Demand], thread: Size, limit: Int) -> Int {
+  var price = if @uses[thread] == 0 { @design.fee(thread) } else { 0 }
+  for color in group { price += @design.shades[color].misses[thread] }
+
+  @steps_left -= group.size
+  for demand in demands {
+    if price >= limit { break }
+    @steps_left -= 1
+    if not @chart.separates(demand.thread, thread, demand.contrast) { price += demand.penalty }
+  }
+
+  price
+}
+
+// Moves colors that share a thread to their cheapest one. Returns whether that's another.
+fn Search.improve(edit self, group: [Size]) -> Bool {
+  current = @thread_of(group.first() else return false)
+  for color in group { @lift(color) }
+
+  thread = @cheapest_thread(group, current)
+  for color in group { @place(color, thread) }
+
+  thread != current
+}
+
+// Forces a random color onto a random thread, most often a near one.
+fn Search.kick(edit self) {
+  @held = none
+  @steps_left -= @penalties.size
+  for edit penalty in @penalties { penalty = first_penalty }
+
+  design = @design
+  color = @rng.below(@threads.size)
+  if not @can_move(color) { return }
+  candidates = design.shades[color].candidates
+  var thread = candidates[@rng.below(min(candidates.size, 2 << @rng.below(12)))]
+  @lift(color)
+
+  // If the new thread needs a needle, it takes one that no pin holds.
+  var evicted = List<Size>()
+  if @uses[thread] == 0 and @is_full() {
+    victim = @palette[@rng.below(@palette.size)]
+    group = @movable_on(victim)
+    if group.size == @uses[victim] { evicted = group } else { thread = victim }
+  }
+
+  for other in evicted { @lift(other) }
+
+  @place(color, thread)
+  @held = color
+  for other in evicted { @place(other, @cheapest_thread([other], none)) }
+}
+
+// Makes each clash dearer until one of its colors gives way, alone or with all that share its
+// thread. Returns true once no clash is left.
+fn Search.repair(edit self, attempts: Int) -> Bool {
+  design = @design
+  for attempt in 1..=attempts {
+    if attempt > max_repairs / 2 { @held = none }  // The kick itself may be what can't work.
+    var is_clean = true
+    for color, shade in design.shades {
+      @steps_left -= shade.neighbors.size
+      for neighbor in shade.neighbors {
+        if @chart.separates(@thread_of(color), @thread_of(neighbor.color), neighbor.contrast) {
+          continue
+        }
+
+        if @steps_left <= 0 { return false }
+        is_clean = false
+        @penalties[color * @threads.size + neighbor.color] += first_penalty * attempt
+        @penalties[neighbor.color * @threads.size + color] += first_penalty * attempt
+        if @can_move(color) and not @improve([color]) {
+          _ = @improve(@movable_on(@thread_of(color)))
+        }
+      }
+    }
+
+    if is_clean { return true }
+  }
+
+  false
+}
+
+// Makes every move that saves something and causes no clash.
+fn Search.polish(edit self) {
+  @steps_left -= @penalties.size
+  for edit penalty in @penalties { penalty = forbidden }
+
+  var has_moved = true
+  while has_moved and @steps_left > 0 {
+    has_moved = false
+    for color in 0..@threads.size {
+      if @can_move(color) and @improve([color]) { has_moved = true }
+    }
+
+    for thread in copy @palette {
+      if @improve(@movable_on(thread)) { has_moved = true }
+    }
+  }
+}

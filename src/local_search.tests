@@ -1,0 +1,57 @@
+import ./color { Difference }
+import ./exact_search
+import ./model
+
+test "it finds the cheapest set of each of these small designs" {
+  for seed in 0..300 {
+    (shop, request) = model.small_problem(seed)
+    best = run(shop, Design(shop, request), none, 50_000)
+    expect best?.cost == model.least_cost(shop, request)
+    if best is some(found) {
+      expect model.cost_of(request, found.threads.map(at => shop.threads[at])) == found.cost
+    }
+  }
+}
+
+test "a medium design comes within 1% of its cheapest set" {
+  var rng = random.new(each(0..6))
+  shop = model.random_chart(edit rng, 60)
+  (request, _) = model.planted_problem(edit rng, shop, 9, 5, 0.5, 25)
+  design = Design(shop, request)
+  exact = exact_search.run(shop, design, 100_000_000)
+  least = exact.best?.cost else panic("there's a hidden answer")
+  found = run(shop, design, none, 2_000_000) else panic("no set was found")
+  expect exact.is_complete and least <= found.cost <= least + least / 100
+}
+
+test "a large design with a hidden answer gets a set that's at least as cheap" {
+  (size, needles, density, contrast) = each(
+    (8, 8, 1.0, 40),
+    (20, 6, 0.8, 35),
+    (40, 3, 0.17, 20),
+    (60, 4, 0.15, 15),
+    (100, 15, 0.06, 15),
+  )
+  var rng = random.new(each(0..3))
+  shop = model.random_chart(edit rng, 200)
+  (request, hidden) =
+    model.planted_problem(edit rng, shop, size, needles, density, Difference(contrast))
+  found = run(shop, Design(shop, request), none, 20_000_000) else panic("no set was found")
+  expect model.cost_of(request, found.threads.map(at => shop.threads[at])) == found.cost
+  expect model.cost_of(request, hidden) is some(hidden_cost) and found.cost <= hidden_cost
+}
+
+test "a set that's cut short is still acceptable, and no worse than the known one" (
+  seed: Int,
+  steps: u8,
+) {
+  (shop, request) = model.small_problem(seed)
+  design = Design(shop, request)
+  known = exact_search.run(shop, design, 40).best
+  if run(shop, design, known, steps) is some(found) {
+    expect model.cost_of(request, found.threads.map(at => shop.threads[at])) == found.cost
+    expect known is none or known is some(given) and found.cost <= given.cost
+  } else {
+    expect known is none
+  }
+}

@@ -1,0 +1,23 @@
+// Looks for a design's cheapest acceptable set, within a fixed amount of work.
+import ./chart { Chart }
+import ./design { Design }
+import ./exact_search
+import ./local_search
+import ./messages { Reason }
+
+// Together these take about a second at most.
+const exact_steps = 5_000_000
+const local_steps = 300_000_000
+
+pub data NotFound { reason: Reason }
+
+// Returns a thread for each color.
+pub fn choose_threads(chart: Chart, design: Design) -> List<Size> fails NotFound {
+  exact = exact_search.run(chart, design, exact_steps)
+  if exact.is_complete {
+    return exact.best?.threads else fail NotFound { reason: :impossible }
+  }
+
+  local_search.run(chart, design, exact.best, local_steps)?.threads
+    else fail NotFound { reason: :gave_up }
+}
