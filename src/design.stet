@@ -23,6 +23,10 @@ pub data Shade {
   neighbors: List<Neighbor> = [],  // the colors that it touches, once each
 }
 
+pub fn Shade.pin(self) -> Size? {
+  if @is_pinned { @candidates[0] } else { none }
+}
+
 // The contrast is 0 if the two colors only need different threads.
 pub data Neighbor { color: Size, contrast: Int }
 

@@ -35,11 +35,14 @@ pub data Matched {
 
 pub data Match { color: Name, thread: Code, difference: Difference }
 pub data Spool { code: Code, name: Name, loaded: Bool }
-pub data NoMatch { id: Name?, reason: Reason, message: Text }
+pub data NoMatch { id: Name?, reason: Reason, message: Text, colors: List<Name> }
 
-pub table Reason | message: Str {
-  impossible     | "no set of the available threads keeps these colors apart with this many needles"
-  gave_up        | "the search found no acceptable set, though there may be one"
+pub table Reason  | message: Str {
+  too_many_pins   | "these colors are pinned to more threads than there are needles"
+  pins_clash      | "these colors touch, and their pinned threads are too alike"
+  too_few_needles | "these colors all touch each other, so they need a needle each"
+  impossible      | "no set of the available threads keeps these colors apart with this many needles"
+  gave_up         | "the search found no acceptable set, though there may be one"
 }
 
 pub data Problem { id: Name?, message: Text }

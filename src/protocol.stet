@@ -41,7 +41,13 @@ fn answer(chart: Chart, request: Request) -> Reply {
   }
 
   chosen = search.choose_threads(chart, design) catch e {
-    return :no_match(NoMatch { id: request.id, reason: e.reason, message: e.reason.message })
+    colors = e.colors.map(at => request.colors[at].name)
+    return :no_match(NoMatch {
+      id: request.id,
+      reason: e.reason,
+      message: e.reason.message,
+      colors,
+    })
   }
 
   set = describe(chart, request, design, chosen)

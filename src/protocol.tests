@@ -1,5 +1,6 @@
 import random
 import ./exact_search
+import ./messages { Reason }
 import ./model
 
 const shop_file = """
@@ -80,6 +81,24 @@ test "with too few needles, the most alike colors that don't meet are combined" 
   expect codes(three + `,"needles":3}`) == ["W", "G70", "K"]
   expect codes(three + `,"needles":2}`) == ["G70", "G70", "K"]
   expect codes(three + `,"needles":2,"touching":[["a","b"]]}`) == ["W", "G70", "G70"]
+}
+
+test "a design that can't be sewn is told which colors are to blame" {
+  colors = `{"id":"7","colors":[{"name":"a","color":"red","pin":"G50"},{"name":"b","color":"tan"},`
+    + `{"name":"c","color":"blue","pin":"G55"},{"name":"d","color":"gold"}],`
+  (members, reason, blamed) = each(
+    (`"needles":1}`, Reason.too_many_pins, "a c"),
+    (`"needles":4,"distinct":[["c","a"]]}`, Reason.pins_clash, "a c"),
+    (
+      `"needles":2,"touching":[["d","b"],["c","d"]],"distinct":[["b","c"]]}`,
+      Reason.too_few_needles,
+      "b c d",
+    ),
+    (`"needles":2,"touching":[["a","b"],["b","c"]]}`, Reason.impossible, ""),
+  )
+  :no_match(refusal) = reply(colors + members) else panic("it was matched")
+  expect refusal.id == "7" and refusal.reason == reason
+  expect refusal.colors.map(name => Text(name)).join(" ") == blamed
 }
 
 test "with nothing in stock, there's no match" {

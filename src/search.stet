@@ -3,21 +3,20 @@ import ./chart { Chart }
 import ./design { Design }
 import ./exact_search
 import ./local_search
-import ./messages { Reason }
+import ./obstacles { Obstacle }
 
 // Together these take about a second at most.
 const exact_steps = 5_000_000
 const local_steps = 300_000_000
 
-pub data NotFound { reason: Reason }
-
 // Returns a thread for each color.
-pub fn choose_threads(chart: Chart, design: Design) -> List<Size> fails NotFound {
+pub fn choose_threads(chart: Chart, design: Design) -> List<Size> fails Obstacle {
+  if obstacles.find(chart, design) is some(obstacle) { fail obstacle }
   exact = exact_search.run(chart, design, exact_steps)
   if exact.is_complete {
-    return exact.best?.threads else fail NotFound { reason: :impossible }
+    return exact.best?.threads else fail Obstacle { reason: :impossible }
   }
 
   local_search.run(chart, design, exact.best, local_steps)?.threads
-    else fail NotFound { reason: :gave_up }
+    else fail Obstacle { reason: :gave_up }
 }

@@ -1,0 +1,55 @@
+// Finds the plain reasons why a design can have no acceptable set, so that its digitizer is told
+// what to change.
+import ./chart { Chart }
+import ./design { Design }
+import ./messages { Reason }
+
+// `colors` are the positions of the colors that are to blame, if any are known.
+pub data Obstacle { reason: Reason, colors: List<Size> = [] }
+
+// Returns none if it sees no obstacle, which doesn't mean that there is a set.
+pub fn find(chart: Chart, design: Design) -> Obstacle? {
+  too_many_pins(design) else clashing_pins(chart, design) else too_few_needles(design)
+}
+
+fn too_many_pins(design: Design) -> Obstacle? {
+  var colors = List<Size>(), threads = Set<Size>()
+  for at, shade in design.shades {
+    threads.add(shade.pin() else continue)
+    colors.push(at)
+  }
+
+  if threads.size > design.needles { Obstacle { reason: :too_many_pins, colors } } else { none }
+}
+
+fn clashing_pins(chart: Chart, design: Design) -> Obstacle? {
+  for at, shade in design.shades {
+    pin = shade.pin() else continue
+    for neighbor in shade.neighbors {
+      other_pin = design.shades[neighbor.color].pin() else continue
+      if not chart.separates(pin, other_pin, neighbor.contrast) {
+        return Obstacle { reason: :pins_clash, colors: [at, neighbor.color] }
+      }
+    }
+  }
+
+  none
+}
+
+// Colors that all touch each other need a needle each. This grows such a group from each color.
+fn too_few_needles(design: Design) -> Obstacle? {
+  for first, shade in design.shades {
+    var group: List<Size> = [first], joinable = shade.neighbors.map(neighbor => neighbor.color)
+    while joinable.max_by(at => design.shades[at].neighbors.size) is some(best) {
+      next = Size(best)
+      group.push(next)
+      joinable.retain(at => design.shades[next].neighbors.any(neighbor => neighbor.color == at))
+    }
+
+    if group.size > design.needles {
+      return Obstacle { reason: :too_few_needles, colors: group.sorted() }
+    }
+  }
+
+  none
+}
