@@ -4,15 +4,23 @@
 // requests, so a client whose request or reply is lost just asks again.
 
 import cli
+import cores
 import io
 import json
 import net
+import semaphore
 import serving
 import tasks
 import ./chart { Chart }
+import ./messages { Reply }
 import ./protocol
 
 const max_datagram_size = 65_535
+const max_requests = 1024  // While this many are under way, others wait in the socket's buffer.
+const max_wait = 5s
+
+// Only a few searches run at once. If a flood of them all advanced together, none would finish.
+shared port Searches = semaphore.Semaphore
 
 data Options is cli.Cli {
   listen: net.Address,  // where design tools send their requests
@@ -30,17 +38,40 @@ fn next_request(socket: net.Socket) -> tasks.Next<Datagram> {
   }
 }
 
+// The search runs on another thread, so that a hard design doesn't hold up the other requests.
+// Returns none if no turn comes in time.
+fn search_in_turn(chart: Chart, request: [u8]) -> Reply? {
+  semaphore.with_permit(Searches, max_wait, () => {
+    cores.compute(() => protocol.reply_to(chart, request))
+  }) catch tasks.CancelReason(_) {
+    none
+  }
+}
+
+fn work_out(chart: Chart, request: [u8]) -> Reply {
+  reply = tasks.isolated(() => search_in_turn(chart, request)) catch tasks.StopReport(report) {
+    Log.line("a request was stopped: {report}")
+    return :failed(protocol.problem(request, "the server failed on this request"))
+  }
+
+  reply else :busy(protocol.problem(request, "the server is too busy, so ask again later"))
+}
+
 fn handle_request(socket: net.Socket, chart: Chart, request: Datagram) {
-  _ = Udp.reply(socket, request.sender, json.encode(protocol.reply_to(chart, request.bytes)))
+  _ = Udp.reply(socket, request.sender, json.encode(work_out(chart, request.bytes)))
 }
 
 // Returns true if it was canceled, and false if the socket failed.
 fn serve(socket: net.Socket, chart: Chart) -> Bool {
-  tasks.workers<Datagram>(
-    limits: tasks.request_limits,
-    () => next_request(socket),
-    request => handle_request(socket, chart, request),
-  )
+  with Searches = semaphore.Semaphore.new(2 * cores.count()) {
+    tasks.workers<Datagram>(
+      max_tasks: max_requests,
+      limits: tasks.request_limits,
+      () => next_request(socket),
+      request => handle_request(socket, chart, request),
+    )
+  }
+
   tasks.is_canceled()
 }
 

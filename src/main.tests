@@ -25,6 +25,25 @@ test "a request gets its threads" {
   })
 }
 
+test "tools that ask at once each get their own reply, and the same one if they ask again" {
+  with_server(() => {
+    requests = [0, 1, 2].map(at => {
+      `{"needles":1,"id":"`
+        + "{at}"
+        + `","colors":[{"name":"a","color":"`
+        + ["black", "white", "red"][at]
+        + `"}]}`
+    })
+
+    replies = simulate(only: [], () => tasks.map_index(3, at => ask("tool-{at}", requests[at])))
+    for at, reply in replies {
+      expect json.parse(reply).at("id").text() == "{at}"
+      expect reply.contains(`"thread":"` + ["K", "W", "W"][at])
+      expect ask("tool-{at}", requests[at]) == reply
+    }
+  })
+}
+
 test "a broken request is refused, but a reply or another protocol gets no answer" {
   with_server(() => {
     complaint = ask("tool", `{"colors":`)
@@ -48,4 +67,13 @@ test "the server doesn't start with a bad chart, and says why" {
     result = scenarios.run_command(settings.join(" "))
     expect result.exit_code == 2 and result.stderr.contains("L: must be a number, on line 4")
   })
+}
+
+test "a request whose turn doesn't come is told that the server is busy"
+    with Searches = semaphore.Semaphore.new(0) {
+  reply = work_out(
+    chart.parse(chart_file),
+    `{"id":"7","needles":1,"colors":[{"name":"a","color":"red"}]}`,
+  )
+  expect json.encode(reply).starts_with(`{"status":"busy","id":"7",`)
 }

@@ -23,7 +23,13 @@ pub type DesignColors = List<DesignColor> where 1 <= it.size <= max_colors
 pub data DesignColor { name: Name, color: Opaque, pin: Code? = none }
 pub type Opaque = colors.Color where it.alpha() == 255, "can't be transparent"
 
-pub type Reply = matched(Matched) | no_match(NoMatch) | invalid(Problem)
+pub type Reply =
+  | matched(Matched)
+  | no_match(NoMatch)
+  | invalid(Problem)
+  | busy(Problem)
+  | failed(Problem)
+
 pub Reply is Json { tag = :member("status") }
 
 pub data Matched {

@@ -28,7 +28,7 @@ pub fn reply_to(chart: Chart, datagram: [u8]) -> Reply {
 }
 
 // The id is echoed if it can be read, even when the rest of the request can't.
-fn problem(datagram: [u8], message: Str) -> Problem {
+pub fn problem(datagram: [u8], message: Str) -> Problem {
   id = json.parse(datagram).at("id").decode<Name?>() catch json.Error(_) { none }
   Problem { id, message }
 }
