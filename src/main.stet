@@ -1,8 +1,9 @@
-// thread-matcher --listen HOST:PORT --chart FILE
+// thread-matcher --listen HOST:PORT --chart FILE [--allow NETWORK]...
 //
 // A UDP server that matches a design's colors to the threads in a chart. It keeps nothing between
 // requests, so a client whose request or reply is lost just asks again.
 
+import addr
 import cli
 import cores
 import io
@@ -14,6 +15,7 @@ import tasks
 import ./chart { Chart }
 import ./messages { Reply }
 import ./protocol
+import ./senders { Senders }
 
 const max_datagram_size = 65_535
 const max_requests = 1024  // While this many are under way, others wait in the socket's buffer.
@@ -23,16 +25,22 @@ const max_wait = 5s
 shared port Searches = semaphore.Semaphore
 
 data Options is cli.Cli {
-  listen: net.Address,  // where design tools send their requests
-  chart: cli.File,      // the shop's measured threads, as CSV
+  listen: net.Address,    // where design tools send their requests
+  chart: cli.File,        // the shop's measured threads, as CSV
+  allow: List<addr.Net>,  // a network to answer, in place of the local ones
 }
 
 data Datagram { sender: net.Peer, bytes: List<u8> }
 
-fn next_request(socket: net.Socket) -> tasks.Next<Datagram> {
+fn is_allowed(senders: Senders, sender: net.Peer) -> Bool {
+  sender.endpoint() is some(endpoint) and senders.has(endpoint.address)
+}
+
+fn next_request(socket: net.Socket, senders: Senders) -> tasks.Next<Datagram> {
   var bytes = List<u8>()
   match Udp.receive(socket, edit bytes, max_datagram_size) {
-    :ok(_, sender) if protocol.is_request(bytes) => :ok(Datagram { sender, bytes })
+    :ok(_, sender) if is_allowed(senders, sender) and protocol.is_request(bytes) =>
+      :ok(Datagram { sender, bytes })
     :ok(_, _) | :refused | :timed_out => :not_yet
     :closed | :canceled | :malformed => :done
   }
@@ -62,12 +70,12 @@ fn handle_request(socket: net.Socket, chart: Chart, request: Datagram) {
 }
 
 // Returns true if it was canceled, and false if the socket failed.
-fn serve(socket: net.Socket, chart: Chart) -> Bool {
+fn serve(socket: net.Socket, senders: Senders, chart: Chart) -> Bool {
   with Searches = semaphore.Semaphore.new(2 * cores.count()) {
     tasks.workers<Datagram>(
       max_tasks: max_requests,
       limits: tasks.request_limits,
-      () => next_request(socket),
+      () => next_request(socket, senders),
       request => handle_request(socket, chart, request),
     )
   }
@@ -88,7 +96,9 @@ fn main() -> u8 {
 
   port = LocalPort.of_socket(socket) else panic("a socket that listens has a port")
   Console.line("listening on {options.listen.line_with_port(port)}")
-  was_told_to_stop =
-    tasks.cancel_when(() => serve(socket, threads), () => { _ = Signal.wait_for_term() })
+  was_told_to_stop = tasks.cancel_when(
+    () => serve(socket, Senders(options.allow), threads),
+    () => { _ = Signal.wait_for_term() },
+  )
   if was_told_to_stop { 0 } else { io.report(1, "thread-matcher: the socket failed") }
 }

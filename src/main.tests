@@ -53,6 +53,17 @@ test "a broken request is refused, but a reply or another protocol gets no answe
   })
 }
 
+test "a sender outside the allowed networks gets no answer" {
+  scenarios.run(
+    main,
+    settings: settings + ["--allow", "203.0.113.0/24"],
+    files: [("chart.csv", chart_file)],
+    () => {
+      expect ask("tool", `{"needles":1,"colors":[{"name":"ink","color":"#000000"}]}`) == ""
+    },
+  )
+}
+
 test "the server stops promptly when it's told to" {
   with_server(() => {
     since = checkpoint()
