@@ -1,0 +1,100 @@
+// Runs the built server on real sockets, with the largest chart, request and reply, and a flood.
+import exec
+import io
+import json
+import net
+import random
+import settings
+import tasks
+
+const chart_size = 4096
+const design_size = 100
+
+// Returns a text that JSON doubles in size, and that's different for each number.
+fn awkward(number: Int, size: Int) -> Text {
+  number.to_radix(2, size).replace("0", `\`).replace("1", `"`)
+}
+
+fn chart_file(edit rng: random.Rng) -> Text {
+  var text = "code,name,L,a,b,spools\n"
+  for at in 0..chart_size {
+    code = awkward(at, 32).replace(`"`, `""`)
+    name = awkward(at, 64).replace(`"`, `""`)
+    text.add(
+      "\"{code}\",\"{name}\",{rng.below(101)},{rng.between(-80, 80)},{rng.between(-80, 80)},1\n"
+    )
+  }
+
+  text
+}
+
+// Every color has the longest name, a thread of its own and a flag.
+fn request_for_largest_reply() -> Text {
+  colors = List.filled_by(design_size, at => {
+    "\{\"name\":{json.quote(awkward(at, 64))},\"color\":\"#0f0\",\"pin\":{json.quote(awkward(at, 32))}}"
+  })
+
+  "\{\"id\":{json.quote(awkward(0, 64))},\"needles\":100,\"tolerance\":0,\"colors\":[{colors.join(",")}]}"
+}
+
+// Each color is distinct from the `reach` colors before it. The request is padded to `size` bytes.
+fn hard_request(edit rng: random.Rng, needles: Int, reach: Int, size: Int = 0) -> Text {
+  var colors = List<Text>(), pairs = List<Text>()
+  for at in 0..design_size {
+    colors.push("\{\"name\":\"{at}\",\"color\":\"#{rng.below(1 << 24).hex(6)}\"}")
+    for earlier in max(at - reach, 0)..at { pairs.push("[\"{earlier}\",\"{at}\"]") }
+  }
+
+  members = "\"colors\":[{colors.join(",")}],\"distinct\":[{pairs.join(",")}]"
+  "\{\"needles\":{needles},\"contrast\":8,{members}}".pad_end(size)
+}
+
+fn send(port: net.Port, request: Str) -> net.Socket {
+  :ok(socket) = Udp.connect("127.0.0.1", port) else panic("there's no socket to spare")
+  if Udp.write(socket, request) is not :sent { panic("the request wasn't sent") }
+  socket
+}
+
+fn receive(socket: net.Socket) -> json.Doc {
+  var bytes = List<u8>()
+  received = tasks.limit_waits(60s, () => Udp.receive(socket, edit bytes, 65_535))
+  if received is not :ok(_, _) { panic("no reply came") }
+  json.parse(bytes) catch _ { panic("the reply isn't JSON") }
+}
+
+fn check_size(reply: json.Doc, list: Str, size: Int) {
+  if reply.at(list).items().count() != size { panic("the reply doesn't have {size} {list}") }
+}
+
+fn main() {
+  program = Env.get("PROGRAM") else panic("PROGRAM isn't set")
+  port = settings.port("PORT") else panic("PORT isn't set")
+  var rng = random.new(1)
+  io.save("chart.csv", chart_file(edit rng))
+  command = exec.any_program(program, ["--listen", "127.0.0.1:{port}", "--chart", "chart.csv"])
+  :started(server) = exec.start(command, exec.Start { output: :pipe, error: :inherit })
+    else panic("the server didn't start")
+  if Exec.stream(server, :output)?.next() is none { panic("the server didn't start") }
+
+  largest = receive(send(port, request_for_largest_reply()))
+  for list in ["matches", "threads", "poor"] { check_size(largest, list, design_size) }
+
+  // Every color is distinct from every other, in the most bytes that IPv4 carries.
+  densest = receive(send(port, hard_request(edit rng, 100, 100, size: 65_507)))
+  check_size(densest, "threads", design_size)
+
+  // In a flood, everyone hears back, and the work isn't spread so thin that none of it finishes.
+  var clients = List<net.Socket>(), matched = 0
+  for _ in 0..30 { clients.push(send(port, hard_request(edit rng, 6, 1))) }
+
+  for client in clients {
+    match receive(client).at("status").text() {
+      "matched" => matched += 1
+      "busy" => {}
+      else => panic("a request in the flood failed")
+    }
+  }
+
+  if matched < 2 { panic("the flood stopped the server's work") }
+  if exec.stop(server, :term, 10s) is not :exited(0) { panic("the server didn't stop cleanly") }
+}
