@@ -1,4 +1,5 @@
 import random
+import ./color
 import ./exact_search
 import ./messages { Reason }
 import ./model
@@ -167,4 +168,31 @@ test "a search that runs out of steps says so, and doesn't call the design impos
   for edit wanted in request.colors { wanted.pin = none }
 
   expect reply_to(shop, json.encode(request)) is :no_match(NoMatch { reason: :gave_up, .. })
+}
+
+test "the reply to a small design is the model's, in every part" (seed: Int) {
+  (shop, request) = model.small_problem(seed)
+  least = model.least_cost(shop, request)
+  set = match reply_to(shop, json.encode(request)) {
+    :matched(found) => found
+    :no_match(refusal) => {
+      expect least is none and refusal.reason != :gave_up
+      return
+    }
+    :invalid(_) | :busy(_) | :failed(_) => panic("the request is valid")
+  }
+
+  threads = set.matches.map(found => {
+    shop.threads.first_where(thread => thread.code == found.thread) else panic("no such thread")
+  })
+
+  expect least is not none and model.cost_of(request, threads) == least
+  for at, wanted in request.colors {
+    difference = color.difference(color.from_screen(wanted.color), threads[at].color)
+    expect set.matches[at].difference == difference
+      and set.poor.has(wanted.name) == (difference > 5)
+  }
+
+  expect set.threads.size == Set.of(threads.map(thread => thread.code)).size
+  for spool in set.threads { expect spool.loaded == request.loaded.has(spool.code) }
 }
