@@ -10,7 +10,8 @@ import ./search
 // Replies, and datagrams in other protocols, get no answer. Two servers that answered each other's
 // complaints would never stop.
 pub fn is_request(datagram: [u8]) -> Bool {
-  datagram.trim_start().starts_with("\{") and not datagram.starts_with(`{"status":`)
+  text = datagram.strip_prefix("\u{feff}") else datagram  // Some Windows tools send this mark.
+  text.trim_start().starts_with("\{") and not datagram.starts_with(`{"status":`)
 }
 
 pub fn reply_to(chart: Chart, datagram: [u8]) -> Reply {

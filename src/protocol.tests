@@ -196,3 +196,8 @@ test "the reply to a small design is the model's, in every part" (seed: Int) {
   expect set.threads.size == Set.of(threads.map(thread => thread.code)).size
   for spool in set.threads { expect spool.loaded == request.loaded.has(spool.code) }
 }
+
+test "a request may begin with whitespace or a byte-order mark" {
+  request = each("\r\n ", "\u{feff}") + `{"needles":1,"colors":[{"name":"a","color":"#000"}]}`
+  expect is_request(request) and codes(request) == ["K"]
+}
