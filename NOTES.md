@@ -16,3 +16,17 @@
 4. A color that I pinned keeps its thread.
 5. Each of my colors gets one thread, which the shop has in stock or is already on my machine.
 6. If no acceptable set is found, I'm told so. I'm never told that there is none when there is one.
+
+## Other rules
+- The same request and chart always get the same set. The search counts its steps, not the time.
+- Differences are rounded down to hundredths, so rounding never grants contrast.
+- A pair's order doesn't matter. A pair that's in both lists is distinct, and a distinct pair gets
+  different threads even at a contrast of 0.
+- A request is invalid if it repeats a color's name, pairs a color with itself or with an unknown
+  one, pins or loads a thread that isn't in the chart, or pins one that's neither in stock nor loaded.
+- A loaded spool that the set doesn't use takes up no needle, since it can be swapped out.
+- A CSS color outside sRGB is brought into sRGB before it's matched.
+- A datagram gets no reply if it doesn't begin as a JSON object, or if it begins `{"status":`, as
+  replies do.
+- SIGTERM or Ctrl-C stops the server at once with exit code 0, and requests under way may get no
+  reply. A bad option or chart exits with 2, and a port that can't be opened with 1.

@@ -1,3 +1,103 @@
 # Thread Color Matcher
 
-A UDP server that matches a design's colors to a shop's embroidery threads.
+A UDP server that matches a design's colors to a shop's embroidery threads as a set. Picking the
+nearest thread for each color can make a letter vanish into its background, so the server keeps
+neighboring shapes distinct, within the machine's needle count. It favors spools that are already
+loaded, combines similar colors where they don't meet, and flags the poorest matches.
+
+## Running it
+
+    stet build
+    tmp/main --listen 127.0.0.1:7070 --chart sample/chart.csv
+
+Then, in another bash:
+
+    exec 3<>/dev/udp/127.0.0.1/7070
+    cat sample/badge.json >&3
+    dd bs=65535 count=1 status=none <&3
+
+[That badge](sample/badge.json) has a dark blue letter on a navy field. The field gets Navy, so the
+letter is moved to Royal and flagged. The star shares the border's pinned Gold, and the moon gets
+the White that's loaded, though Ivory is nearer. With line breaks added, the reply is:
+
+    {"status":"matched","id":"badge",
+     "matches":[{"color":"field","thread":"136","difference":0.62},
+                {"color":"letter","thread":"135","difference":8.30},
+                {"color":"border","thread":"119","difference":2.91},
+                {"color":"star","thread":"119","difference":4.54},
+                {"color":"moon","thread":"101","difference":4.80}],
+     "threads":[{"code":"136","name":"Navy","loaded":true},
+                {"code":"135","name":"Royal","loaded":false},
+                {"code":"119","name":"Gold","loaded":false},
+                {"code":"101","name":"White","loaded":true}],
+     "poor":["letter"]}
+
+The server answers only this machine and private networks, since a forged sender could turn its
+replies on someone else. To choose the networks yourself, repeat `--allow 203.0.113.0/24`.
+
+## The chart
+
+The chart is a CSV file of up to 4,096 threads, with the columns `code,name,L,a,b,spools`. `L`, `a`
+and `b` are the thread's measured CIELAB color under D65. A thread with 0 spools is only used if
+it's loaded. The file is read at startup. The sample's threads are made up.
+
+## The protocol
+
+A request is one JSON object in one datagram, and so is its reply. The server keeps nothing, so if
+no reply comes in 10 seconds, send the request again. Differences and contrast are in CIEDE2000
+units, with up to two decimal places: 1 is barely visible, and black and white are 100 apart.
+
+| Member | Meaning | Default |
+|-|-|-|
+| `needles` | The most threads that may be used | required |
+| `colors` | 1 to 100 of `{"name", "color", "pin"}`. `color` is an opaque CSS color, such as `#1b2950`. The optional `pin` is the code of the thread that it must have | required |
+| `touching` | Pairs of names of colors that meet. They get different threads | `[]` |
+| `distinct` | Pairs that meet, and whose threads must have `contrast` between them | `[]` |
+| `contrast` | The least difference between a distinct pair's threads | 15 |
+| `loaded` | The codes of the spools on the machine | `[]` |
+| `tolerance` | A match that's further off than this is flagged | 5 |
+| `id` | A text that the reply repeats | none |
+
+Names and ids have up to 64 bytes, and codes up to 32. An unknown member is refused, so that a
+misspelled `pin` isn't ignored.
+
+| `status` | The rest of the reply |
+|-|-|
+| `matched` | `matches` has each color's thread and how far off it is, in the request's order. `threads` has the spools that are needed. `poor` names the flagged colors, poorest first |
+| `no_match` | A `reason`, a `message`, and the `colors` to blame if they're known. The reasons `too_many_pins`, `pins_clash`, `too_few_needles` and `impossible` mean that there is no acceptable set. `gave_up` means that the search found none, though there may be one |
+| `invalid` | A `message` that says what's wrong with the request |
+| `busy` | A `message`. The request waited 5 seconds for its turn, so ask again later |
+| `failed` | A `message`. The server met a bug, which it logged |
+
+## How a set is chosen
+
+Among acceptable sets, the server looks for the cheapest. A set costs the sum of its colors'
+differences, plus 1 for each loaded thread that it uses and 3 for each other. So a loaded spool beats
+one that's less than 2 nearer, and a color shares a thread unless a new one is over 3 nearer.
+
+A small design is searched in full (src/exact_search.stet). A larger one is handed to a local search
+(src/local_search.stet), which may miss the cheapest set, and on a large, tightly packed design may
+find none. With 400 threads, 15 colors took 0.1 s. The largest requests took about 1.5 s.
+
+## What's proved, and what's tested
+
+**Checked on every call.** Before a set is sent, it's compared with the request and the chart
+(src/rules.stet). It's proved that no set gets past that check unless:
+
+- each distinct pair's threads have the required contrast
+- touching colors have different threads
+- there are no more threads than needles
+- each pinned color has its pin
+- each color has one thread, which is in stock or loaded
+
+A set that failed the check would be answered with `failed`. The contrast in that proof is whatever
+the CIEDE2000 function returns, and that function is only tested, against published values.
+
+**Proved.** A thread's code is unique in the chart, and looking it up finds that thread. The step
+that flags matches picks exactly those whose difference is over the tolerance.
+
+**Only tested.** That the search finds a set, that it's a cheap one, that the reported differences
+are right, and that a design that's called impossible really is. Small designs are compared with a
+matcher that tries every set, and large ones are built around a hidden answer. Reading the chart and
+the JSON, writing the reply, the order of the flags and the handling of datagrams are also only
+tested. test/largest.stet runs the largest sizes and a flood through the built server.
