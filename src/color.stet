@@ -39,6 +39,10 @@ pub fn difference(one: Lab, other: Lab) -> Difference {
   DeltaE.from_float(distance, :down) else panic("two colors are a finite distance apart")
 }
 
+// `difference` as the claims use it. Nothing proves that the formula's floats stay in range, and a
+// proof reads a call that panics as none.
+pub fn known_difference(one: Lab, other: Lab) -> Difference? { difference(one, other) }
+
 // The CIE's color difference, as set out by Sharma, Wu and Dalal (2005). Hues are in degrees.
 fn ciede2000(one: Lab, other: Lab) -> F64 {
   stretch = 1.5 - 0.5 * vividness((one.a.hypot(one.b) + other.a.hypot(other.b)) / 2.0)

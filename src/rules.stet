@@ -28,6 +28,14 @@ pub spec fn fits_needles(request: Request, set: Matched) -> Bool {
   }
 }
 
+// Each pair names colors that have matches. The next two rules say nothing of one that doesn't.
+pub spec fn covers_pairs(request: Request, set: Matched) -> Bool {
+  every pair in request.touching + request.distinct {
+    (any one in set.matches { one.color == pair.0 })
+      and any other in set.matches { other.color == pair.1 }
+  }
+}
+
 // No shape disappears into one that it touches by being sewn with the same thread.
 pub spec fn keeps_edges(request: Request, set: Matched) -> Bool {
   every one in set.matches {
@@ -47,7 +55,8 @@ pub spec fn keeps_contrast(chart: Chart, request: Request, set: Matched) -> Bool
         every first in chart.threads {
           every second in chart.threads {
             if first.code == one.thread and second.code == other.thread {
-              color.difference(first.color, second.color) >= request.contrast
+              color.known_difference(first.color, second.color) is some(contrast)
+                and contrast >= request.contrast
             }
           }
         }
@@ -60,18 +69,26 @@ pub spec fn keeps_rules(chart: Chart, request: Request, set: Matched) -> Bool {
   covers_colors(chart, request, set)
     and keeps_pins(request, set)
     and fits_needles(request, set)
+    and covers_pairs(request, set)
     and keeps_edges(request, set)
     and keeps_contrast(chart, request, set)
 }
 
 pub fn is_acceptable(chart: Chart, request: Request, set: Matched) -> Bool {
-  claim if result { keeps_rules(chart, request, set) }
+  claim result == keeps_rules(chart, request, set)
+
+  has_allowed_threads(chart, request, set)
+    and set.threads.size <= request.needles
+    and set.matches.all(found => set.threads.any(spool => spool.code == found.thread))
+    and has_paired_colors(request, set)
+    and are_apart(chart, request, set)
+}
+
+fn has_allowed_threads(chart: Chart, request: Request, set: Matched) -> Bool {
+  claim result == (covers_colors(chart, request, set) and keeps_pins(request, set))
 
   set.matches.size == request.colors.size
-    and set.threads.size <= request.needles
-    and (every at, found in set.matches { is_allowed(chart, request, request.colors[at], found) })
-    and set.matches.all(found => set.threads.any(spool => spool.code == found.thread))
-    and are_apart(chart, request, set.matches)
+    and every at, found in set.matches { is_allowed(chart, request, request.colors[at], found) }
 }
 
 fn is_allowed(chart: Chart, request: Request, wanted: DesignColor, found: Match) -> Bool {
@@ -81,10 +98,21 @@ fn is_allowed(chart: Chart, request: Request, wanted: DesignColor, found: Match)
     and (thread.is_in_stock or request.loaded.has(thread.code))
 }
 
-fn are_apart(chart: Chart, request: Request, matches: [Match]) -> Bool {
+fn has_paired_colors(request: Request, set: Matched) -> Bool {
+  claim result == covers_pairs(request, set)
+
+  names = Set.of(set.matches.map(found => found.color))
+  (request.touching + request.distinct).all(pair => names.has(pair.0) and names.has(pair.1))
+}
+
+fn are_apart(chart: Chart, request: Request, set: Matched) -> Bool {
+  claim if covers_colors(chart, request, set) {
+    result == (keeps_edges(request, set) and keeps_contrast(chart, request, set))
+  }
+
   touching = Set.of(request.touching)
   distinct = Set.of(request.distinct)
-  matches.all(one => matches.all(other => {
+  set.matches.all(one => set.matches.all(other => {
     pair = (one.color, other.color)
     if distinct.has(pair) {
       one.thread != other.thread and has_contrast(chart, one.thread, other.thread, request.contrast)

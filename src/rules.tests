@@ -1,6 +1,6 @@
 import colors
-import ./chart { Thread }
-import ./messages { Spool }
+import ./chart { Name, Thread }
+import ./messages { Pair, Spool }
 import ./model
 
 fn set_of(request: Request, threads: [Thread]) -> Matched {
@@ -39,4 +39,15 @@ test "the check refuses a set with a part that's missing or made up" {
   expect not is_acceptable(shop, request, set_of(request, [
     Thread { ..shop.threads[0], code: "X" },
   ]))
+}
+
+test "the check refuses a set if a pair doesn't name two of its colors" {
+  shop = chart.parse("code,name,L,a,b,spools\nK,Black,0,0,0,1\nW,White,100,0,0,1\n")
+  ink = DesignColor { name: "ink", color: colors.rgb(0, 0, 0) }
+  plain = Request { needles: 2, colors: [ink, DesignColor { ..ink, name: "sky" }] }
+  (one, other, is_right) =
+    each(("ink", "sky", true), ("inc", "sky", false), ("ink", "ski", false), ("ink", "ink", false))
+  pairs: List<Pair> = [(Name(one), Name(other))]
+  request = each(Request { ..plain, touching: pairs }, Request { ..plain, distinct: pairs })
+  expect is_acceptable(shop, request, set_of(request, shop.threads)) == is_right
 }
