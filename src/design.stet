@@ -3,6 +3,7 @@
 import ./chart { Chart }
 import ./color
 import ./messages { DesignColor, Pair, Request }
+import ./rules
 
 // Costs and differences here are whole hundredths of a CIEDE2000 unit. A set's cost is the sum of
 // its colors' misses, plus a fee for each thread. The fees are what make similar colors share a
@@ -55,36 +56,97 @@ pub fn Error.message(self) -> Text {
 }
 
 pub fn Design.new(chart: Chart, request: Request) -> Design fails Error {
+  claim succeeds == rules.is_valid(chart, request)
+
+  positions = positions_of(request.colors)
+  is_loaded = mark_loaded(chart, request)
+  var shades = shades_for(chart, request, is_loaded)
+  connect(edit shades, positions, request.touching, 0)
+  connect(edit shades, positions, request.distinct, request.contrast.units)
+  Design { shades, needles: request.needles, is_loaded }
+}
+
+fn positions_of(colors: [DesignColor]) -> Map<Text, Size> fails Error {
+  claim succeeds == colors.all_distinct(wanted => wanted.name)
+  claim if succeeds {
+    (every at, wanted in colors { result.get(wanted.name) == at })
+      and every name, at in result { at < colors.size and colors[at].name == name }
+  }
+
   var positions = Map<Text, Size>()
-  for at, wanted in request.colors {
+  for at, wanted in colors {
+    invariant every name, earlier in positions { earlier < at and colors[earlier].name == name }
+    invariant every earlier in 0..at { positions.get(colors[earlier].name) == earlier }
+
     if positions.has(wanted.name) { fail :repeated_color(wanted.name) }
     positions[wanted.name] = at
   }
 
+  positions
+}
+
+spec fn marks_loaded(chart: Chart, request: Request, is_loaded: [Bool]) -> Bool {
+  is_loaded.size == chart.threads.size
+    and every at, thread in chart.threads { is_loaded[at] == request.loaded.has(thread.code) }
+}
+
+fn mark_loaded(chart: Chart, request: Request) -> List<Bool> fails Error {
+  claim succeeds == every code in request.loaded {
+    any thread in chart.threads { thread.code == code }
+  }
+
+  claim if succeeds { marks_loaded(chart, request, result) }
+
   var is_loaded = List.filled(chart.threads.size, false)
-  for code in request.loaded { is_loaded[thread_with(chart, code)] = true }
+  for done, code in request.loaded {
+    invariant is_loaded.size == chart.threads.size
+    invariant every at, thread in chart.threads {
+      is_loaded[at] == request.loaded[..done].has(thread.code)
+    }
+
+    is_loaded[thread_with(chart, code)] = true
+  }
+
+  is_loaded
+}
+
+fn shades_for(chart: Chart, request: Request, is_loaded: [Bool]) -> List<Shade> fails Error {
+  proved require marks_loaded(chart, request, is_loaded)
+  claim succeeds == every wanted in request.colors { rules.has_valid_pin(chart, request, wanted) }
+
+  available = available_threads(chart, is_loaded)
+  request.colors.map(wanted => shade_for(chart, available, wanted))
+}
+
+fn available_threads(chart: Chart, is_loaded: [Bool]) -> List<Size> {
+  proved require is_loaded.size == chart.threads.size
+  claim every at, thread in chart.threads {
+    result.has(at) == (thread.is_in_stock or is_loaded[at])
+  }
 
   var available = List<Size>()
   for at, thread in chart.threads {
     if thread.is_in_stock or is_loaded[at] { available.push(at) }
   }
 
-  var shades = request.colors.map(wanted => shade_for(chart, available, wanted))
-  for pair in request.touching { connect(edit shades, positions, pair, 0) }
-  for pair in request.distinct {
-    connect(edit shades, positions, pair, request.contrast.units)
-  }
-
-  Design { shades, needles: request.needles, is_loaded }
+  available
 }
 
-fn connect(edit shades: [Shade], positions: Map<Text, Size>, pair: Pair, contrast: Int)
+fn connect(edit shades: [Shade], positions: Map<Text, Size>, pairs: [Pair], contrast: Int)
     fails Error {
-  one = positions.get(pair.0) else fail :unknown_color(pair.0)
-  other = positions.get(pair.1) else fail :unknown_color(pair.1)
-  if one == other { fail :touches_itself(pair.0) }
-  shades[one].add_neighbor(other, contrast)
-  shades[other].add_neighbor(one, contrast)
+  claim succeeds == every pair in pairs {
+    positions.has(pair.0)
+      and positions.has(pair.1)
+      and positions.get(pair.0) != positions.get(pair.1)
+  }
+
+  for pair in pairs {
+    one = positions.get(pair.0) else fail :unknown_color(pair.0)
+    other = positions.get(pair.1) else fail :unknown_color(pair.1)
+    if one == other { fail :touches_itself(pair.0) }
+    shades[one].add_neighbor(other, contrast)
+    shades[other].add_neighbor(one, contrast)
+  }
 }
 
 // A pair that's given twice gets the greater contrast.

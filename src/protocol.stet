@@ -35,6 +35,7 @@ pub fn problem(datagram: [u8], message: Str) -> Problem {
 }
 
 fn answer(chart: Chart, request: Request) -> Reply {
+  claim (result is :invalid(_)) == not rules.is_valid(chart, request)
   claim if result is :matched(set) { rules.keeps_rules(chart, request, set) }
 
   design = Design(chart, request) catch e {

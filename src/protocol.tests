@@ -133,6 +133,7 @@ test "a request that makes no sense is refused, with its id and the reason" {
     (`"colors":[{"name":"a","color":"red"}],"loaded":["X"]`, "thread X isn't in the chart"),
     (`"colors":[{"name":"a","color":"red","pin":"R"}]`, "neither in stock nor loaded"),
     (`"colors":[{"name":"a","color":"red"}],"distinct":[["a","b"]]`, "no color is named b"),
+    (`"colors":[{"name":"a","color":"red"}],"touching":[["A","a"]]`, "no color is named A"),
     (`"colors":[{"name":"a","color":"red"}],"touching":[["a","a"]]`, "a is paired with itself"),
     (`"colors":[{"name":"a","color":"red"}],"touching":[["a"]]`, "touching[0]"),
   )

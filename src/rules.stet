@@ -1,9 +1,36 @@
 // The rules that every set must keep, and the check that a set passes before it's sent. They
 // compare the reply with the request and the chart's measurements, so they don't rely on the search
 // or on any of its tables.
-import ./chart { Chart }
+import ./chart { Chart, Thread }
 import ./color { Difference }
-import ./messages { DesignColor, Match, Matched, Request }
+import ./messages { DesignColor, Match, Matched, Pair, Request }
+
+pub spec fn is_available(request: Request, thread: Thread) -> Bool {
+  thread.is_in_stock or request.loaded.has(thread.code)
+}
+
+pub spec fn is_valid_pair(colors: [DesignColor], pair: Pair) -> Bool {
+  pair.0 != pair.1
+    and (any one in colors { one.name == pair.0 })
+    and any other in colors { other.name == pair.1 }
+}
+
+pub spec fn has_valid_pin(chart: Chart, request: Request, wanted: DesignColor) -> Bool {
+  if wanted.pin is some(pin) {
+    any thread in chart.threads { thread.code == pin and is_available(request, thread) }
+  }
+}
+
+// Every name and code in the request means something.
+pub spec fn is_valid(chart: Chart, request: Request) -> Bool {
+  request.colors.all_distinct(wanted => wanted.name)
+    and (every pair in request.touching { is_valid_pair(request.colors, pair) })
+    and (every pair in request.distinct { is_valid_pair(request.colors, pair) })
+    and (every wanted in request.colors { has_valid_pin(chart, request, wanted) })
+    and every code in request.loaded {
+      any thread in chart.threads { thread.code == code }
+    }
+}
 
 // Each color has a match, whose thread is in stock or loaded.
 pub spec fn covers_colors(chart: Chart, request: Request, set: Matched) -> Bool {
@@ -11,7 +38,7 @@ pub spec fn covers_colors(chart: Chart, request: Request, set: Matched) -> Bool 
     and (every at, found in set.matches { found.color == request.colors[at].name })
     and every found in set.matches {
       any thread in chart.threads {
-        thread.code == found.thread and (thread.is_in_stock or request.loaded.has(thread.code))
+        thread.code == found.thread and is_available(request, thread)
       }
     }
 }

@@ -1,6 +1,6 @@
 import colors
-import ./chart { Name, Thread }
-import ./messages { Pair, Spool }
+import ./chart { Name }
+import ./messages { Spool }
 import ./model
 
 fn set_of(request: Request, threads: [Thread]) -> Matched {
