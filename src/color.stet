@@ -43,6 +43,11 @@ pub fn difference(one: Lab, other: Lab) -> Difference {
 // proof reads a call that panics as none.
 pub fn known_difference(one: Lab, other: Lab) -> Difference? { difference(one, other) }
 
+// The same, for how far a thread is from a color on the screen.
+pub fn known_miss(wanted: colors.Color, thread: Lab) -> Difference? {
+  difference(from_screen(wanted), thread)
+}
+
 // The CIE's color difference, as set out by Sharma, Wu and Dalal (2005). Hues are in degrees.
 fn ciede2000(one: Lab, other: Lab) -> F64 {
   stretch = 1.5 - 0.5 * vividness((one.a.hypot(one.b) + other.a.hypot(other.b)) / 2.0)

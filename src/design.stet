@@ -38,6 +38,19 @@ pub fn Design.fee(self, thread: Size) -> Int {
   if @is_loaded[thread] { loaded_fee } else { unloaded_fee }
 }
 
+// The design's tables are true of this chart and this request.
+pub spec fn Design.measures(self, chart: Chart, request: Request) -> Bool {
+  marks_loaded(chart, request, @is_loaded)
+    and @shades.size == request.colors.size
+    and every at, shade in @shades { are_misses(chart, request.colors[at], shade.misses) }
+}
+
+spec fn are_misses(chart: Chart, wanted: DesignColor, misses: [Int]) -> Bool {
+  misses.size == chart.threads.size and every at, thread in chart.threads {
+    color.known_miss(wanted.color, thread.color) is some(miss) and misses[at] == miss.units
+  }
+}
+
 pub type Error =
   | repeated_color(Text)
   | unknown_color(Text)
@@ -57,6 +70,7 @@ pub fn Error.message(self) -> Text {
 
 pub fn Design.new(chart: Chart, request: Request) -> Design fails Error {
   claim succeeds == rules.is_valid(chart, request)
+  claim if succeeds { result.measures(chart, request) }
 
   positions = positions_of(request.colors)
   is_loaded = mark_loaded(chart, request)
@@ -113,6 +127,10 @@ fn mark_loaded(chart: Chart, request: Request) -> List<Bool> fails Error {
 fn shades_for(chart: Chart, request: Request, is_loaded: [Bool]) -> List<Shade> fails Error {
   proved require marks_loaded(chart, request, is_loaded)
   claim succeeds == every wanted in request.colors { rules.has_valid_pin(chart, request, wanted) }
+  claim if succeeds {
+    result.size == request.colors.size
+      and every at, shade in result { are_misses(chart, request.colors[at], shade.misses) }
+  }
 
   available = available_threads(chart, is_loaded)
   request.colors.map(wanted => shade_for(chart, available, wanted))
@@ -140,6 +158,10 @@ fn connect(edit shades: [Shade], positions: Map<Text, Size>, pairs: [Pair], cont
       and positions.get(pair.0) != positions.get(pair.1)
   }
 
+  claim shades.size == (old shades).size and every at, shade in shades {
+    shade == Shade { ..(old shades)[at], neighbors: shade.neighbors }
+  }
+
   for pair in pairs {
     one = positions.get(pair.0) else fail :unknown_color(pair.0)
     other = positions.get(pair.1) else fail :unknown_color(pair.1)
@@ -163,6 +185,8 @@ fn thread_with(chart: Chart, code: Str) -> Size fails Error {
 }
 
 fn shade_for(chart: Chart, available: [Size], wanted: DesignColor) -> Shade fails Error {
+  claim if succeeds { are_misses(chart, wanted, result.misses) }
+
   lab = color.from_screen(wanted.color)
   misses = chart.threads.map(thread => Int(color.difference(lab, thread.color).units))
   if wanted.pin is some(code) {

@@ -1,9 +1,9 @@
 // Turns a request's datagram into its reply.
 import json
 import ./chart { Chart, Name }
-import ./color { DeltaE }
 import ./design { Design }
-import ./messages { Match, Matched, NoMatch, Problem, Reply, Request, Spool }
+import ./messages { NoMatch, Problem, Reply, Request }
+import ./report
 import ./rules
 import ./search
 
@@ -14,12 +14,24 @@ pub fn is_request(datagram: [u8]) -> Bool {
   text.trim_start().starts_with("\{") and not datagram.starts_with(`{"status":`)
 }
 
-pub fn reply_to(chart: Chart, datagram: [u8]) -> Reply {
-  claim if result is :matched(set) {
-    any json.decode_strict<Request>(given, _, _) returned request {
-      given == datagram and rules.keeps_rules(chart, request, set)
-    }
+// All that's proved of the reply to a request.
+pub spec fn is_right(chart: Chart, request: Request, reply: Reply) -> Bool {
+  match reply {
+    :matched(set) => rules.is_valid(chart, request)
+      and rules.keeps_rules(chart, request, set)
+      and report.is_true(chart, request, set)
+    :no_match(refusal) => rules.is_valid(chart, request) and refusal.id == request.id
+    :invalid(refusal) => not rules.is_valid(chart, request) and refusal.id == request.id
+    :busy(_) | :failed(_) => false
   }
+}
+
+pub fn reply_to(chart: Chart, datagram: [u8]) -> Reply {
+  claim if json.decode_strict<Request>(datagram) returns request {
+    is_right(chart, request, result)
+  }
+
+  claim if json.decode_strict<Request>(datagram) fails { result is :invalid(_) }
 
   request = json.decode_strict<Request>(datagram) catch e {
     return :invalid(problem(datagram, "{e}"))
@@ -35,8 +47,7 @@ pub fn problem(datagram: [u8], message: Str) -> Problem {
 }
 
 fn answer(chart: Chart, request: Request) -> Reply {
-  claim (result is :invalid(_)) == not rules.is_valid(chart, request)
-  claim if result is :matched(set) { rules.keeps_rules(chart, request, set) }
+  claim is_right(chart, request, result)
 
   design = Design(chart, request) catch e {
     return :invalid(Problem { id: request.id, message: e.message() })
@@ -52,41 +63,7 @@ fn answer(chart: Chart, request: Request) -> Reply {
     })
   }
 
-  set = describe(chart, request, design, chosen)
+  set = report.describe(chart, request, design, chosen)
   if not rules.is_acceptable(chart, request, set) { panic("the search broke a rule") }
   :matched(set)
-}
-
-// `chosen` has a thread for each color.
-fn describe(chart: Chart, request: Request, design: Design, chosen: [Size]) -> Matched {
-  var matches = List<Match>(), threads = List<Spool>()
-  for at, position in chosen {
-    thread = chart.threads[position]
-    difference = DeltaE.units(design.shades[at].misses[position])
-    matches.push(Match { color: request.colors[at].name, thread: thread.code, difference })
-    threads.push_unique(Spool {
-      code: thread.code,
-      name: thread.name,
-      loaded: design.is_loaded[position],
-    })
-  }
-
-  poor = poorest(matches, request.tolerance)
-  Matched { id: request.id, matches, threads, poor }
-}
-
-fn poorest(matches: [Match], tolerance: DeltaE) -> List<Name> {
-  // A color is flagged exactly when its match is over the tolerance.
-  claim every found in matches {
-    if found.difference > tolerance { result.has(found.color) }
-  }
-
-  claim every name in result {
-    any found in matches { found.color == name and found.difference > tolerance }
-  }
-
-  matches
-    .filter(found => found.difference > tolerance)
-    .sorted_by(found => -found.difference.units)
-    .map(found => found.color)
 }

@@ -1,7 +1,7 @@
 import random
 import ./color
 import ./exact_search
-import ./messages { Reason }
+import ./messages { Matched, Reason }
 import ./model
 
 const shop_file = """

@@ -1,0 +1,121 @@
+// Describes a set to the digitizer: how far off each match is, which spools it needs, and which
+// matches are poor.
+import ./chart { Chart, Name }
+import ./color { DeltaE }
+import ./design { Design }
+import ./messages { Match, Matched, Request, Spool }
+
+// Each match reports the difference between its own color and its own thread.
+spec fn has_true_differences(chart: Chart, request: Request, matches: [Match]) -> Bool {
+  matches.size <= request.colors.size and every at, found in matches {
+    found.color == request.colors[at].name and any thread in chart.threads {
+      thread.code == found.thread
+        and color.known_miss(request.colors[at].color, thread.color) == found.difference
+    }
+  }
+}
+
+// Each spool is used, is listed once, has its name from the chart, and is marked if it's loaded.
+spec fn has_true_spools(chart: Chart, request: Request, set: Matched) -> Bool {
+  set.threads.all_distinct(spool => spool.code) and every spool in set.threads {
+    spool.loaded == request.loaded.has(spool.code)
+      and (any found in set.matches { found.thread == spool.code })
+      and any thread in chart.threads { thread.code == spool.code and thread.name == spool.name }
+  }
+}
+
+// A color is flagged exactly when its match is over the tolerance, and the poorest comes first.
+spec fn has_true_flags(matches: [Match], tolerance: DeltaE, poor: [Name]) -> Bool {
+  (every found in matches { poor.has(found.color) == (found.difference > tolerance) })
+    and (every name in poor {
+      any found in matches { found.color == name }
+    })
+    and poor.all_distinct(name => name)
+    and every at in 1..poor.size {
+      any one in matches {
+        one.color == poor[at - 1] and any other in matches {
+          other.color == poor[at] and one.difference >= other.difference
+        }
+      }
+    }
+}
+
+pub spec fn is_true(chart: Chart, request: Request, set: Matched) -> Bool {
+  set.id == request.id
+    and has_true_differences(chart, request, set.matches)
+    and has_true_spools(chart, request, set)
+    and has_true_flags(set.matches, request.tolerance, set.poor)
+}
+
+// `chosen` has a thread for each color.
+pub fn describe(chart: Chart, request: Request, design: Design, chosen: [Size]) -> Matched {
+  proved require design.measures(chart, request), request.colors.all_distinct(wanted => wanted.name)
+  claim is_true(chart, request, result)
+
+  matches = matches_for(chart, request, design, chosen)
+  Matched {
+    id: request.id,
+    threads: spools_for(chart, design, chosen),
+    poor: poorest(matches, request.tolerance),
+    matches,
+  }
+}
+
+fn matches_for(chart: Chart, request: Request, design: Design, chosen: [Size]) -> List<Match> {
+  proved require design.measures(chart, request)
+  claim has_true_differences(chart, request, result)
+  claim result.size == chosen.size and every at, position in chosen {
+    position < chart.threads.size and result[at].thread == chart.threads[position].code
+  }
+
+  var matches = List<Match>()
+  for at, position in chosen {
+    matches.push(Match {
+      color: request.colors[at].name,
+      thread: chart.threads[position].code,
+      difference: DeltaE.units(design.shades[at].misses[position]),
+    })
+  }
+
+  matches
+}
+
+fn spools_for(chart: Chart, design: Design, chosen: [Size]) -> List<Spool> {
+  claim result.all_distinct(spool => spool.code)
+  claim every spool in result {
+    any position in chosen {
+      position < chart.threads.size
+        and position < design.is_loaded.size
+        and spool.code == chart.threads[position].code
+        and spool.name == chart.threads[position].name
+        and spool.loaded == design.is_loaded[position]
+    }
+  }
+
+  var spools = List<Spool>()
+  for position in chosen {
+    thread = chart.threads[position]
+    spool = Spool { code: thread.code, name: thread.name, loaded: design.is_loaded[position] }
+    spools.push_unique(spool)
+  }
+
+  spools
+}
+
+fn poorest(matches: [Match], tolerance: DeltaE) -> List<Name> {
+  // A color is flagged exactly when its match is over the tolerance.
+  claim every found in matches {
+    if found.difference > tolerance { result.has(found.color) }
+  }
+
+  claim every name in result {
+    any found in matches { found.color == name and found.difference > tolerance }
+  }
+
+  claim if matches.all_distinct(found => found.color) { has_true_flags(matches, tolerance, result) }
+
+  matches
+    .filter(found => found.difference > tolerance)
+    .sorted_by(found => -found.difference.units)
+    .map(found => found.color)
+}
