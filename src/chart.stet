@@ -1,4 +1,6 @@
 // The shop's measured threads, which are read from a CSV file.
+part proofs/chart
+
 import csv
 import ./color { Lab }
 
@@ -26,6 +28,8 @@ pub type Chart {
   // A code names one thread, and looking it up finds that thread.
   claim every at, thread in @threads { @positions.get(thread.code) == at }
   claim every code, at in @positions { at < @threads.size and @threads[at].code == code }
+  // The table has the contrast between every two threads.
+  claim has_rows(@threads, @contrasts, @threads.size)
 
 pub type Error = no_threads | too_many_threads | repeated_code(Text)
 
@@ -52,9 +56,19 @@ pub fn Chart.new(take threads: List<Thread>) -> Chart fails Error {
 }
 
 fn contrasts_among(threads: [Thread]) -> List<u16> {
+  claim has_rows(threads, result, threads.size)
+
   var contrasts = List.filled(threads.size * threads.size, u16(0))
   for row, one in threads {
+    invariant has_rows(threads, contrasts, row)
+
     for column, other in threads[..row] {
+      invariant has_rows(threads, contrasts, row)
+      invariant every earlier in 0..column { has_pair(threads, contrasts, row, earlier) }
+
+      proof color.is_symmetric(one.color, other.color)
+      prove cell(threads.size, row, column) == row * threads.size + column
+      prove cell(threads.size, column, row) == column * threads.size + row
       contrast = u16(color.difference(one.color, other.color).units)
       contrasts[row * threads.size + column] = contrast
       contrasts[column * threads.size + row] = contrast
@@ -65,7 +79,21 @@ fn contrasts_among(threads: [Thread]) -> List<u16> {
 }
 
 // Whether these are two different threads, with at least `contrast` hundredths between them.
+pub spec fn Chart.are_apart(self, one: Int, other: Int, contrast: Int) -> Bool {
+  one != other
+    and 0 <= one < @threads.size
+    and 0 <= other < @threads.size
+    and color.known_difference(@threads[one].color, @threads[other].color) is some(found)
+    and found.units >= contrast
+}
+
+// Looks that up in the table.
 pub fn Chart.separates(self, one: Size, other: Size, contrast: Int) -> Bool {
+  claim if one < @threads.size and other < @threads.size {
+    result == @are_apart(one, other, contrast)
+  }
+
+  prove cell(@threads.size, one, other) == one * @threads.size + other
   one != other and @contrasts[one * @threads.size + other] >= contrast
 }
 

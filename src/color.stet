@@ -33,7 +33,9 @@ fn perceived(share: F64) -> F64 {
 
 // Rounds down, so that two threads are never credited with more contrast than they have.
 pub fn difference(one: Lab, other: Lab) -> Difference {
-  // The formula is symmetric, and a fixed order keeps its rounding errors symmetric too.
+  // The formula is symmetric, and a fixed order keeps its rounding errors symmetric too. Equal
+  // colors have no order, though their zeros may have different signs.
+  if one == other { return 0 }
   is_in_order = (one.l, one.a, one.b) <= (other.l, other.a, other.b)
   distance = if is_in_order { ciede2000(one, other) } else { ciede2000(other, one) }
   DeltaE.from_float(distance, :down) else panic("two colors are a finite distance apart")
@@ -42,6 +44,10 @@ pub fn difference(one: Lab, other: Lab) -> Difference {
 // `difference` as the claims use it. Nothing proves that the formula's floats stay in range, and a
 // proof reads a call that panics as none.
 pub fn known_difference(one: Lab, other: Lab) -> Difference? { difference(one, other) }
+
+pub proof fn is_symmetric(one: Lab, other: Lab) {
+  claim known_difference(one, other) == known_difference(other, one)
+}
 
 // The same, for how far a thread is from a color on the screen.
 pub fn known_miss(wanted: colors.Color, thread: Lab) -> Difference? {

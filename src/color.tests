@@ -14,7 +14,7 @@ test "screen colors have their published CIELAB values" {
 
 test "every screen color converts" (red: u8, green: u8, blue: u8) {
   found = from_screen(colors.rgb(red, green, blue))
-  expect difference(found, found) == 0
+  expect difference(found, found) == 0 and ciede2000(found, found) == 0.0
 }
 
 fn lab(l: F64, a: F64, b: F64) -> Lab { Lab { l, a, b } }
