@@ -1,5 +1,7 @@
 // A request as the search sees it: names and codes are checked and turned into positions, and
 // each color is compared with each thread.
+part proofs/design
+
 import ./chart { Chart }
 import ./color
 import ./messages { DesignColor, Pair, Request }
@@ -51,6 +53,31 @@ spec fn are_misses(chart: Chart, wanted: DesignColor, misses: [Int]) -> Bool {
   }
 }
 
+// A thread for each color, and spools that include all of those threads.
+pub spec data Plan { threads: List<Int>, spools: List<Int> }
+
+pub spec fn Shade.allows(self, thread: Int) -> Bool {
+  (any candidate in @candidates { candidate == thread })
+    and (not @is_pinned or @candidates.size == 1)
+}
+
+// The rules as the search sees them.
+pub spec fn Design.accepts(self, chart: Chart, plan: Plan) -> Bool {
+  plan.threads.size == @shades.size
+    and plan.spools.size <= @needles
+    and every at, shade in @shades {
+      thread = plan.threads[at]
+      shade.allows(thread) and plan.spools.has(thread) and every neighbor in shade.neighbors {
+        neighbor.color < @shades.size
+          and chart.are_apart(thread, plan.threads[neighbor.color], neighbor.contrast)
+      }
+    }
+}
+
+pub spec fn Design.is_impossible(self, chart: Chart) -> Bool {
+  every plan: Plan { not @accepts(chart, plan) }
+}
+
 pub type Error =
   | repeated_color(Text)
   | unknown_color(Text)
@@ -72,12 +99,17 @@ pub fn Design.new(chart: Chart, request: Request) -> Design fails Error {
   claim succeeds == rules.is_valid(chart, request)
   claim if succeeds { result.measures(chart, request) }
 
+  // The design asks no more than the request does.
+  claim if succeeds and result.is_impossible(chart) { rules.has_no_set(chart, request) }
+
   positions = positions_of(request.colors)
   is_loaded = mark_loaded(chart, request)
   var shades = shades_for(chart, request, is_loaded)
   connect(edit shades, positions, request.touching, 0)
   connect(edit shades, positions, request.distinct, request.contrast.units)
-  Design { shades, needles: request.needles, is_loaded }
+  design = Design { shades, needles: request.needles, is_loaded }
+  proof loses_no_set(chart, request, design)
+  design
 }
 
 fn positions_of(colors: [DesignColor]) -> Map<Text, Size> fails Error {
@@ -128,8 +160,11 @@ fn shades_for(chart: Chart, request: Request, is_loaded: [Bool]) -> List<Shade> 
   proved require marks_loaded(chart, request, is_loaded)
   claim succeeds == every wanted in request.colors { rules.has_valid_pin(chart, request, wanted) }
   claim if succeeds {
-    result.size == request.colors.size
-      and every at, shade in result { are_misses(chart, request.colors[at], shade.misses) }
+    result.size == request.colors.size and every at, shade in result {
+      are_misses(chart, request.colors[at], shade.misses)
+        and offers_all(chart, request, request.colors[at], shade)
+        and shade.neighbors.is_empty()
+    }
   }
 
   available = available_threads(chart, is_loaded)
@@ -162,6 +197,13 @@ fn connect(edit shades: [Shade], positions: Map<Text, Size>, pairs: [Pair], cont
     shade == Shade { ..(old shades)[at], neighbors: shade.neighbors }
   }
 
+  claim every at, shade in shades {
+    every neighbor in shade.neighbors {
+      (old shades)[at].neighbors.has(neighbor)
+        or neighbor.contrast == contrast and are_paired(positions, pairs, at, neighbor.color)
+    }
+  }
+
   for pair in pairs {
     one = positions.get(pair.0) else fail :unknown_color(pair.0)
     other = positions.get(pair.1) else fail :unknown_color(pair.1)
@@ -173,6 +215,10 @@ fn connect(edit shades: [Shade], positions: Map<Text, Size>, pairs: [Pair], cont
 
 // A pair that's given twice gets the greater contrast.
 fn Shade.add_neighbor(edit self, other: Size, contrast: Int) {
+  claim every neighbor in @neighbors {
+    (old @neighbors).has(neighbor) or neighbor == Neighbor { color: other, contrast }
+  }
+
   if edit @neighbors.first_where(neighbor => neighbor.color == other) is some(known) {
     known.contrast = max(known.contrast, contrast)
   } else {
@@ -185,7 +231,17 @@ fn thread_with(chart: Chart, code: Str) -> Size fails Error {
 }
 
 fn shade_for(chart: Chart, available: [Size], wanted: DesignColor) -> Shade fails Error {
-  claim if succeeds { are_misses(chart, wanted, result.misses) }
+  claim if succeeds {
+    are_misses(chart, wanted, result.misses) and result.neighbors.is_empty()
+  }
+
+  claim if succeeds {
+    every at in available {
+      if at < chart.threads.size and (wanted.pin is none or wanted.pin == chart.threads[at].code) {
+        result.allows(at)
+      }
+    }
+  }
 
   lab = color.from_screen(wanted.color)
   misses = chart.threads.map(thread => Int(color.difference(lab, thread.color).units))

@@ -101,6 +101,12 @@ pub spec fn keeps_rules(chart: Chart, request: Request, set: Matched) -> Bool {
     and keeps_contrast(chart, request, set)
 }
 
+// No reply at all could keep the rules.
+pub spec fn has_no_set(chart: Chart, request: Request) -> Bool {
+  opaque
+  every set: Matched { not keeps_rules(chart, request, set) }
+}
+
 pub fn is_acceptable(chart: Chart, request: Request, set: Matched) -> Bool {
   claim result == keeps_rules(chart, request, set)
 
