@@ -1,5 +1,7 @@
 // Finds the plain reasons why a design can have no acceptable set, so that its digitizer is told
 // what to change.
+part proofs/obstacles
+
 import ./chart { Chart }
 import ./design { Design }
 import ./messages { Reason }
@@ -9,20 +11,29 @@ pub data Obstacle { reason: Reason, colors: List<Size> = [] }
 
 // Returns none if it sees no obstacle, which doesn't mean that there is a set.
 pub fn find(chart: Chart, design: Design) -> Obstacle? {
+  claim if result is not none { design.is_impossible(chart) }
+
   too_many_pins(design) else clashing_pins(chart, design) else too_few_needles(design)
 }
 
 fn too_many_pins(design: Design) -> Obstacle? {
+  claim if result is not none { lacks_needles(design) }
+
   var colors = List<Size>(), threads = Set<Size>()
   for at, shade in design.shades {
+    invariant every thread in threads { is_pin(design, thread) }
+
     threads.add(shade.pin() else continue)
     colors.push(at)
   }
 
+  proof pins_need_needles(design, threads.keys())
   if threads.size > design.needles { Obstacle { reason: :too_many_pins, colors } } else { none }
 }
 
 fn clashing_pins(chart: Chart, design: Design) -> Obstacle? {
+  claim if result is not none { design.is_impossible(chart) }
+
   for at, shade in design.shades {
     pin = shade.pin() else continue
     for neighbor in shade.neighbors {
@@ -38,14 +49,22 @@ fn clashing_pins(chart: Chart, design: Design) -> Obstacle? {
 
 // Colors that all touch each other need a needle each. This grows such a group from each color.
 fn too_few_needles(design: Design) -> Obstacle? {
+  claim if result is not none { lacks_needles(design) }
+
   for first, shade in design.shades {
     var group: List<Size> = [first], joinable = shade.neighbors.map(neighbor => neighbor.color)
     while joinable.max_by(at => design.shades[at].neighbors.size) is some(best) {
+      invariant all_touch(design, group)
+      invariant every member in group {
+        every at in joinable { touches(design, member, at) }
+      }
+
       next = Size(best)
       group.push(next)
       joinable.retain(at => design.shades[next].neighbors.any(neighbor => neighbor.color == at))
     }
 
+    proof group_needs_needles(design, group)
     if group.size > design.needles {
       return Obstacle { reason: :too_few_needles, colors: group.sorted() }
     }
