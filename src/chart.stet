@@ -87,6 +87,15 @@ pub spec fn Chart.are_apart(self, one: Int, other: Int, contrast: Int) -> Bool {
     and found.units >= contrast
 }
 
+pub proof fn apart_both_ways(chart: Chart, one: Int, other: Int, contrast: Int) {
+  about chart.are_apart(one, other, contrast)
+  claim chart.are_apart(one, other, contrast) == chart.are_apart(other, one, contrast)
+
+  if 0 <= one < chart.threads.size and 0 <= other < chart.threads.size {
+    color.is_symmetric(chart.threads[one].color, chart.threads[other].color)
+  }
+}
+
 // Looks that up in the table.
 pub fn Chart.separates(self, one: Size, other: Size, contrast: Int) -> Bool {
   claim if one < @threads.size and other < @threads.size {

@@ -1,5 +1,7 @@
 // A branch-and-bound search, which tries every set that could beat the best one so far. It settles
 // a small design outright. On a large one it runs out of steps, and returns the best that it saw.
+part proofs/exact_search
+
 import ./chart { Chart }
 import ./design { Choice, Design }
 
@@ -9,6 +11,8 @@ pub data Outcome { best: Choice?, is_complete: Bool }
 // A step is about one look at a thread or a neighbor. Counting them, and not the time, means that
 // a request always gets the same reply.
 pub fn run(chart: Chart, design: Design, steps: Int) -> Outcome {
+  claim if result.is_complete and result.best is none { design.is_impossible(chart) }
+
   var search = Search {
     chart,
     design,
@@ -37,12 +41,18 @@ type Search {
 // Pinned colors come first, and then whichever touches the most earlier ones, so that a dead end
 // shows early.
 fn hardest_first(design: Design) -> List<Size> {
+  claim result.all_distinct(color => color) and every color in result { color < design.shades.size }
+
   var order = List<Size>(), links = List.filled(design.shades.size, 0)
   var waiting = List.filled_by(design.shades.size, at => Size(at))
   while waiting.find_max_by(at => {
     shade = design.shades[at]
     (shade.is_pinned, links[at], shade.neighbors.size)
   }) is some(found) {
+    invariant order.all_distinct(color => color) and waiting.all_distinct(color => color)
+    invariant every color in order { color < design.shades.size and not waiting.has(color) }
+    invariant every color in waiting { color < design.shades.size }
+
     next = waiting.remove(found)
     order.push(next)
     for neighbor in design.shades[next].neighbors { links[neighbor.color] += 1 }
@@ -54,6 +64,10 @@ fn hardest_first(design: Design) -> List<Size> {
 // The first `done` colors have threads, which come to `cost`. Tries the ways to finish.
 // allow(deep-input): there's one level for each color, and a request has at most 100.
 fn Search.extend(edit self, done: Size, cost: Int) {
+  proved require @is_in_step(), @is_waiting_from(done)
+  claim identical(self, Search { ..old self, best: @best, steps_left: @steps_left })
+  claim if old @has_excuse() { @has_excuse() }
+  claim @has_excuse() or is_dead_end(@chart, @design, @threads)
   claim terminates
   decreases @order.size - done
 
@@ -61,14 +75,26 @@ fn Search.extend(edit self, done: Size, cost: Int) {
 
   // The other colors can't add less than this.
   var rest = 0
-  for at in done + 1..@order.size { rest += @least_miss(@order[at]) else return }
+  for at in done + 1..@order.size {
+    invariant identical(self, Search { ..old self, steps_left: @steps_left })
+    invariant @steps_left <= old @steps_left
+
+    rest += @least_miss(@order[at]) else return
+  }
 
   design = @design
   shade = design.shades[color]
-  for thread in shade.candidates {
+  for tried, thread in shade.candidates {
+    invariant identical(self, Search { ..old self, best: @best, steps_left: @steps_left })
+    invariant if old @has_excuse() { @has_excuse() }
+    invariant @has_excuse() or every earlier in 0..tried {
+      rules_out(@chart, @design, @threads, color, shade.candidates[earlier])
+    }
+
     new_cost = cost + shade.misses[thread]
     if @steps_left <= 0 or not @could_win(new_cost + rest) { break }
     if not @fits(color, thread) { continue }
+    proof placing_rules_out(@chart, @design, @threads, color, thread)
     @threads[color] = thread
     if @is_threaded[thread] {
       @extend(done + 1, new_cost)
@@ -82,6 +108,8 @@ fn Search.extend(edit self, done: Size, cost: Int) {
 
     @threads[color] = none
   }
+
+  proof no_candidate_is_left(@chart, @design, @threads, color)
 }
 
 fn Search.could_win(self, cost: Int) -> Bool {
@@ -96,6 +124,12 @@ fn Search.keep(edit self, cost: Int) {
 fn Search.is_full(self) -> Bool { @palette.size >= @design.needles }
 
 fn Search.fits(edit self, color: Size, thread: Size) -> Bool {
+  proved require @is_in_step()
+  claim identical(self, Search { ..old self, steps_left: @steps_left })
+  claim @steps_left <= old @steps_left
+  claim result or rules_out(@chart, @design, @threads, color, thread)
+
+  proof only_the_palette_is_left(@chart, @design, @threads, @palette, color)
   @steps_left -= 1
   if @is_full() and not @is_threaded[thread] { return false }
   neighbors = @design.shades[color].neighbors
@@ -108,22 +142,41 @@ fn Search.fits(edit self, color: Size, thread: Size) -> Bool {
 
 // Returns how near the color can still come, or none if no thread fits it any more.
 fn Search.least_miss(edit self, color: Size) -> Int? {
+  proved require @is_in_step()
+  claim identical(self, Search { ..old self, steps_left: @steps_left })
+  claim @steps_left <= old @steps_left
+  claim if result is none { is_dead_end(@chart, @design, @threads) }
+
   design = @design
   shade = design.shades[color]
   if shade.is_pinned or not @is_full() {
-    for thread in shade.candidates {
+    for tried, thread in shade.candidates {
+      invariant identical(self, Search { ..old self, steps_left: @steps_left })
+      invariant @steps_left <= old @steps_left
+      invariant every earlier in 0..tried {
+        rules_out(@chart, @design, @threads, color, shade.candidates[earlier])
+      }
+
       if @fits(color, thread) { return shade.misses[thread] }
     }
 
+    proof no_candidate_is_left(@chart, @design, @threads, color)
     return none
   }
 
   var least: Int? = none
   for at in 0..@palette.size {
+    invariant identical(self, Search { ..old self, steps_left: @steps_left })
+    invariant @steps_left <= old @steps_left
+    invariant least is not none or every earlier in 0..at {
+      rules_out(@chart, @design, @threads, color, @palette[earlier])
+    }
+
     thread = @palette[at]
     miss = shade.misses[thread]
     if @fits(color, thread) { least = min(miss, least else miss) }
   }
 
+  proof only_the_palette_is_left(@chart, @design, @threads, @palette, color)
   least
 }

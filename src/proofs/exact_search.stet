@@ -1,0 +1,99 @@
+// Why a search that ends with steps to spare and no set has ruled out every plan.
+part of exact_search
+
+import ../design { Plan }
+
+// The plan is acceptable, and agrees with the threads that have been placed so far.
+spec fn finishes(chart: Chart, design: Design, threads: [Size?], plan: Plan) -> Bool {
+  design.accepts(chart, plan)
+    and threads.size == plan.threads.size
+    and every color, placed in threads {
+      if placed is some(thread) { plan.threads[color] == thread }
+    }
+}
+
+spec fn is_dead_end(chart: Chart, design: Design, threads: [Size?]) -> Bool {
+  every plan: Plan { not finishes(chart, design, threads, plan) }
+}
+
+// No way to finish gives this color this thread.
+spec fn rules_out(
+  chart: Chart,
+  design: Design,
+  threads: [Size?],
+  color: Size,
+  thread: Size,
+) -> Bool {
+  every plan: Plan {
+    if finishes(chart, design, threads, plan) { plan.threads.get(color) != Int(thread) }
+  }
+}
+
+// The search only leaves a branch untried if it has a set already, or is out of steps.
+spec fn Search.has_excuse(self) -> Bool { @best is not none or @steps_left <= 0 }
+
+// Each thread in the palette is there once, and some color has it.
+spec fn is_palette_of(threads: [Size?], palette: [Size]) -> Bool {
+  palette.all_distinct(thread => thread) and every thread in palette { threads.has(some(thread)) }
+}
+
+spec fn Search.is_in_step(self) -> Bool {
+  @threads.size == @design.shades.size
+    and is_palette_of(@threads, @palette)
+    and every thread in @palette { thread < @is_threaded.size and @is_threaded[thread] }
+}
+
+// The colors from `done` on have no threads yet.
+spec fn Search.is_waiting_from(self, done: Int) -> Bool {
+  @order.all_distinct(color => color) and every at, color in @order {
+    color < @threads.size and (at < done or @threads[color] is none)
+  }
+}
+
+proof fn placing_rules_out(
+  chart: Chart,
+  design: Design,
+  threads: [Size?],
+  color: Size,
+  thread: Size,
+) {
+  require color < threads.size
+  claim if is_dead_end(chart, design, threads.with_item_at(color, some(thread))) {
+    rules_out(chart, design, threads, color, thread)
+  }
+
+  prove every plan: Plan {
+    if finishes(chart, design, threads, plan) and plan.threads[color] == thread {
+      finishes(chart, design, threads.with_item_at(color, some(thread)), plan)
+    }
+  }
+}
+
+proof fn no_candidate_is_left(chart: Chart, design: Design, threads: [Size?], color: Size) {
+  require color < design.shades.size
+  claim if every thread in design.shades[color].candidates {
+    rules_out(chart, design, threads, color, thread)
+  } {
+    is_dead_end(chart, design, threads)
+  }
+}
+
+// Once every needle has a thread, each color has to use one of those.
+proof fn only_the_palette_is_left(
+  chart: Chart,
+  design: Design,
+  threads: [Size?],
+  palette: [Size],
+  color: Size,
+) {
+  require is_palette_of(threads, palette)
+  claim every plan: Plan {
+    if finishes(chart, design, threads, plan)
+        and palette.size >= design.needles
+        and color < threads.size {
+      any thread in palette { thread == plan.threads[color] }
+    }
+  } by {
+    pigeonhole(palette, thread => Int(thread), plan.spools)
+  }
+}
