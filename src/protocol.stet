@@ -20,7 +20,10 @@ pub spec fn is_right(chart: Chart, request: Request, reply: Reply) -> Bool {
     :matched(set) => rules.is_valid(chart, request)
       and rules.keeps_rules(chart, request, set)
       and report.is_true(chart, request, set)
-    :no_match(refusal) => rules.is_valid(chart, request) and refusal.id == request.id
+    :no_match(refusal) => rules.is_valid(chart, request)
+      and (refusal.reason == :gave_up or rules.has_no_set(chart, request))
+      and refusal.message == refusal.reason.message
+      and refusal.id == request.id
     :invalid(refusal) => not rules.is_valid(chart, request) and refusal.id == request.id
     :busy(_) | :failed(_) => false
   }

@@ -11,6 +11,8 @@ const local_steps = 300_000_000
 
 // Returns a thread for each color.
 pub fn choose_threads(chart: Chart, design: Design) -> List<Size> fails Obstacle {
+  claim if fails obstacle { obstacle.reason == :gave_up or design.is_impossible(chart) }
+
   if obstacles.find(chart, design) is some(obstacle) { fail obstacle }
   exact = exact_search.run(chart, design, exact_steps)
   if exact.is_complete {
