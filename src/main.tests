@@ -1,4 +1,5 @@
 // These tests run the real main on a simulated network and clock.
+import sim
 import server/scenarios { checkpoint, send_sigterm, udp_connect_to, write_bytes }
 
 with scenarios
@@ -87,4 +88,59 @@ test "a request whose turn doesn't come is told that the server is busy"
     `{"id":"7","needles":1,"colors":[{"name":"a","color":"red"}]}`,
   )
   expect json.encode(reply).starts_with(`{"status":"busy","id":"7",`)
+}
+
+const grays_file = "code,name,L,a,b,spools\nG,Gray,50,0,0,1\nS,Smoke,52,0,0,1\n"
+
+// The server's own loop, on a chart that main couldn't have read.
+fn serve_damaged(damaged: Chart) -> u8 {
+  socket = net.listen_udp("127.0.0.1", server_port) catch _ { panic("the port is free") }
+  _ = tasks.cancel_when(
+    () => serve(socket, Senders([]), damaged),
+    () => { _ = Signal.wait_for_term() },
+  )
+  0
+}
+
+// Only a request with a distinct pair meets the damage.
+fn grays_request(id: Str, pairs: Str) -> Text {
+  "\{\"id\":\"{id}\",\"needles\":2,\"distinct\":[{pairs}],"
+    + `"colors":[{"name":"a","color":"gray"},{"name":"b","color":"gray"}]}`
+}
+
+test "a request that meets a bug is told so, and the server goes on answering others" {
+  grays = chart.parse(grays_file)
+  damaged = each(chart.with_inflated_contrasts(grays), chart.without_contrasts(grays))
+
+  // There are more failures than turns to search, so a turn that wasn't given back would show.
+  rounds = 2 * cores.count() + 1
+  sim.allow_panics(rounds)
+  scenarios.run(
+    () => serve_damaged(damaged),
+    () => {
+      for round in 0..rounds {
+        since = checkpoint()
+        (unlucky, bystander) = tasks.all(
+          () => ask("unlucky", grays_request("bad-{round}", `["a","b"]`)),
+          () => ask("bystander", grays_request("good-{round}", "")),
+        )
+        expect unlucky
+          == "\{\"status\":\"failed\",\"id\":\"bad-{round}\","
+            + `"message":"the server failed on this request"}`
+        expect bystander.starts_with("\{\"status\":\"matched\",\"id\":\"good-{round}\",")
+        expect since.was_logged("a request was stopped") and since.exit_codes() == []
+      }
+
+      expect ask("unlucky", grays_request("after", "")).starts_with(`{"status":"matched",`)
+    },
+  )
+}
+
+test "a bad option exits with 2, and a port that can't be opened with 1" {
+  with_server(() => {
+    expect scenarios.run_command("--listen 127.0.0.1:8091").exit_code == 2
+    expect scenarios.run_command("--listen 127.0.0.1:8091 --chart missing.csv").exit_code == 2
+    expect scenarios.run_command(settings.join(" ") + " --allow everyone").exit_code == 2
+    expect scenarios.run_command(settings.join(" ")).exit_code == 1
+  })
 }
