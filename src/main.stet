@@ -17,6 +17,11 @@ import ./messages { Reply }
 import ./protocol
 import ./senders { Senders }
 
+// Whatever is sent has to meet the claims on handle_request.
+claim never uses Udp.reply except [handle_request]
+claim never uses Udp.send
+claim never uses Udp.write
+
 const max_datagram_size = 65_535
 const max_requests = 1024  // While this many are under way, others wait in the socket's buffer.
 const max_wait = 5s
@@ -37,6 +42,10 @@ fn is_allowed(senders: Senders, sender: net.Peer) -> Bool {
 }
 
 fn next_request(socket: net.Socket, senders: Senders) -> tasks.Next<Datagram> {
+  claim if result is :ok(request) {
+    is_allowed(senders, request.sender) and protocol.is_request(request.bytes)
+  }
+
   var bytes = List<u8>()
   match Udp.receive(socket, edit bytes, max_datagram_size) {
     :ok(_, sender) if is_allowed(senders, sender) and protocol.is_request(bytes) =>
@@ -49,6 +58,8 @@ fn next_request(socket: net.Socket, senders: Senders) -> tasks.Next<Datagram> {
 // The search runs on another thread, so that a hard design doesn't hold up the other requests.
 // Returns none if no turn comes in time.
 fn search_in_turn(chart: Chart, request: [u8]) -> Reply? {
+  claim if result is some(reply) { protocol.is_reply_to(chart, request, reply) }
+
   semaphore.with_permit(Searches, max_wait, () => {
     cores.compute(() => protocol.reply_to(chart, request))
   }) catch tasks.CancelReason(_) {
@@ -57,6 +68,8 @@ fn search_in_turn(chart: Chart, request: [u8]) -> Reply? {
 }
 
 fn work_out(chart: Chart, request: [u8]) -> Reply {
+  claim result is :busy(_) | :failed(_) or protocol.is_reply_to(chart, request, result)
+
   reply = tasks.isolated(() => search_in_turn(chart, request)) catch tasks.StopReport(report) {
     Log.line("a request was stopped: {report}")
     return :failed(protocol.problem(request, "the server failed on this request"))
@@ -66,6 +79,15 @@ fn work_out(chart: Chart, request: [u8]) -> Reply {
 }
 
 fn handle_request(socket: net.Socket, chart: Chart, request: Datagram) {
+  claim Udp.reply.calls.size == 1
+  claim never uses Udp.reply except [Udp.reply]  // This rules out its other forms.
+  claim before Udp.reply(_, to, bytes) {
+    to == request.sender and any json.encode<Reply>(reply) returned text {
+      text == bytes
+        and (reply is :busy(_) | :failed(_) or protocol.is_reply_to(chart, request.bytes, reply))
+    }
+  }
+
   _ = Udp.reply(socket, request.sender, json.encode(work_out(chart, request.bytes)))
 }
 

@@ -29,12 +29,21 @@ pub spec fn is_right(chart: Chart, request: Request, reply: Reply) -> Bool {
   }
 }
 
-pub fn reply_to(chart: Chart, datagram: [u8]) -> Reply {
-  claim if json.decode_strict<Request>(datagram) returns request {
-    is_right(chart, request, result)
+// A datagram that can't be read as a request is invalid.
+pub spec fn is_reply_to(chart: Chart, datagram: [u8], reply: Reply) -> Bool {
+  if known_request(datagram) is some(request) {
+    is_right(chart, request, reply)
+  } else {
+    reply is :invalid(_)
   }
+}
 
-  claim if json.decode_strict<Request>(datagram) fails { result is :invalid(_) }
+fn known_request(datagram: [u8]) -> Request? {
+  json.decode_strict<Request>(datagram) catch _ { none }
+}
+
+pub fn reply_to(chart: Chart, datagram: [u8]) -> Reply {
+  claim is_reply_to(chart, datagram, result)
 
   request = json.decode_strict<Request>(datagram) catch e {
     return :invalid(problem(datagram, "{e}"))
