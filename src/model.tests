@@ -30,15 +30,32 @@ pub fn random_chart(edit rng: random.Rng, size: Int, spread: Int = 256) -> Chart
 
 // Returns a problem that's small enough to try every set. Many have no answer.
 pub fn small_problem(seed: Int) -> (Chart, Request) {
+  random_problem(seed, Sizes { threads: (1, 6), colors: (1, 5), needles: (1, 4), pins: 0.2 })
+}
+
+// Returns a problem that's too large for that, but not for `has_set`.
+pub fn medium_problem(seed: Int) -> (Chart, Request) {
+  random_problem(seed, Sizes { threads: (7, 10), colors: (6, 10), needles: (3, 5), pins: 0.1 })
+}
+
+// The least and the most of each, and the share of colors that are pinned.
+data Sizes { threads: (Int, Int), colors: (Int, Int), needles: (Int, Int), pins: F64 }
+
+fn draw(edit rng: random.Rng, range: (Int, Int)) -> Int {
+  range.0 + rng.below(range.1 - range.0 + 1)
+}
+
+fn random_problem(seed: Int, sizes: Sizes) -> (Chart, Request) {
   var rng = random.new(seed)
   spread = [4, 40, 256][rng.below(3)]
-  shop = random_chart(edit rng, 1 + rng.below(6), spread)
+  size = draw(edit rng, sizes.threads)
+  shop = random_chart(edit rng, size, spread)
   loaded = shop.threads.filter(_ => rng.chance(0.3)).map(thread => thread.code)
   usable = shop.threads.filter(thread => thread.is_in_stock or loaded.has(thread.code))
 
   var wanted = List<DesignColor>(), touching = List<Pair>(), distinct = List<Pair>()
-  for at in 0..1 + rng.below(5) {
-    pin = if rng.chance(0.2) { rng.choice(usable)?.code } else { none }
+  for at in 0..draw(edit rng, sizes.colors) {
+    pin = if rng.chance(sizes.pins) { rng.choice(usable)?.code } else { none }
     wanted.push(DesignColor { name: "c{at}", color: random_color(edit rng, spread), pin })
     for earlier in 0..at {
       if rng.chance(0.25) { touching.push(("c{earlier}", "c{at}")) }
@@ -49,7 +66,7 @@ pub fn small_problem(seed: Int) -> (Chart, Request) {
   // A contrast that two threads have exactly puts the limit itself to the test.
   contrast =
     color.difference(shop.threads[0].color, shop.threads[rng.below(shop.threads.size)].color)
-  needles = 1 + rng.below(4)
+  needles = draw(edit rng, sizes.needles)
   (shop, Request { needles, colors: wanted, touching, distinct, contrast, loaded })
 }
 
@@ -102,6 +119,27 @@ pub fn all_sets(shop: Chart, request: Request) -> List<List<Thread>> {
 
 pub fn least_cost(shop: Chart, request: Request) -> Int? {
   all_sets(shop, request).filter_map(set => cost_of(request, set)).min()
+}
+
+// Whether any acceptable set begins with these threads. It only skips those whose first colors
+// already break a rule.
+pub fn has_set(shop: Chart, request: Request, first: [Thread] = []) -> Bool {
+  if not first.is_empty() and cost_of(first_colors(request, first.size), first) is none {
+    return false
+  }
+
+  first.size == request.colors.size
+    or shop.threads.any(thread => has_set(shop, request, copy first + [thread]))
+}
+
+fn first_colors(request: Request, count: Int) -> Request {
+  names = request.colors[..count].map(wanted => wanted.name)
+  Request {
+    ..request,
+    colors: copy request.colors[..count],
+    touching: request.touching.filter(pair => names.has(pair.0) and names.has(pair.1)),
+    distinct: request.distinct.filter(pair => names.has(pair.0) and names.has(pair.1)),
+  }
 }
 
 // Returns a design that's built around a hidden answer, which is also returned. That uses every

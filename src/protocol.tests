@@ -1,7 +1,7 @@
 import random
 import ./color
 import ./exact_search
-import ./messages { Matched, Reason }
+import ./messages { Matched, Pair, Reason }
 import ./model
 
 const shop_file = """
@@ -201,4 +201,65 @@ test "the reply to a small design is the model's, in every part" (seed: Int) {
 test "a request may begin with whitespace or a byte-order mark" {
   request = each("\r\n ", "\u{feff}") + `{"needles":1,"colors":[{"name":"a","color":"#000"}]}`
   expect is_request(request) and codes(request) == ["K"]
+}
+
+test "a medium design is matched exactly when the model finds a set" {
+  var reasons = List<Reason>(), possible = 0
+  for seed in 0..150 {
+    (shop, request) = model.medium_problem(seed)
+    match reply_to(shop, json.encode(request)) {
+      :matched(_) => {
+        expect model.has_set(shop, request)
+        possible += 1
+      }
+      :no_match(refusal) => {
+        expect refusal.reason != :gave_up and not model.has_set(shop, request)
+        reasons.push(refusal.reason)
+      }
+      :invalid(_) | :busy(_) | :failed(_) => panic("the request is valid")
+    }
+  }
+
+  // Both outcomes are well represented, and so are refusals that took a full search.
+  expect possible >= 30 and reasons.count(reason => reason == :impossible) >= 30
+}
+
+fn is_listed(pairs: [Pair], one: Name, other: Name) -> Bool {
+  pairs.has((one, other)) or pairs.has((other, one))
+}
+
+test "what a refusal says of the colors that it blames is true" {
+  var reasons = List<Reason>()
+  for seed in 0..500 {
+    (shop, request) = if seed % 2 == 0 {
+      model.small_problem(seed)
+    } else {
+      model.medium_problem(seed)
+    }
+
+    :no_match(refusal) = reply_to(shop, json.encode(request)) else continue
+    blamed = request.colors.filter(wanted => refusal.colors.has(wanted.name))
+    pins = blamed.filter_map(wanted => wanted.pin)
+    pairs = request.touching + request.distinct
+    all_touch = blamed.all(one => {
+      blamed.all(other => one.name == other.name or is_listed(pairs, one.name, other.name))
+    })
+
+    expect blamed.size == refusal.colors.size
+    match refusal.reason {
+      :too_many_pins => expect pins.size == blamed.size and Set.of(pins).size > request.needles
+      :pins_clash => {
+        expect blamed.size == 2 and pins.size == 2 and all_touch
+        [one, other] = shop.threads.filter(thread => pins.has(thread.code)) else continue
+        expect is_listed(request.distinct, blamed[0].name, blamed[1].name)
+          and color.difference(one.color, other.color) < request.contrast
+      }
+      :too_few_needles => expect all_touch and blamed.size > request.needles
+      :impossible | :gave_up => expect blamed.is_empty()
+    }
+
+    reasons.push_unique(refusal.reason)
+  }
+
+  expect reasons.size == 4
 }
