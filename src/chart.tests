@@ -17,7 +17,8 @@ test "a chart is read by its column names" {
 
 test "a bad cell is refused with its column and line" {
   (row, column) = each(
-    (",Red,40,60,30,1", "code"),
+    (Text(",Red,40,60,30,1"), "code"),
+    ("{"R".repeat(33)},Red,40,60,30,1", "code"),
     ("R,Re\td,40,60,30,1", "name"),
     ("R,Red,100.1,60,30,1", "L"),
     ("R,Red,40,NaN,30,1", "a"),

@@ -263,3 +263,43 @@ test "what a refusal says of the colors that it blames is true" {
 
   expect reasons.size == 4
 }
+
+test "the contrast is 15 and the tolerance is 5, unless the request says otherwise" {
+  request = json.decode_strict<Request>(`{"needles":2,` + grays + "}")
+  expect request.contrast == 15 and request.tolerance == 5
+}
+
+test "a distinct pair gets different threads even at a contrast of 0" {
+  expect codes(`{"needles":9,"contrast":0,"distinct":[["a","b"]],` + grays + "}") == ["G50", "G51"]
+}
+
+test "a pair's order, and listing it again, change nothing" {
+  pairs = each(
+    `"distinct":[["a","b"]]`,
+    `"distinct":[["b","a"]]`,
+    `"distinct":[["a","b"],["b","a"],["a","b"]]`,
+    `"distinct":[["a","b"]],"touching":[["a","b"]]`,
+  )
+  expect codes("\{\"needles\":9,{pairs},{grays}}") == ["G50", "G70"]
+}
+
+test "a loaded spool that isn't used takes up no needle" {
+  set = matched(`{"needles":1,"loaded":["W","R","W"],"colors":[{"name":"a","color":"#000"}]}`)
+  expect set.threads.map(spool => (Text(spool.code), spool.loaded)) == [("K", false)]
+}
+
+test "a color outside sRGB is matched as one inside it" {
+  expect reply(`{"needles":1,"colors":[{"name":"a","color":"rgb(300 -20 0)"}]}`)
+    == reply(`{"needles":1,"colors":[{"name":"a","color":"#f00"}]}`)
+  expect codes(`{"needles":1,"colors":[{"name":"a","color":"oklch(0.6 0.4 29)"}]}`) == ["D"]
+}
+
+// A larger request's reply might not fit in a datagram, and would never arrive.
+test "a request may have 100 colors, and 64 bytes in a name or an id, but no more" {
+  (count, name_size, id_size, is_allowed) =
+    each((100, 64, 64, true), (101, 64, 64, false), (1, 65, 64, false), (1, 64, 65, false))
+  colors =
+    List.filled_by(count, at => "\{\"name\":\"{at.zero_pad(name_size)}\",\"color\":\"#000\"}")
+  found = reply("\{\"id\":\"{"7".repeat(id_size)}\",\"needles\":1,\"colors\":[{colors.join(",")}]}")
+  expect if is_allowed { found is :matched(_) } else { found is :invalid(_) }
+}
