@@ -60,8 +60,6 @@ fn contrasts_among(threads: [Thread]) -> List<u16> {
 
   var contrasts = List.filled(threads.size * threads.size, u16(0))
   for row, one in threads {
-    invariant has_rows(threads, contrasts, row)
-
     for column, other in threads[..row] {
       invariant has_rows(threads, contrasts, row)
       invariant every earlier in 0..column { has_pair(threads, contrasts, row, earlier) }

@@ -45,13 +45,13 @@ pub fn difference(one: Lab, other: Lab) -> Difference {
 // proof reads a call that panics as none.
 pub fn known_difference(one: Lab, other: Lab) -> Difference? { difference(one, other) }
 
-pub proof fn is_symmetric(one: Lab, other: Lab) {
-  claim known_difference(one, other) == known_difference(other, one)
-}
-
 // The same, for how far a thread is from a color on the screen.
 pub fn known_miss(wanted: colors.Color, thread: Lab) -> Difference? {
   difference(from_screen(wanted), thread)
+}
+
+pub proof fn is_symmetric(one: Lab, other: Lab) {
+  claim known_difference(one, other) == known_difference(other, one)
 }
 
 // The CIE's color difference, as set out by Sharma, Wu and Dalal (2005). Hues are in degrees.

@@ -144,14 +144,7 @@ fn mark_loaded(chart: Chart, request: Request) -> List<Bool> fails Error {
   claim if succeeds { marks_loaded(chart, request, result) }
 
   var is_loaded = List.filled(chart.threads.size, false)
-  for done, code in request.loaded {
-    invariant is_loaded.size == chart.threads.size
-    invariant every at, thread in chart.threads {
-      is_loaded[at] == request.loaded[..done].has(thread.code)
-    }
-
-    is_loaded[thread_with(chart, code)] = true
-  }
+  for code in request.loaded { is_loaded[thread_with(chart, code)] = true }
 
   is_loaded
 }

@@ -75,18 +75,13 @@ fn Search.extend(edit self, done: Size, cost: Int) {
 
   // The other colors can't add less than this.
   var rest = 0
-  for at in done + 1..@order.size {
-    invariant identical(self, Search { ..old self, steps_left: @steps_left })
-    invariant @steps_left <= old @steps_left
-
-    rest += @least_miss(@order[at]) else return
-  }
+  for at in done + 1..@order.size { rest += @least_miss(@order[at]) else return }
 
   design = @design
   shade = design.shades[color]
   for tried, thread in shade.candidates {
+    // Each attempt is undone, and until a set is found or the steps run out, each was a dead end.
     invariant identical(self, Search { ..old self, best: @best, steps_left: @steps_left })
-    invariant if old @has_excuse() { @has_excuse() }
     invariant @has_excuse() or every earlier in 0..tried {
       rules_out(@chart, @design, @threads, color, shade.candidates[earlier])
     }
@@ -94,7 +89,6 @@ fn Search.extend(edit self, done: Size, cost: Int) {
     new_cost = cost + shade.misses[thread]
     if @steps_left <= 0 or not @could_win(new_cost + rest) { break }
     if not @fits(color, thread) { continue }
-    proof placing_rules_out(@chart, @design, @threads, color, thread)
     @threads[color] = thread
     if @is_threaded[thread] {
       @extend(done + 1, new_cost)
@@ -108,8 +102,6 @@ fn Search.extend(edit self, done: Size, cost: Int) {
 
     @threads[color] = none
   }
-
-  proof no_candidate_is_left(@chart, @design, @threads, color)
 }
 
 fn Search.could_win(self, cost: Int) -> Bool {
@@ -151,8 +143,6 @@ fn Search.least_miss(edit self, color: Size) -> Int? {
   shade = design.shades[color]
   if shade.is_pinned or not @is_full() {
     for tried, thread in shade.candidates {
-      invariant identical(self, Search { ..old self, steps_left: @steps_left })
-      invariant @steps_left <= old @steps_left
       invariant every earlier in 0..tried {
         rules_out(@chart, @design, @threads, color, shade.candidates[earlier])
       }
@@ -166,8 +156,6 @@ fn Search.least_miss(edit self, color: Size) -> Int? {
 
   var least: Int? = none
   for at in 0..@palette.size {
-    invariant identical(self, Search { ..old self, steps_left: @steps_left })
-    invariant @steps_left <= old @steps_left
     invariant least is not none or every earlier in 0..at {
       rules_out(@chart, @design, @threads, color, @palette[earlier])
     }

@@ -21,8 +21,6 @@ fn too_many_pins(design: Design) -> Obstacle? {
 
   var colors = List<Size>(), threads = Set<Size>()
   for at, shade in design.shades {
-    invariant every thread in threads { is_pin(design, thread) }
-
     threads.add(shade.pin() else continue)
     colors.push(at)
   }
@@ -54,6 +52,7 @@ fn too_few_needles(design: Design) -> Obstacle? {
   for first, shade in design.shades {
     var group: List<Size> = [first], joinable = shade.neighbors.map(neighbor => neighbor.color)
     while joinable.max_by(at => design.shades[at].neighbors.size) is some(best) {
+      // The group's colors all touch, and any color that's still joinable touches them all.
       invariant all_touch(design, group)
       invariant every member in group {
         every at in joinable { touches(design, member, at) }

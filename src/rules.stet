@@ -1,6 +1,6 @@
-// The rules that every set must keep, and the check that a set passes before it's sent. They
-// compare the reply with the request and the chart's measurements, so they don't rely on the search
-// or on any of its tables.
+// What makes a request valid, the rules that every set must keep, and the check that a set passes
+// before it's sent. They compare the reply with the request and the chart's measurements, so they
+// don't rely on the search or on any of its tables.
 import ./chart { Chart, Thread }
 import ./color { Difference }
 import ./messages { DesignColor, Match, Matched, Pair, Request }

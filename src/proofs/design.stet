@@ -69,7 +69,6 @@ proof fn pair_is_apart(
   spec second = position_of(chart, set.matches[other].thread)
   claim chart.are_apart(first, second, contrast) and chart.are_apart(second, first, contrast)
 
-  prove 0 <= first < chart.threads.size and 0 <= second < chart.threads.size
   color.is_symmetric(chart.threads[first].color, chart.threads[second].color)
 }
 
@@ -78,8 +77,6 @@ proof fn set_is_a_plan(chart: Chart, request: Request, design: Design, set: Matc
   claim design.accepts(chart, plan_of(chart, set))
 
   plan = plan_of(chart, set)
-  prove every at, shade in design.shades { shade.allows(plan.threads[at]) }
-  prove every thread in plan.threads { plan.spools.has(thread) }
   prove every at, shade in design.shades {
     every neighbor in shade.neighbors {
       neighbor.color < design.shades.size

@@ -37,6 +37,7 @@ spec fn is_palette_of(threads: [Size?], palette: [Size]) -> Bool {
   palette.all_distinct(thread => thread) and every thread in palette { threads.has(some(thread)) }
 }
 
+// The palette and its marks agree with the threads that have been placed.
 spec fn Search.is_in_step(self) -> Bool {
   @threads.size == @design.shades.size
     and is_palette_of(@threads, @palette)
@@ -47,25 +48,6 @@ spec fn Search.is_in_step(self) -> Bool {
 spec fn Search.is_waiting_from(self, done: Int) -> Bool {
   @order.all_distinct(color => color) and every at, color in @order {
     color < @threads.size and (at < done or @threads[color] is none)
-  }
-}
-
-proof fn placing_rules_out(
-  chart: Chart,
-  design: Design,
-  threads: [Size?],
-  color: Size,
-  thread: Size,
-) {
-  require color < threads.size
-  claim if is_dead_end(chart, design, threads.with_item_at(color, some(thread))) {
-    rules_out(chart, design, threads, color, thread)
-  }
-
-  prove every plan: Plan {
-    if finishes(chart, design, threads, plan) and plan.threads[color] == thread {
-      finishes(chart, design, threads.with_item_at(color, some(thread)), plan)
-    }
   }
 }
 
