@@ -16,6 +16,9 @@
 4. A color that I pinned keeps its thread.
 5. Each of my colors gets one thread, which the shop has in stock or is already on my machine.
 6. If no acceptable set is found, I'm told so. I'm never told that there is none when there is one.
+7. A pair that I misspelled is never ignored. My request is refused.
+8. What a reply tells me of its set is true: each difference, which spools are loaded, and which
+   matches are over my tolerance.
 
 ## Other rules
 - The same request and chart always get the same set. The search counts its steps, not the time.

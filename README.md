@@ -82,22 +82,48 @@ find none. With 400 threads, 15 colors took 0.1 s. The largest requests took abo
 ## What's proved, and what's tested
 
 **Checked on every call.** Before a set is sent, it's compared with the request and the chart
-(src/rules.stet). It's proved that no set gets past that check unless:
+(src/rules.stet). It's proved that a set gets past that check exactly when:
 
-- each distinct pair's threads have the required contrast
-- touching colors have different threads
-- there are no more threads than needles
-- each pinned color has its pin
 - each color has one thread, which is in stock or loaded
+- each pinned color has its pin
+- there are no more threads than needles
+- each pair names two colors of the request, and they have different threads
+- each distinct pair's threads have the required contrast
 
-A set that failed the check would be answered with `failed`. The contrast in that proof is whatever
-the CIEDE2000 function returns, and that function is only tested, against published values.
+A set that failed the check would be answered with `failed`. That the search never proposes one is
+only tested.
 
-**Proved.** A thread's code is unique in the chart, and looking it up finds that thread. The step
-that flags matches picks exactly those whose difference is over the tolerance.
+**Proved,** for any chart and any request (`is_right` in src/protocol.stet):
 
-**Only tested.** That the search finds a set, that it's a cheap one, that the reported differences
-are right, and that a design that's called impossible really is. Small designs are compared with a
-matcher that tries every set, and large ones are built around a hidden answer. Reading the chart and
-the JSON, writing the reply, the order of the flags and the handling of datagrams are also only
-tested. test/largest.stet runs the largest sizes and a flood through the built server.
+- If the reply is `no_match`, and its reason isn't `gave_up`, then no set keeps the five rules above.
+- A request that can be read is called `invalid` exactly when it repeats a color's name, pairs a
+  color with itself or with an unknown one, names a thread that isn't in the chart, or pins one that's
+  neither in stock nor loaded. One that can't be read is never searched.
+- Each reported difference is the one between that color and its thread.
+- `threads` has just the spools that are used, once each, with the chart's names. One is marked
+  `loaded` exactly when the request lists it.
+- `poor` has just the colors whose difference is over the request's tolerance, once each, poorest
+  first.
+- Those replies repeat the id of a request that can be read.
+- The only thing that's ever sent is the JSON of such a reply, or of `busy` or `failed`, and it goes
+  to the request's sender.
+- A thread's code is unique in the chart, and looking it up finds that thread.
+
+**Where the proofs stop.** They begin with the chart and the request as they were read, and end with
+the reply that's handed to the JSON writer. A difference or a contrast in them is whatever the color
+formulas in src/color.stet return. They don't say that a set is ever found: a server that met every
+valid request with `gave_up`, `busy` or `failed` would keep them all.
+
+**Only tested.**
+
+- That a set is found, and a cheap one. Designs of up to 5 colors are compared with a matcher that
+  tries every set, and those of up to 10 with one that says whether there is any. Larger ones are
+  built around a hidden answer.
+- Which reason a refusal gives, and which colors it blames.
+- The color formulas, against published values.
+- Reading the chart and the JSON, writing the JSON, the defaults, which datagrams and senders are
+  answered, `busy`, and the exit codes.
+- That a bug gets `failed`, is logged, and leaves the server answering. The test damages the chart's
+  table to cause one.
+- That the largest request and reply fit in a datagram, and that a flood is answered.
+  test/largest.stet runs those through the built server.
