@@ -303,3 +303,11 @@ test "a request may have 100 colors, and 64 bytes in a name or an id, but no mor
   found = reply("\{\"id\":\"{"7".repeat(id_size)}\",\"needles\":1,\"colors\":[{colors.join(",")}]}")
   expect if is_allowed { found is :matched(_) } else { found is :invalid(_) }
 }
+
+// By CIEDE2000 these are 36.60 apart. Their hues are exactly opposite.
+test "threads of opposite hues get no more contrast than they have" {
+  shop = chart.parse("code,name,L,a,b,spools\nM,Mauve,50,24,-20,1\nS,Sage,50,-24,20,1\n")
+  marked = `{"needles":2,"distinct":[["a","b"]],` + grays
+  expect reply_to(shop, marked + `,"contrast":36.6}`) is :matched(_)
+  expect reply_to(shop, marked + `,"contrast":36.61}`) is :no_match(_)
+}
