@@ -54,6 +54,10 @@ pub proof fn is_symmetric(one: Lab, other: Lab) {
   claim known_difference(one, other) == known_difference(other, one)
 }
 
+// The formula jumps once two hues are over 180 degrees apart. Opposite hues aren't, but rounding
+// can make them seem so by about 1e-13.
+const half_turn = 180.0 + 1e-11
+
 // The CIE's color difference, as set out by Sharma, Wu and Dalal (2005). Hues are in degrees.
 fn ciede2000(one: Lab, other: Lab) -> F64 {
   stretch = 1.5 - 0.5 * vividness((one.a.hypot(one.b) + other.a.hypot(other.b)) / 2.0)
@@ -63,7 +67,7 @@ fn ciede2000(one: Lab, other: Lab) -> F64 {
   // The hues are compared the short way around the circle. A gray has no hue, but its chroma of 0
   // then cancels every term that depends on one.
   gap = hue_2 - hue_1
-  turn = if gap > 180.0 { gap - 360.0 } else if gap < -180.0 { gap + 360.0 } else { gap }
+  turn = if gap > half_turn { gap - 360.0 } else if gap < -half_turn { gap + 360.0 } else { gap }
   mean_hue = on_circle(hue_1 + turn / 2.0)
   mean_chroma = (chroma_1 + chroma_2) / 2.0
   from_mid_gray = ((one.l + other.l) / 2.0 - 50.0).powi(2)
