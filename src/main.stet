@@ -9,13 +9,13 @@ import cores
 import io
 import json
 import net
-import semaphore
 import serving
 import tasks
 import ./chart { Chart }
 import ./messages { Reply }
 import ./protocol
 import ./senders { Senders }
+import ./turns { Searches }
 
 // Whatever is sent has to meet the claims on handle_request.
 claim never uses Udp.reply except [handle_request]
@@ -23,11 +23,6 @@ claim never uses Udp.send
 claim never uses Udp.write
 
 const max_datagram_size = 65_535
-const max_requests = 1024  // While this many are under way, others wait in the socket's buffer.
-const max_wait = 5s
-
-// Only a few searches run at once. If a flood of them all advanced together, none would finish.
-shared port Searches = semaphore.Semaphore
 
 data Options is cli.Cli {
   listen: net.Address,    // where design tools send their requests
@@ -39,6 +34,10 @@ data Datagram { sender: net.Peer, bytes: List<u8> }
 
 fn is_allowed(senders: Senders, sender: net.Peer) -> Bool {
   sender.endpoint() is some(endpoint) and senders.has(endpoint.address)
+}
+
+fn machine_of(sender: net.Peer) -> addr.Addr {
+  sender.endpoint()?.address else panic("an allowed sender has an address")
 }
 
 fn next_request(socket: net.Socket, senders: Senders) -> tasks.Next<Datagram> {
@@ -57,20 +56,18 @@ fn next_request(socket: net.Socket, senders: Senders) -> tasks.Next<Datagram> {
 
 // The search runs on another thread, so that a hard design doesn't hold up the other requests.
 // Returns none if no turn comes in time.
-fn search_in_turn(chart: Chart, request: [u8]) -> Reply? {
+fn search_in_turn(chart: Chart, machine: addr.Addr, request: [u8]) -> Reply? {
   claim if result is some(reply) { protocol.is_reply_to(chart, request, reply) }
 
-  semaphore.with_permit(Searches, max_wait, () => {
-    cores.compute(() => protocol.reply_to(chart, request))
-  }) catch tasks.CancelReason(_) {
-    none
-  }
+  turns.in_turn(machine, () => cores.compute(() => protocol.reply_to(chart, request)))
 }
 
-fn work_out(chart: Chart, request: [u8]) -> Reply {
+fn work_out(chart: Chart, machine: addr.Addr, request: [u8]) -> Reply {
   claim result is :busy(_) | :failed(_) or protocol.is_reply_to(chart, request, result)
 
-  reply = tasks.isolated(() => search_in_turn(chart, request)) catch tasks.StopReport(report) {
+  reply = tasks.isolated(
+    () => search_in_turn(chart, machine, request)
+  ) catch tasks.StopReport(report) {
     Log.line("a request was stopped: {report}")
     return :failed(protocol.problem(request, "the server failed on this request"))
   }
@@ -88,14 +85,15 @@ fn handle_request(socket: net.Socket, chart: Chart, request: Datagram) {
     }
   }
 
-  _ = Udp.reply(socket, request.sender, json.encode(work_out(chart, request.bytes)))
+  answer = work_out(chart, machine_of(request.sender), request.bytes)
+  _ = Udp.reply(socket, request.sender, json.encode(answer))
 }
 
 // Returns true if it was canceled, and false if the socket failed.
 fn serve(socket: net.Socket, senders: Senders, chart: Chart) -> Bool {
-  with Searches = semaphore.Semaphore.new(2 * cores.count()) {
+  with Searches = turns.all_free() {
     tasks.workers<Datagram>(
-      max_tasks: max_requests,
+      max_tasks: turns.max_requests,
       limits: tasks.request_limits,
       () => next_request(socket, senders),
       request => handle_request(socket, chart, request),

@@ -1,4 +1,5 @@
 // These tests run the real main on a simulated network and clock.
+import semaphore
 import sim
 import server/scenarios { checkpoint, send_sigterm, udp_connect_to, write_bytes }
 
@@ -85,6 +86,7 @@ test "a request whose turn doesn't come is told that the server is busy"
     with Searches = semaphore.Semaphore.new(0) {
   reply = work_out(
     chart.parse(chart_file),
+    addr.parse("10.0.0.1") else panic("it's an address"),
     `{"id":"7","needles":1,"colors":[{"name":"a","color":"red"}]}`,
   )
   expect json.encode(reply).starts_with(`{"status":"busy","id":"7",`)
