@@ -19,6 +19,7 @@
 7. A pair that I misspelled is never ignored. My request is refused.
 8. What a reply tells me of its set is true: each difference, which spools are loaded, and which
    matches are over my tolerance.
+9. However many designs one other machine sends, mine still gets its turn.
 
 ## Other rules
 - The same request and chart always get the same set. The search counts its steps, not the time.

@@ -66,8 +66,11 @@ misspelled `pin` isn't ignored.
 | `matched` | `matches` has each color's thread and how far off it is, in the request's order. `threads` has the spools that are needed. `poor` names the flagged colors, poorest first |
 | `no_match` | A `reason`, a `message`, and the `colors` to blame if they're known. The reasons `too_many_pins`, `pins_clash`, `too_few_needles` and `impossible` mean that there is no acceptable set. `gave_up` means that the search found none, though there may be one |
 | `invalid` | A `message` that says what's wrong with the request |
-| `busy` | A `message`. The request waited 5 seconds for its turn, so ask again later |
+| `busy` | A `message`. The request waited 5 seconds for its turn, or its machine already has 1,024 under way, so ask again later |
 | `failed` | A `message`. The server met a bug, which it logged |
+
+Requests wait behind others from the same IP address, so one machine's batch doesn't hold up the
+rest of the shop. Up to 4,096 are held at once, which takes under 300 MB if all are the largest.
 
 ## How a set is chosen
 
@@ -120,10 +123,12 @@ valid request with `gave_up`, `busy` or `failed` would keep them all.
   tries every set, and those of up to 10 with one that says whether there is any. Larger ones are
   built around a hidden answer.
 - Which reason a refusal gives, and which colors it blames.
-- The color formulas, against published values.
+- The color formulas, against published values and a second version of CIEDE2000.
 - Reading the chart and the JSON, writing the JSON, the defaults, which datagrams and senders are
   answered, `busy`, and the exit codes.
 - That a bug gets `failed`, is logged, and leaves the server answering. The test damages the chart's
   table to cause one.
+- That a machine gets its turn while up to three others flood the server. test/crowding.stet runs
+  one such flood through the built server.
 - That the largest request and reply fit in a datagram, and that a flood is answered.
   test/largest.stet runs those through the built server.

@@ -50,7 +50,9 @@ test "whatever other machines send, a machine that asks for one design soon has 
   outcomes = outcomes_of(arrivals)
   quiet = outcomes.last() else panic("it arrived last")
   expect quiet.was_searched and quiet.waited <= if crowders == 1 { 0s } else { longest_search }
-  expect outcomes.all(outcome => outcome.waited <= 5s)
+
+  // The simulated clock moves on by a millisecond while thousands of tasks start or wake.
+  expect outcomes.all(outcome => outcome.waited <= 5s + 5ms)
 }
 
 test "a machine's batch of a thousand quick designs is all searched, on every core" {
