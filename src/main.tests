@@ -146,3 +146,22 @@ test "a bad option exits with 2, and a port that can't be opened with 1" {
     expect scenarios.run_command(settings.join(" ")).exit_code == 1
   })
 }
+
+const sample_chart: Str = embed "../sample/chart.csv"
+const sample_badge: [u8] = embed "../sample/badge.json"
+
+test "the sample badge gets the reply that the README shows" {
+  scenarios.run(main, settings: settings, files: [("chart.csv", sample_chart)], () => {
+    expect ask("tool", sample_badge)
+      == `{"status":"matched","id":"badge","matches":[`
+        + `{"color":"field","thread":"136","difference":0.62},`
+        + `{"color":"letter","thread":"135","difference":8.30},`
+        + `{"color":"border","thread":"119","difference":2.91},`
+        + `{"color":"star","thread":"119","difference":4.54},`
+        + `{"color":"moon","thread":"101","difference":4.80}],`
+        + `"threads":[{"code":"136","name":"Navy","loaded":true},`
+        + `{"code":"135","name":"Royal","loaded":false},`
+        + `{"code":"119","name":"Gold","loaded":false},`
+        + `{"code":"101","name":"White","loaded":true}],"poor":["letter"]}`
+  })
+}
