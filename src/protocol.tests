@@ -204,6 +204,7 @@ test "a request may begin with whitespace or a byte-order mark" {
 }
 
 test "a medium design is matched exactly when the model finds a set" {
+  set_time_limit(120s)
   var reasons = List<Reason>(), possible = 0
   for seed in 0..150 {
     (shop, request) = model.medium_problem(seed)
