@@ -8,6 +8,14 @@
   threads' measured colors, which counts hue as well as lightness.
 - **Can a match be too poor to accept?** Here it can't. A set is acceptable if it keeps the rules
   below, so too few needles can put unlike colors on one thread. Those matches are flagged.
+- **Is it enough to say that no set was found?** The spec asks no more, so the search stops after
+  about 1.5 s with `gave_up`. With 400 threads, about 1 in 100 random designs of up to 14 colors got
+  that. Nearly all had no set, like five colors that touch in a ring on two needles. But six colors
+  on three needles at a contrast of 74 had one, and it was missed. A longer search, or a second one
+  that shares out the needles first, would settle more of them.
+- **How strongly should a loaded spool be favored?** Here it's worth 2 units of difference in all,
+  however many colors use it. So two colors give up a loaded spool for one that's 1.5 nearer to each.
+  It could be worth 2 for each color instead.
 
 ## Rules that must always hold
 1. Touching colors that I marked as distinct get threads with at least the contrast that I asked for.
@@ -32,5 +40,6 @@
 - A CSS color outside sRGB is brought into sRGB before it's matched.
 - A datagram gets no reply if it doesn't begin as a JSON object, or if it begins `{"status":`, as
   replies do.
-- SIGTERM or Ctrl-C stops the server at once with exit code 0, and requests under way may get no
-  reply. A bad option or chart exits with 2, and a port that can't be opened with 1.
+- SIGTERM or Ctrl-C stops the server at once, and requests under way may get no reply. The exit code
+  is 0 once the chart has been read, which takes about 3 s for the largest. A bad option or chart
+  exits with 2, and a port that can't be opened with 1.

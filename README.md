@@ -76,11 +76,14 @@ rest of the shop. Up to 4,096 are held at once, which takes under 300 MB if all 
 
 Among acceptable sets, the server looks for the cheapest. A set costs the sum of its colors'
 differences, plus 1 for each loaded thread that it uses and 3 for each other. So a loaded spool beats
-one that's less than 2 nearer, and a color shares a thread unless a new one is over 3 nearer.
+one that's less than 2 nearer, and a color shares a thread unless one that has to be loaded is over 3
+nearer. Where several colors would move together, their differences count together.
 
-A small design is searched in full (src/exact_search.stet). A larger one is handed to a local search
-(src/local_search.stet), which may miss the cheapest set, and on a large, tightly packed design may
-find none. With 400 threads, 15 colors took 0.1 s. The largest requests took about 1.5 s.
+The server first tries to search in full (src/exact_search.stet). With hundreds of threads, even a
+design of five colors can be too much for that. It's then handed to a local search
+(src/local_search.stet), which may miss the cheapest set. That may also find none where very few
+sets are acceptable, as when the contrast is near the most that the chart allows. With 400 threads,
+15 colors took 0.1 s. The largest requests took about 1.5 s, and so does one that gets `gave_up`.
 
 ## What's proved, and what's tested
 

@@ -7,8 +7,8 @@ import ./report
 import ./rules
 import ./search
 
-// Replies, and datagrams in other protocols, get no answer. Two servers that answered each other's
-// complaints would never stop.
+// Replies, and datagrams that aren't JSON objects, get no answer. Two servers that answered each
+// other's complaints would never stop.
 pub fn is_request(datagram: [u8]) -> Bool {
   text = datagram.strip_prefix("\u{feff}") else datagram  // Some Windows tools send this mark.
   text.trim_start().starts_with("\{") and not datagram.starts_with(`{"status":`)

@@ -5,7 +5,7 @@ import ./exact_search
 import ./local_search
 import ./obstacles { Obstacle }
 
-// Together these take about a second at most.
+// Together these take about a second and a half at most.
 const exact_steps = 5_000_000
 const local_steps = 300_000_000
 
