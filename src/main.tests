@@ -111,6 +111,7 @@ fn grays_request(id: Str, pairs: Str) -> Text {
 }
 
 test "a request that meets a bug is told so, and the server goes on answering others" {
+  run_as_written()  // A damaged request would only meet the planted bug more often.
   grays = chart.parse(grays_file)
   damaged = each(chart.with_inflated_contrasts(grays), chart.without_contrasts(grays))
 
