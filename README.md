@@ -70,7 +70,7 @@ misspelled `pin` isn't ignored.
 | `failed` | A `message`. The server met a bug, which it logged |
 
 Requests wait behind others from the same IP address, so one machine's batch doesn't hold up the
-rest of the shop. Up to 4,096 are held at once, which takes under 300 MB if all are the largest.
+rest of the shop. Up to 4,096 are held at once, which takes about 300 MB if all are the largest.
 
 ## How a set is chosen
 
