@@ -1,41 +1,42 @@
 # Notes
 
 ## Open questions
-- **May touching colors share a thread if they aren't marked as distinct?** The spec combines colors
-  "where they don't meet", so here they may not: they get different threads, however alike. A design
-  tool that wants to allow it leaves the pair out.
-- **How is contrast measured?** The spec doesn't say. It's the CIEDE2000 difference between the two
-  threads' measured colors, which counts hue as well as lightness.
-- **Can a match be too poor to accept?** Here it can't. A set is acceptable if it keeps the rules
-  below, so too few needles can put unlike colors on one thread. Those matches are flagged.
-- **Is it enough to say that no set was found?** The spec asks no more, so the search stops after
-  about 1.5 s with `gave_up`. With 400 threads, about 1 in 100 random designs of up to 14 colors got
-  that. Nearly all had no set, like five colors that touch in a ring on two needles. But six colors
-  on three needles at a contrast of 74 had one, and it was missed. A longer search, or a second one
-  that shares out the needles first, would settle more of them.
-- **How strongly should a loaded spool be favored?** Here it's worth 2 units of difference in all,
-  however many colors use it. So two colors give up a loaded spool for one that's 1.5 nearer to each.
-  It could be worth 2 for each color instead.
+None.
 
 ## Rules that must always hold
 1. Touching colors that I marked as distinct get threads with at least the contrast that I asked for.
 2. Colors that touch are never sewn with the same thread.
 3. I'm never given more threads than my machine has needles.
-4. A color that I pinned keeps its thread.
+4. A color that I pinned keeps its thread, except on a fabric where I pinned it to another.
 5. Each of my colors gets one thread, which the shop has in stock or is already on my machine.
 6. If no acceptable set is found, I'm told so. I'm never told that there is none when there is one.
 7. A pair that I misspelled is never ignored. My request is refused.
 8. What a reply tells me of its set is true: each difference, which spools are loaded, and which
    matches are over my tolerance.
 9. However many designs one other machine sends, mine still gets its turn.
+10. A color that lies on the cloth always gets a thread with the contrast that I asked for against
+    that fabric.
+11. My whole order never needs more threads than I have needles, and every colorway keeps my pins
+    and pairs.
+12. What I'm told of an order is true: each difference and contrast, and that it has no answer.
+13. No fabric gets a colorway that's further off in total than another in the reply that would be
+    acceptable on it.
 
 ## Other rules
 - The same request and chart always get the same set. The search counts its steps, not the time.
-- Differences are rounded down to hundredths, so rounding never grants contrast.
+- Differences and contrasts are rounded down to hundredths, so rounding never grants contrast.
+- A poor match is flagged, and never refused. So too few needles can put unlike colors on one thread.
 - A pair's order doesn't matter. A pair that's in both lists is distinct, and a distinct pair gets
   different threads even at a contrast of 0.
 - A request is invalid if it repeats a color's name, pairs a color with itself or with an unknown
   one, pins or loads a thread that isn't in the chart, or pins one that's neither in stock nor loaded.
+- An order is also invalid if it repeats a fabric's name, names an unknown color in `on_fabric` or
+  `pins`, or pins a color twice on one fabric, even to the same thread. A pin that every fabric
+  replaces still has to be in the chart, and in stock or loaded. `on_fabric` needs `fabrics`, even if
+  it's empty.
+- If no thread is available at all, a color on the cloth is `lost_on_fabric`, even at a contrast of 0.
+- A refusal names the colors that it blames once each, in the request's order.
+- Two fabrics whose colorways are equally far off, and would each do for the other, get the same one.
 - A loaded spool that the set doesn't use takes up no needle, since it can be swapped out.
 - A CSS color outside sRGB is brought into sRGB before it's matched.
 - A datagram gets no reply if it doesn't begin as a JSON object, or if it begins `{"status":`, as
