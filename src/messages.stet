@@ -32,10 +32,16 @@ pub type Reply =
 
 pub Reply is Json { tag = :member("status") }
 
-pub data Matched {
-  id: Name?,
-  matches: List<Match>,  // in the order of the request's colors
+pub data Matched { id: Name?, matches: List<Match>, threads: List<Spool>, poor: List<Name> }
+
+// The threads that were chosen, before they're laid out as a reply.
+pub data ThreadSet {
+  colorways: List<Colorway>,
   threads: List<Spool>,  // each thread that's used, once
+}
+
+pub data Colorway {
+  matches: List<Match>,  // in the order of the request's colors
   poor: List<Name>,      // the colors whose match is over the tolerance, poorest first
 }
 

@@ -2,7 +2,7 @@
 import json
 import ./chart { Chart, Name }
 import ./design { Design }
-import ./messages { NoMatch, Problem, Reply, Request }
+import ./messages { Colorway, Matched, NoMatch, Problem, Reply, Request, ThreadSet }
 import ./report
 import ./rules
 import ./search
@@ -14,12 +14,19 @@ pub fn is_request(datagram: [u8]) -> Bool {
   text.trim_start().starts_with("\{") and not datagram.starts_with(`{"status":`)
 }
 
+// The set that a reply gives.
+spec fn set_in(reply: Matched) -> ThreadSet {
+  colorway = Colorway { matches: reply.matches, poor: reply.poor }
+  ThreadSet { colorways: [colorway], threads: reply.threads }
+}
+
 // All that's proved of the reply to a request.
 pub spec fn is_right(chart: Chart, request: Request, reply: Reply) -> Bool {
   match reply {
-    :matched(set) => rules.is_valid(chart, request)
-      and rules.keeps_rules(chart, request, set)
-      and report.is_true(chart, request, set)
+    :matched(found) => rules.is_valid(chart, request)
+      and rules.keeps_rules(chart, request, set_in(found))
+      and report.is_true(chart, request, set_in(found))
+      and found.id == request.id
     :no_match(refusal) => rules.is_valid(chart, request)
       and (refusal.reason == :gave_up or rules.has_no_set(chart, request))
       and refusal.message == refusal.reason.message
@@ -75,7 +82,12 @@ fn answer(chart: Chart, request: Request) -> Reply {
     })
   }
 
-  set = report.describe(chart, request, design, chosen)
+  set = report.describe(chart, request, design, [chosen])
   if not rules.is_acceptable(chart, request, set) { panic("the search broke a rule") }
-  :matched(set)
+  :matched(lay_out(request, set))
+}
+
+fn lay_out(request: Request, take set: ThreadSet) -> Matched {
+  only = set.colorways[0]
+  Matched { id: request.id, matches: only.matches, threads: set.threads, poor: only.poor }
 }

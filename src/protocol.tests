@@ -1,7 +1,7 @@
 import random
 import ./color
 import ./exact_search
-import ./messages { Matched, Pair, Reason }
+import ./messages { Pair, Reason }
 import ./model
 
 const shop_file = """

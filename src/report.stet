@@ -3,7 +3,7 @@
 import ./chart { Chart, Name }
 import ./color { DeltaE }
 import ./design { Design }
-import ./messages { Match, Matched, Request, Spool }
+import ./messages { Colorway, Match, Request, Spool, ThreadSet }
 
 // Each match reports the difference between its own color and its own thread.
 spec fn has_true_differences(chart: Chart, request: Request, matches: [Match]) -> Bool {
@@ -16,10 +16,12 @@ spec fn has_true_differences(chart: Chart, request: Request, matches: [Match]) -
 }
 
 // Each spool is used, is listed once, has its name from the chart, and is marked if it's loaded.
-spec fn has_true_spools(chart: Chart, request: Request, set: Matched) -> Bool {
+spec fn has_true_spools(chart: Chart, request: Request, set: ThreadSet) -> Bool {
   set.threads.all_distinct(spool => spool.code) and every spool in set.threads {
     spool.loaded == request.loaded.has(spool.code)
-      and (any found in set.matches { found.thread == spool.code })
+      and (any colorway in set.colorways {
+        any found in colorway.matches { found.thread == spool.code }
+      })
       and any thread in chart.threads { thread.code == spool.code and thread.name == spool.name }
   }
 }
@@ -40,25 +42,25 @@ spec fn has_true_flags(matches: [Match], tolerance: DeltaE, poor: [Name]) -> Boo
     }
 }
 
-pub spec fn is_true(chart: Chart, request: Request, set: Matched) -> Bool {
-  set.id == request.id
-    and has_true_differences(chart, request, set.matches)
-    and has_true_spools(chart, request, set)
-    and has_true_flags(set.matches, request.tolerance, set.poor)
+pub spec fn is_true(chart: Chart, request: Request, set: ThreadSet) -> Bool {
+  has_true_spools(chart, request, set) and every colorway in set.colorways {
+    has_true_differences(chart, request, colorway.matches)
+      and has_true_flags(colorway.matches, request.tolerance, colorway.poor)
+  }
 }
 
-// `chosen` has a thread for each color.
-pub fn describe(chart: Chart, request: Request, design: Design, chosen: [Size]) -> Matched {
+// `chosen` has a list for each colorway, with a thread for each color.
+pub fn describe(chart: Chart, request: Request, design: Design, chosen: [List<Size>]) -> ThreadSet {
   proved require design.measures(chart, request), request.colors.all_distinct(wanted => wanted.name)
   claim is_true(chart, request, result)
 
-  matches = matches_for(chart, request, design, chosen)
-  Matched {
-    id: request.id,
-    threads: spools_for(chart, design, chosen),
-    poor: poorest(matches, request.tolerance),
-    matches,
+  var colorways = List<Colorway>()
+  for threads in chosen {
+    matches = matches_for(chart, request, design, threads)
+    colorways.push(Colorway { poor: poorest(matches, request.tolerance), matches })
   }
+
+  ThreadSet { colorways, threads: spools_for(chart, design, chosen) }
 }
 
 fn matches_for(chart: Chart, request: Request, design: Design, chosen: [Size]) -> List<Match> {
@@ -80,23 +82,27 @@ fn matches_for(chart: Chart, request: Request, design: Design, chosen: [Size]) -
   matches
 }
 
-fn spools_for(chart: Chart, design: Design, chosen: [Size]) -> List<Spool> {
+fn spools_for(chart: Chart, design: Design, chosen: [List<Size>]) -> List<Spool> {
   claim result.all_distinct(spool => spool.code)
   claim every spool in result {
-    any position in chosen {
-      position < chart.threads.size
-        and position < design.is_loaded.size
-        and spool.code == chart.threads[position].code
-        and spool.name == chart.threads[position].name
-        and spool.loaded == design.is_loaded[position]
+    any threads in chosen {
+      any position in threads {
+        position < chart.threads.size
+          and position < design.is_loaded.size
+          and spool.code == chart.threads[position].code
+          and spool.name == chart.threads[position].name
+          and spool.loaded == design.is_loaded[position]
+      }
     }
   }
 
   var spools = List<Spool>()
-  for position in chosen {
-    thread = chart.threads[position]
-    spool = Spool { code: thread.code, name: thread.name, loaded: design.is_loaded[position] }
-    spools.push_unique(spool)
+  for threads in chosen {
+    for position in threads {
+      thread = chart.threads[position]
+      spool = Spool { code: thread.code, name: thread.name, loaded: design.is_loaded[position] }
+      spools.push_unique(spool)
+    }
   }
 
   spools

@@ -3,7 +3,7 @@
 // don't rely on the search or on any of its tables.
 import ./chart { Chart, Thread }
 import ./color { Difference }
-import ./messages { DesignColor, Match, Matched, Pair, Request }
+import ./messages { DesignColor, Match, Pair, Request, ThreadSet }
 
 pub spec fn is_available(request: Request, thread: Thread) -> Bool {
   thread.is_in_stock or request.loaded.has(thread.code)
@@ -33,40 +33,42 @@ pub spec fn is_valid(chart: Chart, request: Request) -> Bool {
 }
 
 // Each color has a match, whose thread is in stock or loaded.
-pub spec fn covers_colors(chart: Chart, request: Request, set: Matched) -> Bool {
-  set.matches.size == request.colors.size
-    and (every at, found in set.matches { found.color == request.colors[at].name })
-    and every found in set.matches {
+pub spec fn covers_colors(chart: Chart, request: Request, matches: [Match]) -> Bool {
+  matches.size == request.colors.size
+    and (every at, found in matches { found.color == request.colors[at].name })
+    and every found in matches {
       any thread in chart.threads {
         thread.code == found.thread and is_available(request, thread)
       }
     }
 }
 
-pub spec fn keeps_pins(request: Request, set: Matched) -> Bool {
+pub spec fn keeps_pins(request: Request, matches: [Match]) -> Bool {
   every at, wanted in request.colors {
-    if wanted.pin is some(pin) { at < set.matches.size and set.matches[at].thread == pin }
+    if wanted.pin is some(pin) { at < matches.size and matches[at].thread == pin }
   }
 }
 
-pub spec fn fits_needles(request: Request, set: Matched) -> Bool {
-  set.threads.size <= request.needles and every found in set.matches {
-    any spool in set.threads { spool.code == found.thread }
+// The colorways are all sewn without rethreading the machine.
+pub spec fn fits_needles(request: Request, set: ThreadSet) -> Bool {
+  set.threads.size <= request.needles and every colorway in set.colorways {
+    every found in colorway.matches {
+      any spool in set.threads { spool.code == found.thread }
+    }
   }
 }
 
 // Each pair names colors that have matches. The next two rules say nothing of one that doesn't.
-pub spec fn covers_pairs(request: Request, set: Matched) -> Bool {
+pub spec fn covers_pairs(request: Request, matches: [Match]) -> Bool {
   every pair in request.touching + request.distinct {
-    (any one in set.matches { one.color == pair.0 })
-      and any other in set.matches { other.color == pair.1 }
+    (any one in matches { one.color == pair.0 }) and any other in matches { other.color == pair.1 }
   }
 }
 
 // No shape disappears into one that it touches by being sewn with the same thread.
-pub spec fn keeps_edges(request: Request, set: Matched) -> Bool {
-  every one in set.matches {
-    every other in set.matches {
+pub spec fn keeps_edges(request: Request, matches: [Match]) -> Bool {
+  every one in matches {
+    every other in matches {
       if request.touching.has((one.color, other.color))
           or request.distinct.has((one.color, other.color)) {
         one.thread != other.thread
@@ -75,9 +77,9 @@ pub spec fn keeps_edges(request: Request, set: Matched) -> Bool {
   }
 }
 
-pub spec fn keeps_contrast(chart: Chart, request: Request, set: Matched) -> Bool {
-  every one in set.matches {
-    every other in set.matches {
+pub spec fn keeps_contrast(chart: Chart, request: Request, matches: [Match]) -> Bool {
+  every one in matches {
+    every other in matches {
       if request.distinct.has((one.color, other.color)) {
         every first in chart.threads {
           every second in chart.threads {
@@ -92,36 +94,56 @@ pub spec fn keeps_contrast(chart: Chart, request: Request, set: Matched) -> Bool
   }
 }
 
-pub spec fn keeps_rules(chart: Chart, request: Request, set: Matched) -> Bool {
-  covers_colors(chart, request, set)
-    and keeps_pins(request, set)
+// The rules that a colorway must keep by itself.
+pub spec fn is_colorway(chart: Chart, request: Request, matches: [Match]) -> Bool {
+  covers_colors(chart, request, matches)
+    and keeps_pins(request, matches)
+    and covers_pairs(request, matches)
+    and keeps_edges(request, matches)
+    and keeps_contrast(chart, request, matches)
+}
+
+pub spec fn keeps_rules(chart: Chart, request: Request, set: ThreadSet) -> Bool {
+  set.colorways.size == 1
     and fits_needles(request, set)
-    and covers_pairs(request, set)
-    and keeps_edges(request, set)
-    and keeps_contrast(chart, request, set)
+    and every colorway in set.colorways { is_colorway(chart, request, colorway.matches) }
 }
 
 // No reply at all could keep the rules.
 pub spec fn has_no_set(chart: Chart, request: Request) -> Bool {
   opaque
-  every set: Matched { not keeps_rules(chart, request, set) }
+  every set: ThreadSet { not keeps_rules(chart, request, set) }
 }
 
-pub fn is_acceptable(chart: Chart, request: Request, set: Matched) -> Bool {
+pub fn is_acceptable(chart: Chart, request: Request, set: ThreadSet) -> Bool {
   claim result == keeps_rules(chart, request, set)
 
-  has_allowed_threads(chart, request, set)
-    and set.threads.size <= request.needles
-    and set.matches.all(found => set.threads.any(spool => spool.code == found.thread))
-    and has_paired_colors(request, set)
-    and are_apart(chart, request, set)
+  set.colorways.size == 1
+    and has_needles(request, set)
+    and set.colorways.all(colorway => can_sew(chart, request, colorway.matches))
 }
 
-fn has_allowed_threads(chart: Chart, request: Request, set: Matched) -> Bool {
-  claim result == (covers_colors(chart, request, set) and keeps_pins(request, set))
+fn has_needles(request: Request, set: ThreadSet) -> Bool {
+  claim result == fits_needles(request, set)
 
-  set.matches.size == request.colors.size
-    and every at, found in set.matches { is_allowed(chart, request, request.colors[at], found) }
+  set.threads.size <= request.needles and set.colorways.all(colorway => {
+    colorway.matches.all(found => set.threads.any(spool => spool.code == found.thread))
+  })
+}
+
+fn can_sew(chart: Chart, request: Request, matches: [Match]) -> Bool {
+  claim result == is_colorway(chart, request, matches)
+
+  has_allowed_threads(chart, request, matches)
+    and has_paired_colors(request, matches)
+    and are_apart(chart, request, matches)
+}
+
+fn has_allowed_threads(chart: Chart, request: Request, matches: [Match]) -> Bool {
+  claim result == (covers_colors(chart, request, matches) and keeps_pins(request, matches))
+
+  matches.size == request.colors.size
+    and every at, found in matches { is_allowed(chart, request, request.colors[at], found) }
 }
 
 fn is_allowed(chart: Chart, request: Request, wanted: DesignColor, found: Match) -> Bool {
@@ -131,21 +153,21 @@ fn is_allowed(chart: Chart, request: Request, wanted: DesignColor, found: Match)
     and (thread.is_in_stock or request.loaded.has(thread.code))
 }
 
-fn has_paired_colors(request: Request, set: Matched) -> Bool {
-  claim result == covers_pairs(request, set)
+fn has_paired_colors(request: Request, matches: [Match]) -> Bool {
+  claim result == covers_pairs(request, matches)
 
-  names = Set.of(set.matches.map(found => found.color))
+  names = Set.of(matches.map(found => found.color))
   (request.touching + request.distinct).all(pair => names.has(pair.0) and names.has(pair.1))
 }
 
-fn are_apart(chart: Chart, request: Request, set: Matched) -> Bool {
-  claim if covers_colors(chart, request, set) {
-    result == (keeps_edges(request, set) and keeps_contrast(chart, request, set))
+fn are_apart(chart: Chart, request: Request, matches: [Match]) -> Bool {
+  claim if covers_colors(chart, request, matches) {
+    result == (keeps_edges(request, matches) and keeps_contrast(chart, request, matches))
   }
 
   touching = Set.of(request.touching)
   distinct = Set.of(request.distinct)
-  set.matches.all(one => set.matches.all(other => {
+  matches.all(one => matches.all(other => {
     pair = (one.color, other.color)
     if distinct.has(pair) {
       one.thread != other.thread and has_contrast(chart, one.thread, other.thread, request.contrast)

@@ -1,16 +1,16 @@
 import colors
 import ./chart { Name }
-import ./messages { Spool }
+import ./messages { Colorway, Spool }
 import ./model
 
-fn set_of(request: Request, threads: [Thread]) -> Matched {
-  var set = Matched { id: none, matches: [], threads: [], poor: [] }
+fn set_of(request: Request, threads: [Thread]) -> ThreadSet {
+  var matches = List<Match>(), spools = List<Spool>()
   for at, thread in threads {
-    set.matches.push(Match { color: request.colors[at].name, thread: thread.code, difference: 0 })
-    set.threads.push_unique(Spool { code: thread.code, name: thread.name, loaded: false })
+    matches.push(Match { color: request.colors[at].name, thread: thread.code, difference: 0 })
+    spools.push_unique(Spool { code: thread.code, name: thread.name, loaded: false })
   }
 
-  set
+  ThreadSet { colorways: [Colorway { matches, poor: [] }], threads: spools }
 }
 
 test "the check passes just the sets that the model accepts" {
@@ -29,8 +29,10 @@ test "the check refuses a set with a part that's missing or made up" {
   request = Request { needles: 1, colors: [ink] }
   set = set_of(request, shop.threads)
   expect is_acceptable(shop, request, set)
-  expect not is_acceptable(shop, request, Matched { ..set, matches: [] })
-  expect not is_acceptable(shop, request, Matched { ..set, threads: [] })
+  no_matches = Colorway { ..set.colorways[0], matches: [] }
+  expect not is_acceptable(shop, request, ThreadSet { ..set, colorways: [no_matches] })
+  expect not is_acceptable(shop, request, ThreadSet { ..set, colorways: [] })
+  expect not is_acceptable(shop, request, ThreadSet { ..set, threads: [] })
   expect not is_acceptable(
     shop,
     Request { ..request, colors: [DesignColor { ..ink, name: "sky" }] },

@@ -1,7 +1,7 @@
 // Why a request that has an acceptable set becomes a design that has a plan.
 part of design
 
-import ../messages { Matched }
+import ../messages { Match, ThreadSet }
 
 // The shade allows each thread that the request allows for this color.
 spec fn offers_all(chart: Chart, request: Request, wanted: DesignColor, shade: Shade) -> Bool {
@@ -48,9 +48,11 @@ spec fn position_of(chart: Chart, code: Str) -> Int {
   chart.threads.find_where(thread => thread.code == code) else -1
 }
 
-spec fn plan_of(chart: Chart, set: Matched) -> Plan {
+spec fn plan_of(chart: Chart, set: ThreadSet) -> Plan {
   Plan {
-    threads: set.matches.map(found => position_of(chart, found.thread)),
+    threads: set.colorways
+      .flat_map(colorway => colorway.matches)
+      .map(found => position_of(chart, found.thread)),
     spools: set.threads.map(spool => position_of(chart, spool.code)),
   }
 }
@@ -58,21 +60,21 @@ spec fn plan_of(chart: Chart, set: Matched) -> Plan {
 proof fn pair_is_apart(
   chart: Chart,
   request: Request,
-  set: Matched,
+  matches: [Match],
   one: Int,
   other: Int,
   contrast: Int,
 ) {
-  require rules.keeps_rules(chart, request, set), asks_for(request, one, other, contrast)
+  require rules.is_colorway(chart, request, matches), asks_for(request, one, other, contrast)
 
-  spec first = position_of(chart, set.matches[one].thread)
-  spec second = position_of(chart, set.matches[other].thread)
+  spec first = position_of(chart, matches[one].thread)
+  spec second = position_of(chart, matches[other].thread)
   claim chart.are_apart(first, second, contrast) and chart.are_apart(second, first, contrast)
 
   color.is_symmetric(chart.threads[first].color, chart.threads[second].color)
 }
 
-proof fn set_is_a_plan(chart: Chart, request: Request, design: Design, set: Matched) {
+proof fn set_is_a_plan(chart: Chart, request: Request, design: Design, set: ThreadSet) {
   require asks_no_more(chart, request, design), rules.keeps_rules(chart, request, set)
   claim design.accepts(chart, plan_of(chart, set))
 
@@ -84,9 +86,9 @@ proof fn set_is_a_plan(chart: Chart, request: Request, design: Design, set: Matc
     }
   } by {
     if asks_for(request, at, neighbor.color, neighbor.contrast) {
-      pair_is_apart(chart, request, set, at, neighbor.color, neighbor.contrast)
+      pair_is_apart(chart, request, set.colorways[0].matches, at, neighbor.color, neighbor.contrast)
     } else {
-      pair_is_apart(chart, request, set, neighbor.color, at, neighbor.contrast)
+      pair_is_apart(chart, request, set.colorways[0].matches, neighbor.color, at, neighbor.contrast)
     }
   }
 }
@@ -95,7 +97,7 @@ proof fn loses_no_set(chart: Chart, request: Request, design: Design) {
   require asks_no_more(chart, request, design)
   claim if design.is_impossible(chart) { rules.has_no_set(chart, request) }
 
-  prove every set: Matched {
+  prove every set: ThreadSet {
     if rules.keeps_rules(chart, request, set) { not design.is_impossible(chart) }
   } by {
     set_is_a_plan(chart, request, design, set)
