@@ -1,10 +1,10 @@
 // A request as the search sees it: names and codes are checked and turned into positions, and
 // each color is compared with each thread.
-part proofs/design
+part fabrics, proofs/design
 
 import ./chart { Chart }
 import ./color
-import ./messages { DesignColor, Pair, Request }
+import ./messages { DesignColor, Fabric, Pair, Pin, Request, max_matches }
 import ./rules
 
 // Costs and differences here are whole hundredths of a CIEDE2000 unit. A set's cost is the sum of
@@ -14,7 +14,8 @@ const loaded_fee = 100
 const unloaded_fee = 300
 
 pub data Design {
-  shades: List<Shade>,  // one for each of the request's colors
+  shades: List<Shade>,  // one for each of the request's colors, in each colorway in turn
+  colorway_size: Size,  // how many colors the request has
   needles: Int,
   is_loaded: List<Bool>,  // for each thread
 }
@@ -36,6 +37,9 @@ pub data Neighbor { color: Size, contrast: Int }
 // A thread for each color.
 pub data Choice { threads: List<Size>, cost: Int }
 
+// Returns which of the request's colors this shade is a copy of.
+pub fn Design.color_of(self, shade: Size) -> Size { shade % @colorway_size }
+
 pub fn Design.fee(self, thread: Size) -> Int {
   if @is_loaded[thread] { loaded_fee } else { unloaded_fee }
 }
@@ -43,8 +47,11 @@ pub fn Design.fee(self, thread: Size) -> Int {
 // The design's tables are true of this chart and this request.
 pub spec fn Design.measures(self, chart: Chart, request: Request) -> Bool {
   marks_loaded(chart, request, @is_loaded)
-    and @shades.size == request.colors.size
-    and every at, shade in @shades { are_misses(chart, request.colors[at], shade.misses) }
+    and @colorway_size == request.colors.size
+    and @shades.size == request.colorway_count() * @colorway_size
+    and every at, shade in @shades {
+      are_misses(chart, request.colors[at % @colorway_size], shade.misses)
+    }
 }
 
 spec fn are_misses(chart: Chart, wanted: DesignColor, misses: [Int]) -> Bool {
@@ -84,6 +91,9 @@ pub type Error =
   | touches_itself(Text)
   | unknown_thread(Text)
   | out_of_stock(Text)
+  | too_many_matches
+  | repeated_fabric(Text)
+  | pinned_twice(Text)
 
 pub fn Error.message(self) -> Text {
   match self {
@@ -92,6 +102,9 @@ pub fn Error.message(self) -> Text {
     :touches_itself(name) => "{name} is paired with itself"
     :unknown_thread(code) => "thread {code} isn't in the chart"
     :out_of_stock(code) => "thread {code} is pinned, but it's neither in stock nor loaded"
+    :too_many_matches => "colors times fabrics can't be over {max_matches}"
+    :repeated_fabric(name) => "two fabrics are named {name}"
+    :pinned_twice(name) => "{name} is pinned twice on one fabric"
   }
 }
 
@@ -107,7 +120,15 @@ pub fn Design.new(chart: Chart, request: Request) -> Design fails Error {
   var shades = shades_for(chart, request, is_loaded)
   connect(edit shades, positions, request.touching, 0)
   connect(edit shades, positions, request.distinct, request.contrast.units)
-  design = Design { shades, needles: request.needles, is_loaded }
+  check_order(chart, request, is_loaded)
+  if request.fabrics is some(fabrics) { shades = shades_on(chart, request, fabrics, shades) }
+  design = Design {
+    shades,
+    colorway_size: request.colors.size,
+    needles: request.needles,
+    is_loaded,
+  }
+
   proof loses_no_set(chart, request, design)
   design
 }

@@ -4,7 +4,9 @@ import json { Json }
 import ./chart { Code, Name }
 import ./color { Difference }
 
-pub const max_colors = 100  // With more, a reply might not fit in one datagram.
+// A reply has a match for each color on each fabric. With more, it might not fit in one datagram.
+pub const max_matches = 100
+const max_fabrics = 10
 
 pub data Request is Json {
   id: Name? = none,
@@ -15,13 +17,23 @@ pub data Request is Json {
   contrast: Difference = 15,
   loaded: List<Code> = [],
   tolerance: Difference = 5,  // A match that's further off than this is flagged.
+  fabrics: Fabrics? = none,   // A request that has these is an order.
 }
 
 pub type Needles = Int where it >= 1
 pub type Pair = (Name, Name)
-pub type DesignColors = List<DesignColor> where 1 <= it.size <= max_colors
+pub type DesignColors = List<DesignColor> where 1 <= it.size <= max_matches
 pub data DesignColor { name: Name, color: Opaque, pin: Code? = none }
 pub type Opaque = colors.Color where it.alpha() == 255, "can't be transparent"
+
+pub type Fabrics = List<Fabric> where 1 <= it.size <= max_fabrics
+pub data Fabric { name: Name, color: Opaque, pins: List<Pin> = [] }
+pub data Pin { color: Name, thread: Code }  // It replaces the color's own pin, on one fabric.
+
+// An order has a colorway for each fabric. Any other request has one, which has no fabric.
+pub fn Request.colorway_count(self) -> Size { @fabrics?.size else 1 }
+
+pub fn Request.fabric(self, colorway: Int) -> read Fabric? { (try @fabrics).get(colorway) }
 
 pub type Reply =
   | matched(Matched)
@@ -32,15 +44,23 @@ pub type Reply =
 
 pub Reply is Json { tag = :member("status") }
 
-pub data Matched { id: Name?, matches: List<Match>, threads: List<Spool>, poor: List<Name> }
+// An order's reply has `colorways`. Any other has its one colorway's `matches` and `poor`.
+pub data Matched {
+  id: Name?,
+  matches: List<Match>? = none,
+  colorways: List<Colorway>? = none,
+  threads: List<Spool>,
+  poor: List<Name>? = none,
+}
 
 // The threads that were chosen, before they're laid out as a reply.
 pub data ThreadSet {
-  colorways: List<Colorway>,
-  threads: List<Spool>,  // each thread that's used, once
+  colorways: List<Colorway>,  // in the order of the request's fabrics
+  threads: List<Spool>,       // each thread that's used, once, in order of first use
 }
 
 pub data Colorway {
+  fabric: Name?,
   matches: List<Match>,  // in the order of the request's colors
   poor: List<Name>,      // the colors whose match is over the tolerance, poorest first
 }

@@ -6,7 +6,7 @@ import ./chart { Chart }
 import ./design { Design }
 import ./messages { Reason }
 
-// `colors` are the positions of the colors that are to blame, if any are known.
+// `colors` are the positions of the shades that are to blame, if any are known.
 pub data Obstacle { reason: Reason, colors: List<Size> = [] }
 
 // Returns none if it sees no obstacle, which doesn't mean that there is a set.

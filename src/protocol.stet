@@ -14,18 +14,25 @@ pub fn is_request(datagram: [u8]) -> Bool {
   text.trim_start().starts_with("\{") and not datagram.starts_with(`{"status":`)
 }
 
-// The set that a reply gives.
-spec fn set_in(reply: Matched) -> ThreadSet {
-  colorway = Colorway { matches: reply.matches, poor: reply.poor }
-  ThreadSet { colorways: [colorway], threads: reply.threads }
+// The set that a reply gives, or none if it isn't laid out as this request's should be.
+spec fn set_in(request: Request, reply: Matched) -> ThreadSet? {
+  match (request.fabrics, reply.colorways, reply.matches, reply.poor) {
+    (some(_), some(colorways), none, none) => ThreadSet { colorways, threads: reply.threads }
+    (none, none, some(matches), some(poor)) => ThreadSet {
+      colorways: [Colorway { fabric: none, matches, poor }],
+      threads: reply.threads,
+    }
+    else => none
+  }
 }
 
 // All that's proved of the reply to a request.
 pub spec fn is_right(chart: Chart, request: Request, reply: Reply) -> Bool {
   match reply {
     :matched(found) => rules.is_valid(chart, request)
-      and rules.keeps_rules(chart, request, set_in(found))
-      and report.is_true(chart, request, set_in(found))
+      and set_in(request, found) is some(set)
+      and rules.keeps_rules(chart, request, set)
+      and report.is_true(chart, request, set)
       and found.id == request.id
     :no_match(refusal) => rules.is_valid(chart, request)
       and (refusal.reason == :gave_up or rules.has_no_set(chart, request))
@@ -73,21 +80,26 @@ fn answer(chart: Chart, request: Request) -> Reply {
   }
 
   chosen = search.choose_threads(chart, design) catch e {
-    colors = e.colors.map(at => request.colors[at].name)
+    blamed = Set.of(e.colors.map(shade => design.color_of(shade))).keys().sorted()
     return :no_match(NoMatch {
       id: request.id,
       reason: e.reason,
       message: e.reason.message,
-      colors,
+      colors: blamed.map(at => request.colors[at].name),
     })
   }
 
-  set = report.describe(chart, request, design, [chosen])
+  colorways = chosen.chunks(design.colorway_size).map(threads => copy threads)
+  set = report.describe(chart, request, design, colorways)
   if not rules.is_acceptable(chart, request, set) { panic("the search broke a rule") }
   :matched(lay_out(request, set))
 }
 
 fn lay_out(request: Request, take set: ThreadSet) -> Matched {
+  if request.fabrics is not none {
+    return Matched { id: request.id, colorways: set.colorways, threads: set.threads }
+  }
+
   only = set.colorways[0]
   Matched { id: request.id, matches: only.matches, threads: set.threads, poor: only.poor }
 }

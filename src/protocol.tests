@@ -24,7 +24,12 @@ fn matched(request: Str) -> Matched {
   set
 }
 
-fn codes(request: Str) -> List<Text> { matched(request).matches.map(found => Text(found.thread)) }
+fn matches_in(set: Matched) -> List<messages.Match> { set.matches else panic("it has no matches") }
+fn poor_in(set: Matched) -> List<Name> { set.poor else panic("it has no flags") }
+
+fn codes(request: Str) -> List<Text> {
+  matches_in(matched(request)).map(found => Text(found.thread))
+}
 
 test "a reply has the request's id, each color's thread and the spools" {
   request = `{"id":"7","needles":2,"loaded":["W"],"colors":[{"name":"ink","color":"#000"},`
@@ -115,9 +120,9 @@ test "a machine needs a needle" {
 test "matches over the tolerance are flagged, poorest first" {
   colors = `"needles":3,"colors":[{"name":"red","color":"#f00"},{"name":"gray","color":"#777"},`
     + `{"name":"ink","color":"#000","pin":"W"}]`
-  expect matched("\{{colors}}").poor == ["ink", "red"]
-  expect matched("\{\"tolerance\":99.99,{colors}}").poor == ["ink"]
-  expect matched("\{\"tolerance\":100,{colors}}").poor == []
+  expect poor_in(matched("\{{colors}}")) == ["ink", "red"]
+  expect poor_in(matched("\{\"tolerance\":99.99,{colors}}")) == ["ink"]
+  expect poor_in(matched("\{\"tolerance\":100,{colors}}")) == []
 }
 
 test "a request that makes no sense is refused, with its id and the reason" {
@@ -183,15 +188,15 @@ test "the reply to a small design is the model's, in every part" (seed: Int) {
     :invalid(_) | :busy(_) | :failed(_) => panic("the request is valid")
   }
 
-  threads = set.matches.map(found => {
+  threads = matches_in(set).map(found => {
     shop.threads.first_where(thread => thread.code == found.thread) else panic("no such thread")
   })
 
   expect least is not none and model.cost_of(request, threads) == least
   for at, wanted in request.colors {
     difference = color.difference(color.from_screen(wanted.color), threads[at].color)
-    expect set.matches[at].difference == difference
-      and set.poor.has(wanted.name) == (difference > 5)
+    expect matches_in(set)[at].difference == difference
+      and poor_in(set).has(wanted.name) == (difference > 5)
   }
 
   expect set.threads.size == Set.of(threads.map(thread => thread.code)).size

@@ -55,9 +55,10 @@ pub fn describe(chart: Chart, request: Request, design: Design, chosen: [List<Si
   claim is_true(chart, request, result)
 
   var colorways = List<Colorway>()
-  for threads in chosen {
+  for at, threads in chosen {
     matches = matches_for(chart, request, design, threads)
-    colorways.push(Colorway { poor: poorest(matches, request.tolerance), matches })
+    poor = poorest(matches, request.tolerance)
+    colorways.push(Colorway { fabric: request.fabric(at)?.name, matches, poor })
   }
 
   ThreadSet { colorways, threads: spools_for(chart, design, chosen) }

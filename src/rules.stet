@@ -1,9 +1,9 @@
 // What makes a request valid, the rules that every set must keep, and the check that a set passes
 // before it's sent. They compare the reply with the request and the chart's measurements, so they
 // don't rely on the search or on any of its tables.
-import ./chart { Chart, Thread }
+import ./chart { Chart, Name, Thread }
 import ./color { Difference }
-import ./messages { DesignColor, Match, Pair, Request, ThreadSet }
+import ./messages { DesignColor, Fabric, Match, Pair, Pin, Request, ThreadSet }
 
 pub spec fn is_available(request: Request, thread: Thread) -> Bool {
   thread.is_in_stock or request.loaded.has(thread.code)
@@ -21,12 +21,29 @@ pub spec fn has_valid_pin(chart: Chart, request: Request, wanted: DesignColor) -
   }
 }
 
+pub spec fn are_valid_pins(chart: Chart, request: Request, pins: [Pin]) -> Bool {
+  pins.all_distinct(pin => pin.color) and every pin in pins {
+    (any wanted in request.colors { wanted.name == pin.color }) and any thread in chart.threads {
+      thread.code == pin.thread and is_available(request, thread)
+    }
+  }
+}
+
+pub spec fn is_valid_order(chart: Chart, request: Request) -> Bool {
+  if request.fabrics is some(fabrics) {
+    request.colors.size * fabrics.size <= 100
+      and fabrics.all_distinct(fabric => fabric.name)
+      and every fabric in fabrics { are_valid_pins(chart, request, fabric.pins) }
+  }
+}
+
 // Every name and code in the request means something.
 pub spec fn is_valid(chart: Chart, request: Request) -> Bool {
   request.colors.all_distinct(wanted => wanted.name)
     and (every pair in request.touching { is_valid_pair(request.colors, pair) })
     and (every pair in request.distinct { is_valid_pair(request.colors, pair) })
     and (every wanted in request.colors { has_valid_pin(chart, request, wanted) })
+    and is_valid_order(chart, request)
     and every code in request.loaded {
       any thread in chart.threads { thread.code == code }
     }
@@ -43,9 +60,20 @@ pub spec fn covers_colors(chart: Chart, request: Request, matches: [Match]) -> B
     }
 }
 
-pub spec fn keeps_pins(request: Request, matches: [Match]) -> Bool {
+// The fabric's pin for this color allows the thread. If it has none, the color's own pin does.
+pub spec fn obeys_pin(fabric: Fabric?, wanted: DesignColor, thread: Str) -> Bool {
+  if fabric is some(cloth) and any pin in cloth.pins { pin.color == wanted.name } {
+    every pin in cloth.pins {
+      if pin.color == wanted.name { pin.thread == thread }
+    }
+  } else {
+    wanted.pin is none or wanted.pin == thread
+  }
+}
+
+pub spec fn keeps_pins(request: Request, fabric: Fabric?, matches: [Match]) -> Bool {
   every at, wanted in request.colors {
-    if wanted.pin is some(pin) { at < matches.size and matches[at].thread == pin }
+    at < matches.size and obeys_pin(fabric, wanted, matches[at].thread)
   }
 }
 
@@ -94,19 +122,27 @@ pub spec fn keeps_contrast(chart: Chart, request: Request, matches: [Match]) -> 
   }
 }
 
-// The rules that a colorway must keep by itself.
+// The rules that a colorway must keep, whatever its fabric.
 pub spec fn is_colorway(chart: Chart, request: Request, matches: [Match]) -> Bool {
   covers_colors(chart, request, matches)
-    and keeps_pins(request, matches)
     and covers_pairs(request, matches)
     and keeps_edges(request, matches)
     and keeps_contrast(chart, request, matches)
 }
 
+// The rules that depend on the fabric.
+pub spec fn suits(request: Request, fabric: Fabric?, matches: [Match]) -> Bool {
+  keeps_pins(request, fabric, matches)
+}
+
 pub spec fn keeps_rules(chart: Chart, request: Request, set: ThreadSet) -> Bool {
-  set.colorways.size == 1
+  set.colorways.size == request.colorway_count()
     and fits_needles(request, set)
-    and every colorway in set.colorways { is_colorway(chart, request, colorway.matches) }
+    and every at, colorway in set.colorways {
+      colorway.fabric == request.fabric(at)?.name
+        and is_colorway(chart, request, colorway.matches)
+        and suits(request, request.fabric(at), colorway.matches)
+    }
 }
 
 // No reply at all could keep the rules.
@@ -118,9 +154,13 @@ pub spec fn has_no_set(chart: Chart, request: Request) -> Bool {
 pub fn is_acceptable(chart: Chart, request: Request, set: ThreadSet) -> Bool {
   claim result == keeps_rules(chart, request, set)
 
-  set.colorways.size == 1
+  set.colorways.size == request.colorway_count()
     and has_needles(request, set)
-    and set.colorways.all(colorway => can_sew(chart, request, colorway.matches))
+    and every at, colorway in set.colorways {
+      colorway.fabric == request.fabric(at)?.name
+        and can_sew(chart, request, colorway.matches)
+        and can_sew_on(request, request.fabric(at), colorway.matches)
+    }
 }
 
 fn has_needles(request: Request, set: ThreadSet) -> Bool {
@@ -140,7 +180,7 @@ fn can_sew(chart: Chart, request: Request, matches: [Match]) -> Bool {
 }
 
 fn has_allowed_threads(chart: Chart, request: Request, matches: [Match]) -> Bool {
-  claim result == (covers_colors(chart, request, matches) and keeps_pins(request, matches))
+  claim result == covers_colors(chart, request, matches)
 
   matches.size == request.colors.size
     and every at, found in matches { is_allowed(chart, request, request.colors[at], found) }
@@ -148,9 +188,7 @@ fn has_allowed_threads(chart: Chart, request: Request, matches: [Match]) -> Bool
 
 fn is_allowed(chart: Chart, request: Request, wanted: DesignColor, found: Match) -> Bool {
   thread = chart.threads[chart.find(found.thread) else return false]
-  found.color == wanted.name
-    and (wanted.pin is none or wanted.pin == found.thread)
-    and (thread.is_in_stock or request.loaded.has(thread.code))
+  found.color == wanted.name and (thread.is_in_stock or request.loaded.has(thread.code))
 }
 
 fn has_paired_colors(request: Request, matches: [Match]) -> Bool {
@@ -181,4 +219,22 @@ fn has_contrast(chart: Chart, one: Str, other: Str, contrast: Difference) -> Boo
   first = chart.threads[chart.find(one) else return false]
   second = chart.threads[chart.find(other) else return false]
   color.difference(first.color, second.color) >= contrast
+}
+
+fn can_sew_on(request: Request, fabric: Fabric?, matches: [Match]) -> Bool {
+  claim result == suits(request, fabric, matches)
+
+  every at, wanted in request.colors {
+    at < matches.size and has_pin(fabric, wanted, matches[at].thread)
+  }
+}
+
+fn has_pin(fabric: Fabric?, wanted: DesignColor, thread: Str) -> Bool {
+  claim result == obeys_pin(fabric, wanted, thread)
+
+  if fabric is some(cloth) and cloth.pins.any(pin => pin.color == wanted.name) {
+    return cloth.pins.all(pin => pin.color != wanted.name or pin.thread == thread)
+  }
+
+  wanted.pin is none or wanted.pin == thread
 }

@@ -10,7 +10,7 @@ fn set_of(request: Request, threads: [Thread]) -> ThreadSet {
     spools.push_unique(Spool { code: thread.code, name: thread.name, loaded: false })
   }
 
-  ThreadSet { colorways: [Colorway { matches, poor: [] }], threads: spools }
+  ThreadSet { colorways: [Colorway { fabric: none, matches, poor: [] }], threads: spools }
 }
 
 test "the check passes just the sets that the model accepts" {
