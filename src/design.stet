@@ -25,10 +25,13 @@ pub data Shade {
   candidates: List<Size>,  // the threads that it may have, nearest first
   is_pinned: Bool,
   neighbors: List<Neighbor> = [],  // the colors that it touches, once each
+  is_lost: List<Bool>? = none,     // if it lies on a cloth, whether each thread is too like that
 }
 
+pub fn Shade.is_lost_with(self, thread: Size) -> Bool { @is_lost is some(marks) and marks[thread] }
+
 pub fn Shade.pin(self) -> Size? {
-  if @is_pinned { @candidates[0] } else { none }
+  if @is_pinned { @candidates.first() } else { none }
 }
 
 // The contrast is 0 if the two colors only need different threads.
@@ -39,6 +42,8 @@ pub data Choice { threads: List<Size>, cost: Int }
 
 // Returns which of the request's colors this shade is a copy of.
 pub fn Design.color_of(self, shade: Size) -> Size { shade % @colorway_size }
+
+pub fn Design.colorway_of(self, shade: Size) -> Size { shade / @colorway_size }
 
 pub fn Design.fee(self, thread: Size) -> Int {
   if @is_loaded[thread] { loaded_fee } else { unloaded_fee }
@@ -66,6 +71,7 @@ pub spec data Plan { threads: List<Int>, spools: List<Int> }
 pub spec fn Shade.allows(self, thread: Int) -> Bool {
   (any candidate in @candidates { candidate == thread })
     and (not @is_pinned or @candidates.size == 1)
+    and if @is_lost is some(marks) { marks.get(thread) == false }
 }
 
 // The rules as the search sees them.
@@ -91,6 +97,7 @@ pub type Error =
   | touches_itself(Text)
   | unknown_thread(Text)
   | out_of_stock(Text)
+  | no_fabrics
   | too_many_matches
   | repeated_fabric(Text)
   | pinned_twice(Text)
@@ -102,6 +109,7 @@ pub fn Error.message(self) -> Text {
     :touches_itself(name) => "{name} is paired with itself"
     :unknown_thread(code) => "thread {code} isn't in the chart"
     :out_of_stock(code) => "thread {code} is pinned, but it's neither in stock nor loaded"
+    :no_fabrics => "there's an on_fabric, but no fabrics"
     :too_many_matches => "colors times fabrics can't be over {max_matches}"
     :repeated_fabric(name) => "two fabrics are named {name}"
     :pinned_twice(name) => "{name} is pinned twice on one fabric"

@@ -162,6 +162,7 @@ fn Search.least_miss(edit self, color: Size) -> Int? {
 
     thread = @palette[at]
     miss = shade.misses[thread]
+    if shade.is_lost_with(thread) { continue }
     if @fits(color, thread) { least = min(miss, least else miss) }
   }
 

@@ -6,7 +6,11 @@ fn check_order(chart: Chart, request: Request, is_loaded: [Bool]) fails Error {
   proved require marks_loaded(chart, request, is_loaded)
   claim succeeds == rules.is_valid_order(chart, request)
 
-  fabrics = request.fabrics else return
+  fabrics = request.fabrics else {
+    if request.on_fabric is not none { fail :no_fabrics }
+    return
+  }
+
   if request.colors.size * fabrics.size > max_matches { fail :too_many_matches }
   for at, fabric in fabrics {
     if fabrics[..at].any(earlier => earlier.name == fabric.name) {
@@ -14,6 +18,10 @@ fn check_order(chart: Chart, request: Request, is_loaded: [Bool]) fails Error {
     }
 
     check_pins(chart, request, is_loaded, fabric.pins)
+  }
+
+  if request.on_fabric is some(names) {
+    for name in names { check_color(request, name) }
   }
 }
 
@@ -37,17 +45,35 @@ fn check_color(request: Request, name: Str) fails Error {
 
 // Returns a copy of the design's own shades for each fabric in turn.
 fn shades_on(chart: Chart, request: Request, fabrics: [Fabric], own: [Shade]) -> List<Shade> {
+  lost = fabrics.map(fabric => mark_lost(chart, request, fabric))
   List.filled_by(fabrics.size * own.size, at => {
-    color = at % own.size
-    var shade = own[color]
-    for edit neighbor in shade.neighbors { neighbor.color += at - color }
+    colorway = at / own.size
+    position = at % own.size
+    name = request.colors[position].name
+    var shade = own[position]
+    for edit neighbor in shade.neighbors { neighbor.color += colorway * own.size }
 
-    fabric = fabrics[at / own.size]
-    if fabric.pins.first_where(pin => pin.color == request.colors[color].name) is some(pin) {
-      shade.candidates = [chart.find(pin.thread) else panic("the pins have been checked")]
-      shade.is_pinned = true
-    }
-
+    shade.take_pin(chart, fabrics[colorway], name)
+    if request.is_on_fabric(name) { shade.lay_on_cloth(lost[colorway]) }
     shade
   })
+}
+
+// Returns, for each thread, whether it lacks the fabric's contrast.
+fn mark_lost(chart: Chart, request: Request, fabric: Fabric) -> List<Bool> {
+  cloth = color.from_screen(fabric.color)
+  least = fabric.contrast else request.contrast
+  chart.threads.map(thread => color.difference(cloth, thread.color) < least)
+}
+
+fn Shade.take_pin(edit self, chart: Chart, fabric: Fabric, name: Str) {
+  pin = fabric.pins.first_where(pin => pin.color == name) else return
+  @candidates = [chart.find(pin.thread) else panic("the pins have been checked")]
+  @is_pinned = true
+}
+
+// This can leave it with no candidates, even if it's pinned.
+fn Shade.lay_on_cloth(edit self, is_lost: [Bool]) {
+  @candidates.retain(thread => not is_lost[thread])
+  @is_lost = is_lost
 }

@@ -1,6 +1,7 @@
 // A local search, for designs that are too large to search in full. Each round forces one color
 // onto another thread, repairs the clashes that this causes, and polishes the result. Pins and the
-// needle count hold throughout. Only neighbors may clash, and only in the middle of a round.
+// needle count hold throughout. A color may clash with a neighbor or with its cloth, but only in
+// the middle of a round.
 import random
 import ./chart { Chart }
 import ./design { Choice, Design }
@@ -49,12 +50,12 @@ type Search {
   uses: List<Int>,           // for each thread, how many colors have it
   palette: List<Size> = [],  // the threads in use
   held: Size? = none,        // the color that was kicked, which would otherwise move straight back
-  penalties: List<Int>,      // what a clash costs, with a row for each color
+  penalties: List<Int>,      // what a clash costs, with a row for each color (see `clash`)
   rng: random.Rng,
   steps_left: Int,
 }
 
-// Returns none if the pins don't fit the needles, or no thread is available.
+// Returns none if the pins don't fit the needles, or a color has no thread to choose from.
 fn Search.start(chart: Chart, design: Design, steps: Int) -> Search? {
   var search = Search {
     chart,
@@ -101,6 +102,10 @@ fn Search.restore(edit self, threads: [Size]) {
 
 fn Search.thread_of(self, color: Size) -> Size { @threads[color] else panic("it has been placed") }
 fn Search.is_full(self) -> Bool { @palette.size >= @design.needles }
+
+// Returns where a clash's penalty is kept. A color's clash with its cloth counts as one with
+// itself.
+fn Search.clash(self, color: Size, other: Size) -> Int { color * @threads.size + other }
 
 fn Search.can_move(self, color: Size) -> Bool {
   not @design.shades[color].is_pinned and @held != color
@@ -156,7 +161,7 @@ fn Search.demands_on(edit self, group: [Size]) -> List<Demand> {
     @steps_left -= 10 + design.shades[color].neighbors.size
     for neighbor in design.shades[color].neighbors {
       thread = @threads[neighbor.color] else continue
-      penalty = @penalties[color * @threads.size + neighbor.color]
+      penalty = @penalties[@clash(color, neighbor.color)]
       demands.push(Demand { thread, contrast: neighbor.contrast, penalty })
     }
   }
@@ -167,7 +172,11 @@ fn Search.demands_on(edit self, group: [Size]) -> List<Demand> {
 // Returns what putting the group on this thread would add. It stops counting at `limit`.
 fn Search.price(edit self, group: [Size], demands: [Demand], thread: Size, limit: Int) -> Int {
   var price = if @uses[thread] == 0 { @design.fee(thread) } else { 0 }
-  for color in group { price += @design.shades[color].misses[thread] }
+  for color in group {
+    shade = @design.shades[color]
+    price += shade.misses[thread]
+    if shade.is_lost_with(thread) { price += @penalties[@clash(color, color)] }
+  }
 
   @steps_left -= group.size
   for demand in demands {
@@ -218,14 +227,20 @@ fn Search.kick(edit self) {
   for other in evicted { @place(other, @cheapest_thread([other], none)) }
 }
 
-// Makes each clash dearer until one of its colors gives way, alone or with all that share its
-// thread. Returns true once no clash is left.
+// Makes each clash dearer until one of its colors gives way. Returns true once no clash is left.
 fn Search.repair(edit self, attempts: Int) -> Bool {
   design = @design
   for attempt in 1..=attempts {
     if attempt > max_repairs / 2 { @held = none }  // The kick itself may be what can't work.
     var is_clean = true
     for color, shade in design.shades {
+      if shade.is_lost_with(@thread_of(color)) {
+        if @steps_left <= 0 { return false }
+        is_clean = false
+        @penalties[@clash(color, color)] += first_penalty * attempt
+        @give_way(color)
+      }
+
       @steps_left -= shade.neighbors.size
       for neighbor in shade.neighbors {
         if @chart.separates(@thread_of(color), @thread_of(neighbor.color), neighbor.contrast) {
@@ -234,11 +249,9 @@ fn Search.repair(edit self, attempts: Int) -> Bool {
 
         if @steps_left <= 0 { return false }
         is_clean = false
-        @penalties[color * @threads.size + neighbor.color] += first_penalty * attempt
-        @penalties[neighbor.color * @threads.size + color] += first_penalty * attempt
-        if @can_move(color) and not @improve([color]) {
-          _ = @improve(@movable_on(@thread_of(color)))
-        }
+        @penalties[@clash(color, neighbor.color)] += first_penalty * attempt
+        @penalties[@clash(neighbor.color, color)] += first_penalty * attempt
+        @give_way(color)
       }
     }
 
@@ -246,6 +259,11 @@ fn Search.repair(edit self, attempts: Int) -> Bool {
   }
 
   false
+}
+
+// Moves the color if that's cheaper, alone or with all that share its thread.
+fn Search.give_way(edit self, color: Size) {
+  if @can_move(color) and not @improve([color]) { _ = @improve(@movable_on(@thread_of(color))) }
 }
 
 // Makes every move that saves something and causes no clash.

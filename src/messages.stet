@@ -16,8 +16,9 @@ pub data Request is Json {
   distinct: List<Pair> = [],  // colors that meet, and whose threads need `contrast` between them
   contrast: Difference = 15,
   loaded: List<Code> = [],
-  tolerance: Difference = 5,  // A match that's further off than this is flagged.
-  fabrics: Fabrics? = none,   // A request that has these is an order.
+  tolerance: Difference = 5,      // A match that's further off than this is flagged.
+  fabrics: Fabrics? = none,       // A request that has these is an order.
+  on_fabric: List<Name>? = none,  // the colors that lie on the cloth, if they don't all
 }
 
 pub type Needles = Int where it >= 1
@@ -27,13 +28,24 @@ pub data DesignColor { name: Name, color: Opaque, pin: Code? = none }
 pub type Opaque = colors.Color where it.alpha() == 255, "can't be transparent"
 
 pub type Fabrics = List<Fabric> where 1 <= it.size <= max_fabrics
-pub data Fabric { name: Name, color: Opaque, pins: List<Pin> = [] }
+
+pub data Fabric {
+  name: Name,
+  color: Opaque,
+  contrast: Difference? = none,  // for the threads that lie on it, if it isn't the request's
+  pins: List<Pin> = [],
+}
+
 pub data Pin { color: Name, thread: Code }  // It replaces the color's own pin, on one fabric.
 
 // An order has a colorway for each fabric. Any other request has one, which has no fabric.
 pub fn Request.colorway_count(self) -> Size { @fabrics?.size else 1 }
 
 pub fn Request.fabric(self, colorway: Int) -> read Fabric? { (try @fabrics).get(colorway) }
+
+pub fn Request.is_on_fabric(self, color: Name) -> Bool {
+  if @on_fabric is some(names) { names.has(color) } else { true }
+}
 
 pub type Reply =
   | matched(Matched)
@@ -65,11 +77,25 @@ pub data Colorway {
   poor: List<Name>,      // the colors whose match is over the tolerance, poorest first
 }
 
-pub data Match { color: Name, thread: Code, difference: Difference }
+pub data Match {
+  color: Name,
+  thread: Code,
+  difference: Difference,
+  contrast: Difference? = none,  // between the thread and the cloth, if the color lies on it
+}
+
 pub data Spool { code: Code, name: Name, loaded: Bool }
-pub data NoMatch { id: Name?, reason: Reason, message: Text, colors: List<Name> }
+
+pub data NoMatch {
+  id: Name?,
+  reason: Reason,
+  message: Text,
+  fabric: Name?,  // the one that the colors are lost on
+  colors: List<Name>,
+}
 
 pub table Reason  | message: Str {
+  lost_on_fabric  | "no thread that these colors may have stands out enough from this fabric"
   too_many_pins   | "these colors are pinned to more threads than there are needles"
   pins_clash      | "these colors touch, and their pinned threads are too alike"
   too_few_needles | "these colors all touch each other, so they need a needle each"

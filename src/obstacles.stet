@@ -7,13 +7,31 @@ import ./design { Design }
 import ./messages { Reason }
 
 // `colors` are the positions of the shades that are to blame, if any are known.
-pub data Obstacle { reason: Reason, colors: List<Size> = [] }
+pub data Obstacle { reason: Reason, colors: List<Size> = [], fabric: Size? = none }
 
 // Returns none if it sees no obstacle, which doesn't mean that there is a set.
 pub fn find(chart: Chart, design: Design) -> Obstacle? {
   claim if result is not none { design.is_impossible(chart) }
 
-  too_many_pins(design) else clashing_pins(chart, design) else too_few_needles(design)
+  lost_on_fabric(design)
+    else too_many_pins(design)
+    else clashing_pins(chart, design)
+    else too_few_needles(design)
+}
+
+fn lost_on_fabric(design: Design) -> Obstacle? {
+  claim if result is not none {
+    any shade in design.shades { shade.candidates.is_empty() }
+  }
+
+  var colors = List<Size>()
+  for at, shade in design.shades {
+    if shade.is_lost is not none and shade.candidates.is_empty() { colors.push(at) }
+  }
+
+  fabric = design.colorway_of(try colors.first())
+  colors.retain(at => design.colorway_of(at) == fabric)
+  Obstacle { reason: :lost_on_fabric, colors, fabric }
 }
 
 fn too_many_pins(design: Design) -> Obstacle? {

@@ -1,6 +1,7 @@
 // Orders, from the request's JSON to the reply. They all use the sample chart.
 import json
 import ./chart
+import ./color { Difference }
 import ./messages { Matched, NoMatch, Reason, Reply }
 import ./protocol
 
@@ -10,7 +11,8 @@ const logo = `"colors":[{"name":"text","color":"#1b2950"},{"name":"shield","colo
   + `{"name":"star","color":"#ffffff"}],"distinct":[["shield","star"]]`
 
 const shirts = `"fabrics":[{"name":"white","color":"#f5f5f2"},{"name":"navy","color":"#1c2748"}]`
-const order = "\{\"needles\":6,{logo},{shirts}}"
+const on_fabric = `"on_fabric":["text","shield"]`
+const order = "\{\"needles\":6,{logo},{on_fabric},{shirts}}"
 
 fn reply(request: Str) -> Reply { protocol.reply_to(chart.parse(sample_chart), request) }
 
@@ -47,6 +49,13 @@ fn colorways(request: Str) -> List<Text> {
   })
 }
 
+// A match's difference and contrast.
+fn measures(request: Str, fabric: Size, color: Size) -> (Difference, Difference?) {
+  all = matched(request).colorways else panic("it has no colorways")
+  found = all[fabric].matches[color]
+  (found.difference, found.contrast)
+}
+
 fn spools(request: Str) -> List<Text> { matched(request).threads.map(spool => Text(spool.code)) }
 
 fn refusal(request: Str) -> NoMatch {
@@ -61,17 +70,97 @@ fn is_invalid(request: Str, reason: Str) -> Bool {
 fn plain_order(colors: Int, fabrics: Int) -> Text {
   color_list = List.filled_by(colors, at => "\{\"name\":\"c{at}\",\"color\":\"#{at % 10}48\"}")
   fabric_list = List.filled_by(fabrics, at => "\{\"name\":\"f{at}\",\"color\":\"#8{at % 10}4\"}")
-  "\{\"needles\":6,\"colors\":[{color_list.join(",")}],\"fabrics\":[{fabric_list.join(",")}]}"
+  members = "\"colors\":[{color_list.join(",")}],\"fabrics\":[{fabric_list.join(",")}]"
+  "\{\"needles\":6,\"on_fabric\":[],{members}}"
 }
 
-test "an order's reply has colorways in place of matches and flags" {
-  root = json.parse(json.encode(reply(order)))
-  expect root.root().entries().map(entry => Text(entry.name)) == ["status", "colorways", "threads"]
+test "navy lettering gets another thread on the navy shirts" {
+  expect json.encode(reply(order))
+    == `{"status":"matched","colorways":[{"fabric":"white","matches":[`
+      + `{"color":"text","thread":"136","difference":0.62,"contrast":74.50},`
+      + `{"color":"shield","thread":"111","difference":3.50,"contrast":48.26},`
+      + `{"color":"star","thread":"101","difference":3.19}],"poor":[]},`
+      + `{"fabric":"navy","matches":[`
+      + `{"color":"text","thread":"135","difference":13.84,"contrast":15.44},`
+      + `{"color":"shield","thread":"111","difference":3.50,"contrast":43.10},`
+      + `{"color":"star","thread":"101","difference":3.19}],"poor":["text"]}],`
+      + `"threads":[{"code":"136","name":"Navy","loaded":false},`
+      + `{"code":"111","name":"Scarlet","loaded":false},`
+      + `{"code":"101","name":"White","loaded":false},`
+      + `{"code":"135","name":"Royal","loaded":false}]}`
+}
+
+test "with too few needles, the fabrics share a thread that shows on both" {
+  request = with_needles(order, 3)
+  expect colorways(request) == ["white: 135 111 101 poor text", "navy: 135 111 101 poor text"]
+  expect measures(request, 0, 0) == (13.84, 59.96)
+}
+
+test "a contrast of 0 allows tone on tone" {
+  request = with_member(order, "navy", `"contrast":0`)
+  expect colorways(request) == ["white: 136 111 101", "navy: 136 111 101"]
+  expect measures(request, 1, 0) == (0.62, 1.65)
+}
+
+test "exactly the fabric's contrast is enough, and that's the request's unless it has its own" {
+  on_navy = with_pins_on(order, "navy", [("text", "135")])
+  (request, is_enough) = each(
+    (with_member(on_navy, "navy", `"contrast":15.44`), true),
+    (with_member(on_navy, "navy", `"contrast":15.45`), false),
+    (on_navy.replace(logo, logo + `,"contrast":15.44`), true),
+    (on_navy.replace(logo, logo + `,"contrast":15.45`), false),
+  )
+  expect if is_enough { reply(request) is :matched(_) } else { refusal(request).fabric == "navy" }
+}
+
+test "a distinct pair needs the request's contrast, whatever the fabric's" {
+  pinned = with_pins_on(order, "navy", [("star", "101"), ("shield", "102")])
+  expect refusal(with_member(pinned, "navy", `"contrast":0`)).reason == :pins_clash
+}
+
+test "every color lies on the cloth unless the request says which do" {
+  request = order.replace("{on_fabric},", "")
+  expect colorways(request) == ["white: 136 111 108 poor star", "navy: 135 111 101 poor text"]
+  expect measures(request, 0, 2) == (18.81, 18.74) and measures(request, 1, 2) == (3.19, 76.67)
+}
+
+test "the list of colors on the cloth may be empty, or repeat one" {
+  bare = order.replace(on_fabric, `"on_fabric":[]`)
+  expect colorways(bare) == ["white: 136 111 101", "navy: 136 111 101"]
+  expect measures(bare, 1, 0) == (0.62, none)
+  expect reply(order.replace(on_fabric, `"on_fabric":["shield","text","shield"]`)) == reply(order)
+}
+
+test "a pin that would vanish into a fabric stops the whole order" {
+  expect json.encode(reply(with_pin(order, "text", "136")))
+    == `{"status":"no_match","reason":"lost_on_fabric","message":"`
+      + Reason.lost_on_fabric.message
+      + `","fabric":"navy","colors":["text"]}`
+}
+
+test "a refusal names the first fabric that loses colors, before any other reason" {
+  pinned = with_pin(with_pin(with_needles(order, 1), "star", "101"), "shield", "111")
+  backwards = pinned.replace(on_fabric, `"on_fabric":["shield","text"]`)
+  hard = with_member(backwards, "navy", `"contrast":101`)
+  found = refusal(hard)
+  expect found.reason == :lost_on_fabric and found.fabric == "navy"
+  expect found.colors == ["text", "shield"]
+
+  both = refusal(with_member(hard, "white", `"contrast":50`))
+  expect both.fabric == "white" and both.colors == ["shield"]
+}
+
+test "with nothing in stock, the colors on the cloth are lost" {
+  empty = chart.parse("code,name,L,a,b,spools\nK,Black,0,0,0,0\n")
+  request = with_member(order, "white", `"contrast":0`)
+  :no_match(found) = protocol.reply_to(empty, request) else panic("it wasn't refused")
+  expect found.fabric == "white" and found.colors == ["text", "shield"]
 }
 
 test "a fabric's pin replaces a color's own on that fabric alone" {
   request = with_pins_on(with_pin(with_needles(order, 3), "text", "136"), "navy", [("text", "101")])
   expect colorways(request) == ["white: 136 111 101", "navy: 101 111 101 poor text"]
+  expect measures(request, 1, 0) == (75.52, 76.67)
   expect spools(request) == ["136", "111", "101"]
 }
 
@@ -104,6 +193,7 @@ test "a refusal names each blamed color once, in the request's order" {
     (with_needles(order, 1), Reason.too_few_needles, "shield star"),
   )
   found = refusal(request)
+  expect found.fabric is none
   expect found.reason == reason and found.colors.map(name => Text(name)).join(" ") == blamed
 }
 
@@ -113,6 +203,10 @@ test "an order that makes no sense is refused, with the reason" {
   (request, reason) = each(
     (order.replace(`"navy"`, `"white"`), "two fabrics are named white"),
     (order.replace(shirts, `"fabrics":[]`), "fabrics"),
+    (order.replace(",{shirts}", ""), "no fabrics"),
+    ("\{\"needles\":6,{logo},\"on_fabric\":[]}", "no fabrics"),
+    (order.replace(on_fabric, `"on_fabric":["txet"]`), "no color is named txet"),
+    (with_member(order, "navy", `"contrast":-1`), "fabrics[1].contrast"),
     (order.replace(`"navy"`, `""`), "must be 1 to 64 bytes"),
     (order.replace("#1c2748", "#1c274880"), "can't be transparent"),
     (with_member(order, "navy", `"pin":"101"`), "Did you mean pins?"),

@@ -85,6 +85,7 @@ fn answer(chart: Chart, request: Request) -> Reply {
       id: request.id,
       reason: e.reason,
       message: e.reason.message,
+      fabric: if e.fabric is some(at) { request.fabric(at)?.name } else { none },
       colors: blamed.map(at => request.colors[at].name),
     })
   }

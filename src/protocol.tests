@@ -261,6 +261,7 @@ test "what a refusal says of the colors that it blames is true" {
           and color.difference(one.color, other.color) < request.contrast
       }
       :too_few_needles => expect all_touch and blamed.size > request.needles
+      :lost_on_fabric => panic("there are no fabrics")
       :impossible | :gave_up => expect blamed.is_empty()
     }
 

@@ -1,9 +1,10 @@
 // Describes a set to the digitizer: how far off each match is, which spools it needs, and which
 // matches are poor.
-import ./chart { Chart, Name }
-import ./color { DeltaE }
+import ./chart { Chart, Name, Thread }
+import ./color { DeltaE, Difference }
 import ./design { Design }
-import ./messages { Colorway, Match, Request, Spool, ThreadSet }
+import ./messages { Colorway, Fabric, Match, Request, Spool, ThreadSet }
+import ./rules
 
 // Each match reports the difference between its own color and its own thread.
 spec fn has_true_differences(chart: Chart, request: Request, matches: [Match]) -> Bool {
@@ -11,6 +12,25 @@ spec fn has_true_differences(chart: Chart, request: Request, matches: [Match]) -
     found.color == request.colors[at].name and any thread in chart.threads {
       thread.code == found.thread
         and color.known_miss(request.colors[at].color, thread.color) == found.difference
+    }
+  }
+}
+
+// A match has a contrast exactly when its color lies on a cloth, and it's its own thread's.
+spec fn has_true_contrasts(
+  chart: Chart,
+  request: Request,
+  fabric: Fabric?,
+  matches: [Match],
+) -> Bool {
+  every found in matches {
+    if fabric is some(cloth) and rules.lies_on_cloth(request, found.color) {
+      found.contrast is not none and any thread in chart.threads {
+        thread.code == found.thread
+          and color.known_miss(cloth.color, thread.color) == found.contrast
+      }
+    } else {
+      found.contrast is none
     }
   }
 }
@@ -43,8 +63,9 @@ spec fn has_true_flags(matches: [Match], tolerance: DeltaE, poor: [Name]) -> Boo
 }
 
 pub spec fn is_true(chart: Chart, request: Request, set: ThreadSet) -> Bool {
-  has_true_spools(chart, request, set) and every colorway in set.colorways {
+  has_true_spools(chart, request, set) and every at, colorway in set.colorways {
     has_true_differences(chart, request, colorway.matches)
+      and has_true_contrasts(chart, request, request.fabric(at), colorway.matches)
       and has_true_flags(colorway.matches, request.tolerance, colorway.poor)
   }
 }
@@ -56,7 +77,7 @@ pub fn describe(chart: Chart, request: Request, design: Design, chosen: [List<Si
 
   var colorways = List<Colorway>()
   for at, threads in chosen {
-    matches = matches_for(chart, request, design, threads)
+    matches = matches_for(chart, request, design, request.fabric(at), threads)
     poor = poorest(matches, request.tolerance)
     colorways.push(Colorway { fabric: request.fabric(at)?.name, matches, poor })
   }
@@ -64,9 +85,16 @@ pub fn describe(chart: Chart, request: Request, design: Design, chosen: [List<Si
   ThreadSet { colorways, threads: spools_for(chart, design, chosen) }
 }
 
-fn matches_for(chart: Chart, request: Request, design: Design, chosen: [Size]) -> List<Match> {
+fn matches_for(
+  chart: Chart,
+  request: Request,
+  design: Design,
+  fabric: Fabric?,
+  chosen: [Size],
+) -> List<Match> {
   proved require design.measures(chart, request)
   claim has_true_differences(chart, request, result)
+  claim has_true_contrasts(chart, request, fabric, result)
   claim result.size == chosen.size and every at, position in chosen {
     position < chart.threads.size and result[at].thread == chart.threads[position].code
   }
@@ -77,10 +105,17 @@ fn matches_for(chart: Chart, request: Request, design: Design, chosen: [Size]) -
       color: request.colors[at].name,
       thread: chart.threads[position].code,
       difference: DeltaE.units(design.shades[at].misses[position]),
+      contrast: contrast_on(request, fabric, request.colors[at].name, chart.threads[position]),
     })
   }
 
   matches
+}
+
+fn contrast_on(request: Request, fabric: Fabric?, name: Name, thread: Thread) -> Difference? {
+  cloth = try fabric
+  if not request.is_on_fabric(name) { return none }
+  color.difference(color.from_screen(cloth.color), thread.color)
 }
 
 fn spools_for(chart: Chart, design: Design, chosen: [List<Size>]) -> List<Spool> {

@@ -33,7 +33,14 @@ pub spec fn is_valid_order(chart: Chart, request: Request) -> Bool {
   if request.fabrics is some(fabrics) {
     request.colors.size * fabrics.size <= 100
       and fabrics.all_distinct(fabric => fabric.name)
-      and every fabric in fabrics { are_valid_pins(chart, request, fabric.pins) }
+      and (every fabric in fabrics { are_valid_pins(chart, request, fabric.pins) })
+      and if request.on_fabric is some(names) {
+        every name in names {
+          any wanted in request.colors { wanted.name == name }
+        }
+      }
+  } else {
+    request.on_fabric is none
   }
 }
 
@@ -130,9 +137,33 @@ pub spec fn is_colorway(chart: Chart, request: Request, matches: [Match]) -> Boo
     and keeps_contrast(chart, request, matches)
 }
 
+// Every color does, unless the request lists those that do.
+pub spec fn lies_on_cloth(request: Request, name: Name) -> Bool {
+  if request.on_fabric is some(names) {
+    any listed in names { listed == name }
+  }
+}
+
+pub spec fn stands_out(request: Request, fabric: Fabric, thread: Thread) -> Bool {
+  color.known_miss(fabric.color, thread.color) is some(contrast)
+    and contrast >= (fabric.contrast else request.contrast)
+}
+
+// No shape disappears into the cloth that it lies on.
+pub spec fn shows_on(chart: Chart, request: Request, fabric: Fabric, matches: [Match]) -> Bool {
+  every found in matches {
+    if lies_on_cloth(request, found.color) {
+      any thread in chart.threads {
+        thread.code == found.thread and stands_out(request, fabric, thread)
+      }
+    }
+  }
+}
+
 // The rules that depend on the fabric.
-pub spec fn suits(request: Request, fabric: Fabric?, matches: [Match]) -> Bool {
+pub spec fn suits(chart: Chart, request: Request, fabric: Fabric?, matches: [Match]) -> Bool {
   keeps_pins(request, fabric, matches)
+    and if fabric is some(cloth) { shows_on(chart, request, cloth, matches) }
 }
 
 pub spec fn keeps_rules(chart: Chart, request: Request, set: ThreadSet) -> Bool {
@@ -141,7 +172,7 @@ pub spec fn keeps_rules(chart: Chart, request: Request, set: ThreadSet) -> Bool 
     and every at, colorway in set.colorways {
       colorway.fabric == request.fabric(at)?.name
         and is_colorway(chart, request, colorway.matches)
-        and suits(request, request.fabric(at), colorway.matches)
+        and suits(chart, request, request.fabric(at), colorway.matches)
     }
 }
 
@@ -159,7 +190,7 @@ pub fn is_acceptable(chart: Chart, request: Request, set: ThreadSet) -> Bool {
     and every at, colorway in set.colorways {
       colorway.fabric == request.fabric(at)?.name
         and can_sew(chart, request, colorway.matches)
-        and can_sew_on(request, request.fabric(at), colorway.matches)
+        and can_sew_on(chart, request, request.fabric(at), colorway.matches)
     }
 }
 
@@ -221,12 +252,23 @@ fn has_contrast(chart: Chart, one: Str, other: Str, contrast: Difference) -> Boo
   color.difference(first.color, second.color) >= contrast
 }
 
-fn can_sew_on(request: Request, fabric: Fabric?, matches: [Match]) -> Bool {
-  claim result == suits(request, fabric, matches)
+fn can_sew_on(chart: Chart, request: Request, fabric: Fabric?, matches: [Match]) -> Bool {
+  claim result == suits(chart, request, fabric, matches)
 
-  every at, wanted in request.colors {
+  has_pins = every at, wanted in request.colors {
     at < matches.size and has_pin(fabric, wanted, matches[at].thread)
   }
+
+  cloth = fabric else return has_pins
+  has_pins and matches.all(found => {
+    not request.is_on_fabric(found.color) or is_visible(chart, request, cloth, found.thread)
+  })
+}
+
+fn is_visible(chart: Chart, request: Request, fabric: Fabric, code: Str) -> Bool {
+  thread = chart.threads[chart.find(code) else return false]
+  contrast = color.difference(color.from_screen(fabric.color), thread.color)
+  contrast >= (fabric.contrast else request.contrast)
 }
 
 fn has_pin(fabric: Fabric?, wanted: DesignColor, thread: Str) -> Bool {
