@@ -1,6 +1,7 @@
 // Turns a request's datagram into its reply.
 import json
 import ./chart { Chart, Name }
+import ./colorways
 import ./design { Design }
 import ./messages { Colorway, Matched, NoMatch, Problem, Reply, Request, ThreadSet }
 import ./report
@@ -17,7 +18,7 @@ pub fn is_request(datagram: [u8]) -> Bool {
 // The set that a reply gives, or none if it isn't laid out as this request's should be.
 spec fn set_in(request: Request, reply: Matched) -> ThreadSet? {
   match (request.fabrics, reply.colorways, reply.matches, reply.poor) {
-    (some(_), some(colorways), none, none) => ThreadSet { colorways, threads: reply.threads }
+    (some(_), some(listed), none, none) => ThreadSet { colorways: listed, threads: reply.threads }
     (none, none, some(matches), some(poor)) => ThreadSet {
       colorways: [Colorway { fabric: none, matches, poor }],
       threads: reply.threads,
@@ -32,6 +33,7 @@ pub spec fn is_right(chart: Chart, request: Request, reply: Reply) -> Bool {
     :matched(found) => rules.is_valid(chart, request)
       and set_in(request, found) is some(set)
       and rules.keeps_rules(chart, request, set)
+      and rules.has_no_needless_change(chart, request, set)
       and report.is_true(chart, request, set)
       and found.id == request.id
     :no_match(refusal) => rules.is_valid(chart, request)
@@ -90,9 +92,9 @@ fn answer(chart: Chart, request: Request) -> Reply {
     })
   }
 
-  colorways = chosen.chunks(design.colorway_size).map(threads => copy threads)
-  set = report.describe(chart, request, design, colorways)
+  set = report.describe(chart, request, design, colorways.share(design, chosen))
   if not rules.is_acceptable(chart, request, set) { panic("the search broke a rule") }
+  if not rules.is_consistent(chart, request, set) { panic("a colorway changed needlessly") }
   :matched(lay_out(request, set))
 }
 

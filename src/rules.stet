@@ -182,6 +182,31 @@ pub spec fn has_no_set(chart: Chart, request: Request) -> Bool {
   every set: ThreadSet { not keeps_rules(chart, request, set) }
 }
 
+// No fabric's colorway is further off in total than another that would suit that fabric.
+pub spec fn has_no_needless_change(chart: Chart, request: Request, set: ThreadSet) -> Bool {
+  every at, own in set.colorways {
+    every other in set.colorways {
+      if suits(chart, request, request.fabric(at), other.matches) {
+        own.matches.sum(found => found.difference.units)
+          <= other.matches.sum(found => found.difference.units)
+      }
+    }
+  }
+}
+
+pub fn is_consistent(chart: Chart, request: Request, set: ThreadSet) -> Bool {
+  claim result == has_no_needless_change(chart, request, set)
+
+  every at, own in set.colorways {
+    set.colorways.all(other => {
+      total_difference(own.matches) <= total_difference(other.matches)
+        or not can_sew_on(chart, request, request.fabric(at), other.matches)
+    })
+  }
+}
+
+fn total_difference(matches: [Match]) -> Int { matches.sum(found => Int(found.difference.units)) }
+
 pub fn is_acceptable(chart: Chart, request: Request, set: ThreadSet) -> Bool {
   claim result == keeps_rules(chart, request, set)
 

@@ -53,3 +53,29 @@ test "the check refuses a set if a pair doesn't name two of its colors" {
   request = each(Request { ..plain, touching: pairs }, Request { ..plain, distinct: pairs })
   expect is_acceptable(shop, request, set_of(request, shop.threads)) == is_right
 }
+
+test "the check refuses a colorway that's further off than one that would suit its fabric" {
+  shop = chart.parse("code,name,L,a,b,spools\nK,Black,0,0,0,1\nG,Gray,50,0,0,1\n")
+  ink = DesignColor { name: "ink", color: colors.rgb(0, 0, 0) }
+  white = Fabric { name: "white", color: colors.rgb(255, 255, 255) }
+  (second, is_needed) = each(
+    (Fabric { ..white, name: "other" }, false),
+    (Fabric { name: "other", color: ink.color }, true),
+    (Fabric { ..white, name: "other", pins: [Pin { color: "ink", thread: "G" }] }, true),
+  )
+  request = Request { needles: 2, colors: [ink], fabrics: [white, second] }
+  near = Colorway {
+    fabric: "white",
+    matches: [Match { color: "ink", thread: "K", difference: 0 }],
+    poor: [],
+  }
+
+  far = Colorway {
+    fabric: "other",
+    matches: [Match { color: "ink", thread: "G", difference: 36 }],
+    poor: [],
+  }
+
+  expect is_consistent(shop, request, ThreadSet { colorways: [near, far], threads: [] })
+    == is_needed
+}
