@@ -51,6 +51,7 @@ type Search {
   palette: List<Size> = [],  // the threads in use
   held: Size? = none,        // the color that was kicked, which would otherwise move straight back
   penalties: List<Int>,      // what a clash costs, with a row for each color (see `clash`)
+  has_cloth: Bool,           // whether any color lies on one, which saves time if none does
   rng: random.Rng,
   steps_left: Int,
 }
@@ -63,6 +64,7 @@ fn Search.start(chart: Chart, design: Design, steps: Int) -> Search? {
     threads: List.filled(design.shades.size, none),
     uses: List.filled(chart.threads.size, 0),
     penalties: List.filled(design.shades.size * design.shades.size, first_penalty),
+    has_cloth: design.shades.any(shade => shade.is_lost is not none),
     rng: random.new(1),
     steps_left: steps,
   }
@@ -172,11 +174,9 @@ fn Search.demands_on(edit self, group: [Size]) -> List<Demand> {
 // Returns what putting the group on this thread would add. It stops counting at `limit`.
 fn Search.price(edit self, group: [Size], demands: [Demand], thread: Size, limit: Int) -> Int {
   var price = if @uses[thread] == 0 { @design.fee(thread) } else { 0 }
-  for color in group {
-    shade = @design.shades[color]
-    price += shade.misses[thread]
-    if shade.is_lost_with(thread) { price += @penalties[@clash(color, color)] }
-  }
+  for color in group { price += @design.shades[color].misses[thread] }
+
+  if @has_cloth { price += @cloth_penalty(group, thread) }
 
   @steps_left -= group.size
   for demand in demands {
@@ -186,6 +186,12 @@ fn Search.price(edit self, group: [Size], demands: [Demand], thread: Size, limit
   }
 
   price
+}
+
+fn Search.cloth_penalty(self, group: [Size], thread: Size) -> Int {
+  group.sum(color => {
+    if @design.shades[color].is_lost_with(thread) { @penalties[@clash(color, color)] } else { 0 }
+  })
 }
 
 // Moves colors that share a thread to their cheapest one. Returns whether that's another.
