@@ -43,6 +43,7 @@ pub data Choice { threads: List<Size>, cost: Int }
 // Returns which of the request's colors this shade is a copy of.
 pub fn Design.color_of(self, shade: Size) -> Size { shade % @colorway_size }
 
+pub fn Design.colorway_count(self) -> Size { @shades.size / @colorway_size }
 pub fn Design.colorway_of(self, shade: Size) -> Size { shade / @colorway_size }
 
 pub fn Design.fee(self, thread: Size) -> Int {

@@ -20,3 +20,18 @@ test "a search that's cut short doesn't pass for a complete one" (seed: Int, ste
   outcome = run(shop, Design(shop, request), steps)
   expect not outcome.is_complete or outcome.best?.cost == model.least_cost(shop, request)
 }
+
+test "a small order gets its cheapest set, or is rightly called impossible" {
+  var possible = 0
+  for seed in 0..400 {
+    (shop, order) = model.small_order(seed)
+    outcome = run(shop, Design(shop, order), 1_000_000)
+    expect outcome.is_complete and outcome.best?.cost == model.least_order_cost(shop, order)
+    if outcome.best is some(best) {
+      expect model.cost_of_order(order, best.threads.map(at => shop.threads[at])) == best.cost
+      possible += 1
+    }
+  }
+
+  expect 100 < possible < 300  // Both outcomes are well represented.
+}

@@ -7,7 +7,9 @@ import ./chart { Chart }
 import ./design { Choice, Design }
 
 const patience = 2000  // It stops after this many rounds without a cheaper set.
-const slack = 200      // A round's result is built on if it's within this much of the best.
+
+// A round's result is built on if it's within this much of the best, per colorway.
+const slack = 200
 const max_repairs = 30
 const first_penalty = 200
 const forbidden = 1 << 40  // This is a penalty that no saving could outweigh.
@@ -33,7 +35,7 @@ pub fn run(chart: Chart, design: Design, known: Choice?, steps: Int) -> Choice? 
 
     found = search.choice()
     least = best?.cost else forbidden
-    if found.cost <= least + slack { base = found }
+    if found.cost <= least + slack * design.colorway_count() { base = found }
     if found.cost < least {
       best = found
       stale_rounds = 0
@@ -188,7 +190,8 @@ fn Search.price(edit self, group: [Size], demands: [Demand], thread: Size, limit
   price
 }
 
-fn Search.cloth_penalty(self, group: [Size], thread: Size) -> Int {
+fn Search.cloth_penalty(edit self, group: [Size], thread: Size) -> Int {
+  @steps_left -= group.size
   group.sum(color => {
     if @design.shades[color].is_lost_with(thread) { @penalties[@clash(color, color)] } else { 0 }
   })

@@ -55,3 +55,30 @@ test "a set that's cut short is still acceptable, and no worse than the known on
     expect known is none
   }
 }
+
+test "it finds the cheapest set of each of these small orders" {
+  for seed in 0..300 {
+    (shop, order) = model.small_order(seed)
+    best = run(shop, Design(shop, order), none, 1_000_000)
+    expect best?.cost == model.least_order_cost(shop, order)
+    if best is some(found) {
+      expect model.cost_of_order(order, found.threads.map(at => shop.threads[at])) == found.cost
+    }
+  }
+}
+
+test "a large order with a hidden answer gets a set that's at least as cheap" {
+  (size, fabrics, needles) = each((4, 10, 3), (10, 10, 6), (20, 5, 4), (50, 2, 12))
+  var rng = random.new(each(0..3))
+  shop = model.random_chart(edit rng, 200)
+  (order, hidden) = model.planted_order(edit rng, shop, size, fabrics, needles)
+  found = run(shop, Design(shop, order), none, 10_000_000) else panic("no set was found")
+  expect model.cost_of_order(order, found.threads.map(at => shop.threads[at])) == found.cost
+  expect model.cost_of_order(order, hidden) is some(hidden_cost) and found.cost <= hidden_cost
+}
+
+test "an order's set that's cut short is still acceptable" (seed: Int, steps: u16) {
+  (shop, order) = model.small_order(seed)
+  found = run(shop, Design(shop, order), none, steps) else return
+  expect model.cost_of_order(order, found.threads.map(at => shop.threads[at])) == found.cost
+}

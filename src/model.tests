@@ -4,7 +4,7 @@ import colors
 import random
 import ./chart { Chart, Thread }
 import ./color { DeltaE, Difference }
-import ./messages { DesignColor, Pair, Request }
+import ./messages { DesignColor, Fabric, Pair, Pin, Request }
 
 // Colors with a small `spread` are alike, so they compete for the same threads.
 pub fn random_color(edit rng: random.Rng, spread: Int) -> colors.Color {
@@ -168,4 +168,132 @@ pub fn planted_problem(
   }
 
   (Request { needles, colors: wanted, touching, distinct, contrast }, hidden)
+}
+
+// Returns an order that's small enough to try every choice of spools. Many have no answer.
+pub fn small_order(seed: Int) -> (Chart, Request) {
+  (shop, design) =
+    random_problem(seed, Sizes { threads: (3, 6), colors: (1, 3), needles: (1, 4), pins: 0.1 })
+  var rng = random.new(~seed)
+  usable = shop.threads.filter(thread => thread.is_in_stock or design.loaded.has(thread.code))
+  var fabrics = List<Fabric>()
+  for at in 0..draw(edit rng, (1, 3)) {
+    cloth = random_color(edit rng, [4, 40, 256][rng.below(3)])
+    var pins = List<Pin>()
+    for wanted in design.colors {
+      if rng.chance(0.1) and rng.choice(usable) is some(thread) {
+        pins.push(Pin { color: wanted.name, thread: thread.code })
+      }
+    }
+
+    // A contrast that one thread has exactly puts the limit itself to the test.
+    exact = contrast_on(cloth, shop.threads[rng.below(shop.threads.size)])
+    contrast: Difference? = if rng.chance(0.7) { exact } else { none }
+    fabrics.push(Fabric { name: "f{at}", color: cloth, contrast, pins })
+  }
+
+  names = design.colors.filter(_ => rng.chance(0.6)).map(wanted => wanted.name)
+  on_fabric = if rng.chance(0.7) { names } else { none }
+  (shop, Request { ..design, fabrics, on_fabric })
+}
+
+pub fn contrast_on(cloth: colors.Color, thread: Thread) -> Difference {
+  color.difference(color.from_screen(cloth), thread.color)
+}
+
+pub fn fabrics_of(order: Request) -> List<Fabric> { order.fabrics else panic("it's an order") }
+
+pub fn lies_on_cloth(order: Request, wanted: DesignColor) -> Bool {
+  order.on_fabric?.has(wanted.name) else true
+}
+
+pub fn is_lost(order: Request, fabric: Fabric, wanted: DesignColor, thread: Thread) -> Bool {
+  lies_on_cloth(order, wanted)
+    and contrast_on(fabric.color, thread) < (fabric.contrast else order.contrast)
+}
+
+// Returns the order's design, with the pins that are in force on this fabric.
+pub fn design_on(order: Request, fabric: Fabric) -> Request {
+  var design = Request { ..order, fabrics: none, on_fabric: none }
+  for edit wanted in design.colors {
+    for pin in fabric.pins {
+      if pin.color == wanted.name { wanted.pin = pin.thread }
+    }
+  }
+
+  design
+}
+
+fn fees(request: Request, threads: [Thread]) -> Int {
+  codes = Set.of(threads.map(thread => thread.code)).keys()
+  codes.sum(code => if request.loaded.has(code) { 100 } else { 300 })
+}
+
+// Returns how far off a colorway is in total, or none if it isn't acceptable on this fabric.
+pub fn total_on(order: Request, fabric: Fabric, threads: [Thread]) -> Int? {
+  for at, wanted in order.colors {
+    if is_lost(order, fabric, wanted, threads[at]) { return none }
+  }
+
+  (try cost_of(design_on(order, fabric), threads)) - fees(order, threads)
+}
+
+// `threads` has each fabric's colorway in turn. Returns none if they aren't acceptable.
+pub fn cost_of_order(order: Request, threads: [Thread]) -> Int? {
+  if Set.of(threads.map(thread => thread.code)).size > order.needles { return none }
+  size = order.colors.size
+  var cost = fees(order, threads)
+  for at, fabric in fabrics_of(order) {
+    cost += try total_on(order, fabric, threads[at * size..(at + 1) * size])
+  }
+
+  cost
+}
+
+// Tries every choice of spools, and gives each fabric the nearest colorway that they can sew.
+pub fn least_order_cost(shop: Chart, order: Request) -> Int? {
+  sets = all_sets(shop, order)
+  options = fabrics_of(order).map(fabric => {
+    sets.filter_map(set => (try total_on(order, fabric, set), set)).sorted_by(option => option.0)
+  })
+
+  var choices: List<List<Thread>> = [[]]
+  for thread in shop.threads { choices = choices + choices.map(spools => spools + [thread]) }
+
+  choices
+    .filter(spools => spools.size <= order.needles)
+    .filter_map(spools => {
+      var cost = fees(order, spools)
+      for listed in options {
+        cost += try listed.first_where(((_, set)) => set.all(thread => spools.has(thread)))?.0
+      }
+
+      cost
+    })
+    .min()
+}
+
+// Returns an order that's built around a hidden answer, which is also returned. Each fabric has the
+// hidden spools in another order, and asks for all the contrast that its own colorway has.
+pub fn planted_order(
+  edit rng: random.Rng,
+  shop: Chart,
+  size: Int,
+  count: Int,
+  needles: Int,
+) -> (Request, List<Thread>) {
+  (design, first) = planted_problem(edit rng, shop, size, needles, 0.3, 0)
+  unpinned = design.colors.map(wanted => DesignColor { ..wanted, pin: none })
+  on_cloth = (size + 1) / 2
+  var fabrics = List<Fabric>(), hidden = List<Thread>()
+  for at in 0..count {
+    threads = List.filled_by(size, position => first[(position + at) % needles])
+    cloth = random_color(edit rng, 256)
+    contrast = threads[..on_cloth].map(thread => contrast_on(cloth, thread)).min()
+    fabrics.push(Fabric { name: "f{at}", color: cloth, contrast })
+    hidden.append(threads)
+  }
+
+  on_fabric = unpinned[..on_cloth].map(wanted => wanted.name)
+  (Request { ..design, colors: unpinned, fabrics, on_fabric }, hidden)
 }
