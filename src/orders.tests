@@ -1,8 +1,10 @@
-// Orders, from the request's JSON to the reply. They all use the sample chart.
+// Orders, from the request's JSON to the reply. The examples use the sample chart.
 import json
-import ./chart
+import random
+import ./chart { Chart, Name, Thread }
 import ./color { Difference }
-import ./messages { Matched, NoMatch, Reason, Reply }
+import ./messages { Matched, NoMatch, Reason, Reply, Request }
+import ./model
 import ./protocol
 
 const sample_chart: Str = embed "../sample/chart.csv"
@@ -231,4 +233,95 @@ test "an order may have 10 fabrics and 100 matches, but no more" {
   expect is_invalid(plain_order(1, 11), "fabrics")
   (colors, fabrics) = each((10, 10), (100, 1))
   expect colorways(plain_order(colors, fabrics)).size == fabrics
+}
+
+// The first fabric that loses any colors, and those colors.
+fn first_loss(shop: Chart, request: Request) -> (Name, List<Name>)? {
+  available = shop.threads.filter(thread => thread.is_in_stock or request.loaded.has(thread.code))
+  for fabric in model.fabrics_of(request) {
+    lost = model.design_on(request, fabric).colors.filter(wanted => {
+      allowed = available.filter(thread => wanted.pin is none or wanted.pin == thread.code)
+      model.lies_on_cloth(request, wanted)
+        and allowed.all(thread => model.is_lost(request, fabric, wanted, thread))
+    })
+
+    if not lost.is_empty() { return (fabric.name, lost.map(wanted => wanted.name)) }
+  }
+
+  none
+}
+
+fn check_refusal(shop: Chart, request: Request, found: NoMatch) {
+  expect model.least_order_cost(shop, request) is none and found.reason != :gave_up
+  if first_loss(shop, request) is some((fabric, colors)) {
+    expect found.reason == :lost_on_fabric and found.fabric == fabric and found.colors == colors
+    return
+  }
+
+  expect found.reason != :lost_on_fabric and found.fabric is none
+  in_force = model.fabrics_of(request).flat_map(fabric => model.design_on(request, fabric).colors)
+  pins = Set.of(in_force.filter_map(wanted => wanted.pin))
+  expect (found.reason == :too_many_pins) == (pins.size > request.needles)
+  if found.reason == :too_many_pins {
+    pinned = in_force.filter(wanted => wanted.pin is not none).map(wanted => wanted.name)
+    expect found.colors
+      == request.colors.map(wanted => wanted.name).filter(name => pinned.has(name))
+  }
+}
+
+// Compares a reply with the model, and returns its cost.
+fn check_set(shop: Chart, request: Request, set: Matched) -> Int {
+  listed = set.colorways else panic("it has no colorways")
+  sewn: List<List<Thread>> = listed.map(colorway => colorway.matches.map(found => {
+    shop.threads.first_where(thread => thread.code == found.thread) else panic("no such thread")
+  }))
+
+  for at, fabric in model.fabrics_of(request) {
+    expect listed[at].fabric == fabric.name
+    own = model.total_on(request, fabric, sewn[at]) else panic("it isn't acceptable")
+    expect sewn.filter_map(threads => model.total_on(request, fabric, threads)).min() == own
+    for position, wanted in request.colors {
+      found = listed[at].matches[position]
+      thread = sewn[at][position]
+      expect found.difference == color.difference(color.from_screen(wanted.color), thread.color)
+      expect listed[at].poor.has(wanted.name) == (found.difference > 5)
+      contrast = model.contrast_on(fabric.color, thread)
+      expect found.contrast
+        == if model.lies_on_cloth(request, wanted) { some(contrast) } else { none }
+    }
+  }
+
+  used = sewn.flat_map(threads => threads)
+  expect set.threads.map(spool => spool.code) == Set.of(used.map(thread => thread.code)).keys()
+  model.cost_of_order(request, used) else panic("it isn't acceptable")
+}
+
+test "the reply to a small order is the model's, in every part" {
+  var reasons = List<Reason>(), possible = 0
+  for seed in 0..1000 {
+    (shop, request) = model.small_order(seed)
+    match protocol.reply_to(shop, json.encode(request)) {
+      :matched(set) => {
+        expect check_set(shop, request, set) == model.least_order_cost(shop, request)
+        possible += 1
+      }
+      :no_match(found) => {
+        check_refusal(shop, request, found)
+        reasons.push_unique(found.reason)
+      }
+      :invalid(_) | :busy(_) | :failed(_) => panic("the request is valid")
+    }
+  }
+
+  expect possible >= 300 and reasons.size == 5  // That's every reason but gave_up.
+}
+
+test "an order that's too large to search in full still keeps every rule" {
+  set_time_limit(120s)
+  var rng = random.new(1)
+  shop = model.random_chart(edit rng, 200)
+  (request, hidden) = model.planted_order(edit rng, shop, 10, 10, 6)
+  :matched(set) = protocol.reply_to(shop, json.encode(request)) else panic("it wasn't matched")
+  expect model.cost_of_order(request, hidden) is some(most)
+    and check_set(shop, request, set) <= most
 }

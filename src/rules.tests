@@ -1,4 +1,5 @@
 import colors
+import random
 import ./chart { Name }
 import ./messages { Colorway, Spool }
 import ./model
@@ -78,4 +79,32 @@ test "the check refuses a colorway that's further off than one that would suit i
 
   expect is_consistent(shop, request, ThreadSet { colorways: [near, far], threads: [] })
     == is_needed
+}
+
+fn order_of(order: Request, sewn: [List<Thread>]) -> ThreadSet {
+  var whole = ThreadSet { colorways: [], threads: [] }
+  for at, fabric in model.fabrics_of(order) {
+    set = set_of(order, sewn[at])
+    whole.colorways.push(Colorway { ..set.colorways[0], fabric: fabric.name })
+    for spool in set.threads { whole.threads.push_unique(spool) }
+  }
+
+  whole
+}
+
+test "the check passes just the orders' sets that the model accepts" {
+  var rng = random.new(1), passed = 0
+  for seed in 0..200 {
+    (shop, order) = model.small_order(seed)
+    sets = model.all_sets(shop, order)
+    for _ in 0..100 {
+      sewn = model.fabrics_of(order).map(_ => sets[rng.below(sets.size)])
+      is_allowed_by_model =
+        model.cost_of_order(order, sewn.flat_map(threads => threads)) is not none
+      expect is_acceptable(shop, order, order_of(order, sewn)) == is_allowed_by_model
+      if is_allowed_by_model { passed += 1 }
+    }
+  }
+
+  expect passed >= 1000
 }
