@@ -39,7 +39,7 @@ type Search {
 }
 
 // Pinned colors come first, and then whichever touches the most earlier ones, so that a dead end
-// shows early.
+// shows early. On a tie, it's the one that its cloth leaves the fewest threads.
 fn hardest_first(design: Design) -> List<Size> {
   claim result.all_distinct(color => color) and every color in result { color < design.shades.size }
 
@@ -47,7 +47,7 @@ fn hardest_first(design: Design) -> List<Size> {
   var waiting = List.filled_by(design.shades.size, at => Size(at))
   while waiting.find_max_by(at => {
     shade = design.shades[at]
-    (shade.is_pinned, links[at], shade.neighbors.size)
+    (shade.is_pinned, links[at], -shade.candidates.size, shade.neighbors.size)
   }) is some(found) {
     invariant order.all_distinct(color => color) and waiting.all_distinct(color => color)
     invariant every color in order { color < design.shades.size and not waiting.has(color) }

@@ -199,6 +199,14 @@ test "a refusal names each blamed color once, in the request's order" {
   expect found.reason == reason and found.colors.map(name => Text(name)).join(" ") == blamed
 }
 
+// Only Midnight has this much contrast with lemon, and the shield and the star can't both have it.
+test "a fabric that can't be served is found at once, however many come before it" {
+  easy = ["red", "tan", "gray"].map(name => "\{\"name\":\"{name}\",\"color\":\"{name}\"}")
+  hard = `{"name":"lemon","color":"#ff0","contrast":95}`
+  request = "\{\"needles\":6,{logo},\"fabrics\":[{easy.join(",")},{hard}]}"
+  expect refusal(request).reason == :impossible
+}
+
 test "an order that makes no sense is refused, with the reason" {
   replaced =
     with_pins_on(with_pins_on(order, "navy", [("text", "101")]), "white", [("text", "111")])
