@@ -1,4 +1,4 @@
-// Runs the built server on real sockets, with the largest chart, request and reply, and a flood.
+// Runs the built server on real sockets, with the largest chart, requests and replies, and a flood.
 import exec
 import io
 import json
@@ -35,6 +35,35 @@ fn request_for_largest_reply() -> Text {
   })
 
   "\{\"id\":{json.quote(awkward(0, 64))},\"needles\":100,\"tolerance\":0,\"colors\":[{colors.join(",")}]}"
+}
+
+// The same for an order, where every match has a contrast too.
+fn order_for_largest_reply() -> Text {
+  colors = List.filled_by(10, at => "\{\"name\":{json.quote(awkward(at, 64))},\"color\":\"#0f0\"}")
+  fabrics = List.filled_by(10, fabric => {
+    pins = List.filled_by(10, at => {
+      thread = awkward(fabric * 10 + at, 32)
+      "\{\"color\":{json.quote(awkward(at, 64))},\"thread\":{json.quote(thread)}}"
+    })
+
+    "\{\"name\":{json.quote(awkward(fabric, 64))},\"color\":\"#0f0\",\"pins\":[{pins.join(",")}]}"
+  })
+
+  members = "\"colors\":[{colors.join(",")}],\"fabrics\":[{fabrics.join(",")}]"
+  "\{\"id\":{json.quote(awkward(0, 64))},\"needles\":100,\"tolerance\":0,\"contrast\":0,{members}}"
+}
+
+// Ten colors that are all distinct, on ten fabrics, with only two needles to spare.
+fn hard_order(edit rng: random.Rng) -> Text {
+  var colors = List<Text>(), fabrics = List<Text>(), pairs = List<Text>()
+  for at in 0..10 {
+    colors.push("\{\"name\":\"{at}\",\"color\":\"#{rng.below(1 << 24).hex(6)}\"}")
+    fabrics.push("\{\"name\":\"{at}\",\"color\":\"#{rng.below(1 << 24).hex(6)}\"}")
+    for earlier in 0..at { pairs.push("[\"{earlier}\",\"{at}\"]") }
+  }
+
+  members = "\"colors\":[{colors.join(",")}],\"fabrics\":[{fabrics.join(",")}]"
+  "\{\"needles\":12,\"distinct\":[{pairs.join(",")}],{members}}"
 }
 
 // Each color is distinct from the `reach` colors before it. The request is padded to `size` bytes.
@@ -82,6 +111,11 @@ fn main() {
   // Every color is distinct from every other, in the most bytes that IPv4 carries.
   densest = receive(send(port, hard_request(edit rng, 100, 100, size: 65_507)))
   check_size(densest, "threads", design_size)
+
+  largest_order = receive(send(port, order_for_largest_reply()))
+  check_size(largest_order, "colorways", 10)
+  check_size(largest_order, "threads", design_size)
+  check_size(receive(send(port, hard_order(edit rng))), "colorways", 10)
 
   // In a flood, everyone hears back, and the work isn't spread so thin that none of it finishes.
   var clients = List<net.Socket>(), matched = 0
