@@ -129,6 +129,7 @@ pub fn Design.new(chart: Chart, request: Request) -> Design fails Error {
   var shades = shades_for(chart, request, is_loaded)
   connect(edit shades, positions, request.touching, 0)
   connect(edit shades, positions, request.distinct, request.contrast.units)
+  prove are_own_shades(chart, request, shades)
   check_order(chart, request, is_loaded)
   if request.fabrics is some(fabrics) { shades = shades_on(chart, request, fabrics, shades) }
   design = Design {
@@ -138,6 +139,7 @@ pub fn Design.new(chart: Chart, request: Request) -> Design fails Error {
     is_loaded,
   }
 
+  prove asks_no_more(chart, request, design)
   proof loses_no_set(chart, request, design)
   design
 }
@@ -185,7 +187,7 @@ fn shades_for(chart: Chart, request: Request, is_loaded: [Bool]) -> List<Shade> 
   claim if succeeds {
     result.size == request.colors.size and every at, shade in result {
       are_misses(chart, request.colors[at], shade.misses)
-        and offers_all(chart, request, request.colors[at], shade)
+        and offers_all(chart, request, none, request.colors[at], shade)
         and shade.neighbors.is_empty()
     }
   }

@@ -45,22 +45,46 @@ fn check_color(request: Request, name: Str) fails Error {
 
 // Returns a copy of the design's own shades for each fabric in turn.
 fn shades_on(chart: Chart, request: Request, fabrics: [Fabric], own: [Shade]) -> List<Shade> {
+  proved require are_own_shades(chart, request, own)
+  claim result.size == fabrics.size * own.size and every at, shade in result {
+    is_shade_at(chart, request, fabrics[at / own.size], at, shade)
+  }
+
   lost = fabrics.map(fabric => mark_lost(chart, request, fabric))
   List.filled_by(fabrics.size * own.size, at => {
     colorway = at / own.size
-    position = at % own.size
-    name = request.colors[position].name
-    var shade = own[position]
-    for edit neighbor in shade.neighbors { neighbor.color += colorway * own.size }
-
-    shade.take_pin(chart, fabrics[colorway], name)
-    if request.is_on_fabric(name) { shade.lay_on_cloth(lost[colorway]) }
-    shade
+    copy_of(chart, request, fabrics[colorway], lost[colorway], own, at)
   })
+}
+
+// Returns the shade that belongs at this position, which is on this fabric.
+fn copy_of(
+  chart: Chart,
+  request: Request,
+  fabric: Fabric,
+  is_lost: [Bool],
+  own: [Shade],
+  at: Size,
+) -> Shade {
+  proved require are_own_shades(chart, request, own), marks_lost(chart, request, fabric, is_lost)
+  claim is_shade_at(chart, request, fabric, at, result)
+
+  position = at % own.size
+  name = request.colors[position].name
+  var shade = own[position]
+  shade.take_pin(chart, fabric, name)
+  if request.is_on_fabric(name) { shade.lay_on_cloth(is_lost) }
+  shade.neighbors = own[position].neighbors.map(neighbor => {
+    Neighbor { ..neighbor, color: at - position + neighbor.color }
+  })
+
+  shade
 }
 
 // Returns, for each thread, whether it lacks the fabric's contrast.
 fn mark_lost(chart: Chart, request: Request, fabric: Fabric) -> List<Bool> {
+  claim marks_lost(chart, request, fabric, result)
+
   cloth = color.from_screen(fabric.color)
   least = fabric.contrast else request.contrast
   chart.threads.map(thread => color.difference(cloth, thread.color) < least)

@@ -79,9 +79,11 @@ fn handle_request(socket: net.Socket, chart: Chart, request: Datagram) {
   claim Udp.reply.calls.size == 1
   claim never uses Udp.reply except [Udp.reply]  // This rules out its other forms.
   claim before Udp.reply(_, to, bytes) {
-    to == request.sender and any json.encode<Reply>(reply) returned text {
-      text == bytes
-        and (reply is :busy(_) | :failed(_) or protocol.is_reply_to(chart, request.bytes, reply))
+    to == request.sender and any json.encode<Reply>(encoded) returned text {
+      text == bytes and any reply: Reply {
+        identical(reply, encoded)
+          and (reply is :busy(_) | :failed(_) or protocol.is_reply_to(chart, request.bytes, reply))
+      }
     }
   }
 

@@ -29,6 +29,7 @@ spec fn set_in(request: Request, reply: Matched) -> ThreadSet? {
 
 // All that's proved of the reply to a request.
 pub spec fn is_right(chart: Chart, request: Request, reply: Reply) -> Bool {
+  opaque
   match reply {
     :matched(found) => rules.is_valid(chart, request)
       and set_in(request, found) is some(set)
@@ -45,10 +46,13 @@ pub spec fn is_right(chart: Chart, request: Request, reply: Reply) -> Bool {
   }
 }
 
-// A datagram that can't be read as a request is invalid.
+// A datagram that can't be read as a request is invalid. The `any` only renames the request, since
+// the prover doesn't carry `is_right` from one value to an identical one. main.stet does the same.
 pub spec fn is_reply_to(chart: Chart, datagram: [u8], reply: Reply) -> Bool {
-  if known_request(datagram) is some(request) {
-    is_right(chart, request, reply)
+  if known_request(datagram) is some(known) {
+    any request: Request {
+      identical(request, known) and is_right(chart, request, reply)
+    }
   } else {
     reply is :invalid(_)
   }

@@ -118,23 +118,31 @@ fn contrast_on(request: Request, fabric: Fabric?, name: Name, thread: Thread) ->
   color.difference(color.from_screen(cloth.color), thread.color)
 }
 
-fn spools_for(chart: Chart, design: Design, chosen: [List<Size>]) -> List<Spool> {
-  claim result.all_distinct(spool => spool.code)
-  claim every spool in result {
-    any threads in chosen {
-      any position in threads {
-        position < chart.threads.size
-          and position < design.is_loaded.size
-          and spool.code == chart.threads[position].code
-          and spool.name == chart.threads[position].name
-          and spool.loaded == design.is_loaded[position]
-      }
+spec fn is_spool_of(chart: Chart, design: Design, chosen: [List<Size>], spool: Spool) -> Bool {
+  any threads in chosen {
+    any position in threads {
+      position < chart.threads.size
+        and position < design.is_loaded.size
+        and spool.code == chart.threads[position].code
+        and spool.name == chart.threads[position].name
+        and spool.loaded == design.is_loaded[position]
     }
   }
+}
+
+fn spools_for(chart: Chart, design: Design, chosen: [List<Size>]) -> List<Spool> {
+  claim result.all_distinct(spool => spool.code)
+  claim every spool in result { is_spool_of(chart, design, chosen, spool) }
 
   var spools = List<Spool>()
   for threads in chosen {
+    invariant every spool in spools { is_spool_of(chart, design, chosen, spool) }
+    invariant spools.all_distinct(spool => spool.code)
+
     for position in threads {
+      invariant every spool in spools { is_spool_of(chart, design, chosen, spool) }
+      invariant spools.all_distinct(spool => spool.code)
+
       thread = chart.threads[position]
       spool = Spool { code: thread.code, name: thread.name, loaded: design.is_loaded[position] }
       spools.push_unique(spool)

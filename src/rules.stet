@@ -1,7 +1,7 @@
 // What makes a request valid, the rules that every set must keep, and the check that a set passes
 // before it's sent. They compare the reply with the request and the chart's measurements, so they
 // don't rely on the search or on any of its tables.
-import ./chart { Chart, Name, Thread }
+import ./chart { Chart, Code, Name, Thread }
 import ./color { Difference }
 import ./messages { DesignColor, Fabric, Match, Pair, Pin, Request, ThreadSet }
 
@@ -174,6 +174,39 @@ pub spec fn keeps_rules(chart: Chart, request: Request, set: ThreadSet) -> Bool 
         and is_colorway(chart, request, colorway.matches)
         and suits(chart, request, request.fabric(at), colorway.matches)
     }
+}
+
+// However a set lists its spools, the machine has a needle for each thread that's sewn.
+pub proof fn needs_no_rethreading(chart: Chart, request: Request, set: ThreadSet, sewn: [Code]) {
+  require keeps_rules(chart, request, set), sewn.all_distinct(code => code)
+  require every code in sewn {
+    any colorway in set.colorways {
+      any found in colorway.matches { found.thread == code }
+    }
+  }
+
+  claim sewn.size <= request.needles
+
+  pigeonhole(sewn, code => code, set.threads.map(spool => spool.code))
+}
+
+// A thread of the cloth's very color only lies on it if tone on tone was asked for.
+pub proof fn never_vanishes(
+  chart: Chart,
+  request: Request,
+  set: ThreadSet,
+  at: Size,
+  found: Match,
+) {
+  require keeps_rules(chart, request, set), at < set.colorways.size
+  require set.colorways[at].matches.has(found), lies_on_cloth(request, found.color)
+  claim every thread in chart.threads {
+    if request.fabric(at) is some(fabric)
+        and thread.code == found.thread
+        and thread.color == color.from_screen(fabric.color) {
+      (fabric.contrast else request.contrast) == 0
+    }
+  }
 }
 
 // No reply at all could keep the rules.

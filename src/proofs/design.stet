@@ -1,14 +1,33 @@
 // Why a request that has an acceptable set becomes a design that has a plan.
 part of design
 
+import ../chart { Thread }
 import ../messages { Match, ThreadSet }
 
-// The shade allows each thread that the request allows for this color.
-spec fn offers_all(chart: Chart, request: Request, wanted: DesignColor, shade: Shade) -> Bool {
+// The shade allows each thread that the request allows for this color on this fabric.
+spec fn offers_all(
+  chart: Chart,
+  request: Request,
+  fabric: Fabric?,
+  wanted: DesignColor,
+  shade: Shade,
+) -> Bool {
   every at, thread in chart.threads {
-    if rules.is_available(request, thread) and (wanted.pin is none or wanted.pin == thread.code) {
-      shade.allows(at)
+    if may_have(request, fabric, wanted, thread) { shade.allows(at) }
+  }
+}
+
+spec fn may_have(request: Request, fabric: Fabric?, wanted: DesignColor, thread: Thread) -> Bool {
+  rules.is_available(request, thread)
+    and rules.obeys_pin(fabric, wanted, thread.code)
+    and if fabric is some(cloth) and rules.lies_on_cloth(request, wanted.name) {
+      rules.stands_out(request, cloth, thread)
     }
+}
+
+spec fn marks_lost(chart: Chart, request: Request, fabric: Fabric, is_lost: [Bool]) -> Bool {
+  is_lost.size == chart.threads.size and every at, thread in chart.threads {
+    is_lost[at] != rules.stands_out(request, fabric, thread)
   }
 }
 
@@ -28,15 +47,46 @@ spec fn asks_for(request: Request, one: Int, other: Int, contrast: Int) -> Bool 
   }
 }
 
+spec fn asks_either_way(request: Request, one: Int, other: Int, contrast: Int) -> Bool {
+  asks_for(request, one, other, contrast) or asks_for(request, other, one, contrast)
+}
+
+// The shades of the design by itself, before it's put on any fabric.
+spec fn are_own_shades(chart: Chart, request: Request, shades: [Shade]) -> Bool {
+  shades.size == request.colors.size and every at, shade in shades {
+    are_misses(chart, request.colors[at], shade.misses)
+      and offers_all(chart, request, none, request.colors[at], shade)
+      and shade.is_lost is none
+      and every neighbor in shade.neighbors {
+        asks_either_way(request, at, neighbor.color, neighbor.contrast)
+      }
+  }
+}
+
+// The shade at this position asks no more than the request does of its color on this fabric, and
+// only touches others in its own colorway.
+spec fn is_shade_at(
+  chart: Chart,
+  request: Request,
+  fabric: Fabric?,
+  at: Size,
+  shade: Shade,
+) -> Bool {
+  size = request.colors.size
+  wanted = request.colors[at % size]
+  are_misses(chart, wanted, shade.misses)
+    and offers_all(chart, request, fabric, wanted, shade)
+    and every neighbor in shade.neighbors {
+      neighbor.color / size == at / size
+        and asks_either_way(request, at % size, neighbor.color % size, neighbor.contrast)
+    }
+}
+
 spec fn asks_no_more(chart: Chart, request: Request, design: Design) -> Bool {
   design.needles == request.needles
-    and design.shades.size == request.colors.size
-    and (every at, shade in design.shades { offers_all(chart, request, request.colors[at], shade) })
+    and design.shades.size == request.colorway_count() * request.colors.size
     and every at, shade in design.shades {
-      every neighbor in shade.neighbors {
-        asks_for(request, at, neighbor.color, neighbor.contrast)
-          or asks_for(request, neighbor.color, at, neighbor.contrast)
-      }
+      is_shade_at(chart, request, request.fabric(at / request.colors.size), at, shade)
     }
 }
 
@@ -48,11 +98,17 @@ spec fn position_of(chart: Chart, code: Str) -> Int {
   chart.threads.find_where(thread => thread.code == code) else -1
 }
 
-spec fn plan_of(chart: Chart, set: ThreadSet) -> Plan {
+// The thread that the set gives to the shade at this position.
+spec fn thread_at(chart: Chart, set: ThreadSet, size: Int, at: Int) -> Int {
+  if size <= 0 { return -1 }
+  colorway = set.colorways.get(at / size) else return -1
+  found = colorway.matches.get(at % size) else return -1
+  position_of(chart, found.thread)
+}
+
+spec fn plan_of(chart: Chart, design: Design, size: Int, set: ThreadSet) -> Plan {
   Plan {
-    threads: set.colorways
-      .flat_map(colorway => colorway.matches)
-      .map(found => position_of(chart, found.thread)),
+    threads: range_list(0, design.shades.size).map(at => thread_at(chart, set, size, at)),
     spools: set.threads.map(spool => position_of(chart, spool.code)),
   }
 }
@@ -74,22 +130,42 @@ proof fn pair_is_apart(
   color.is_symmetric(chart.threads[first].color, chart.threads[second].color)
 }
 
+proof fn shade_is_served(chart: Chart, request: Request, set: ThreadSet, at: Size, shade: Shade) {
+  spec size = request.colors.size
+
+  require rules.keeps_rules(chart, request, set), at < request.colorway_count() * size
+  require is_shade_at(chart, request, request.fabric(at / size), at, shade)
+
+  spec thread = thread_at(chart, set, size, at)
+  claim shade.allows(thread)
+  claim any spool in set.threads { position_of(chart, spool.code) == thread }
+  claim every neighbor in shade.neighbors {
+    neighbor.color < request.colorway_count() * size
+      and chart.are_apart(thread, thread_at(chart, set, size, neighbor.color), neighbor.contrast)
+  } by {
+    matches = set.colorways[at / size].matches
+    if asks_for(request, at % size, neighbor.color % size, neighbor.contrast) {
+      pair_is_apart(chart, request, matches, at % size, neighbor.color % size, neighbor.contrast)
+    } else {
+      pair_is_apart(chart, request, matches, neighbor.color % size, at % size, neighbor.contrast)
+    }
+  }
+}
+
 proof fn set_is_a_plan(chart: Chart, request: Request, design: Design, set: ThreadSet) {
   require asks_no_more(chart, request, design), rules.keeps_rules(chart, request, set)
-  claim design.accepts(chart, plan_of(chart, set))
 
-  plan = plan_of(chart, set)
+  spec plan = plan_of(chart, design, request.colors.size, set)
+  claim design.accepts(chart, plan)
+
   prove every at, shade in design.shades {
-    every neighbor in shade.neighbors {
+    thread = plan.threads[at]
+    shade.allows(thread) and plan.spools.has(thread) and every neighbor in shade.neighbors {
       neighbor.color < design.shades.size
-        and chart.are_apart(plan.threads[at], plan.threads[neighbor.color], neighbor.contrast)
+        and chart.are_apart(thread, plan.threads[neighbor.color], neighbor.contrast)
     }
   } by {
-    if asks_for(request, at, neighbor.color, neighbor.contrast) {
-      pair_is_apart(chart, request, set.colorways[0].matches, at, neighbor.color, neighbor.contrast)
-    } else {
-      pair_is_apart(chart, request, set.colorways[0].matches, neighbor.color, at, neighbor.contrast)
-    }
+    shade_is_served(chart, request, set, at, shade)
   }
 }
 
