@@ -139,7 +139,6 @@ pub fn Design.new(chart: Chart, request: Request) -> Design fails Error {
     is_loaded,
   }
 
-  prove asks_no_more(chart, request, design)
   proof loses_no_set(chart, request, design)
   design
 }

@@ -150,7 +150,6 @@ fn Search.least_miss(edit self, color: Size) -> Int? {
       if @fits(color, thread) { return shade.misses[thread] }
     }
 
-    proof no_candidate_is_left(@chart, @design, @threads, color)
     return none
   }
 

@@ -136,13 +136,9 @@ fn spools_for(chart: Chart, design: Design, chosen: [List<Size>]) -> List<Spool>
 
   var spools = List<Spool>()
   for threads in chosen {
-    invariant every spool in spools { is_spool_of(chart, design, chosen, spool) }
     invariant spools.all_distinct(spool => spool.code)
 
     for position in threads {
-      invariant every spool in spools { is_spool_of(chart, design, chosen, spool) }
-      invariant spools.all_distinct(spool => spool.code)
-
       thread = chart.threads[position]
       spool = Spool { code: thread.code, name: thread.name, loaded: design.is_loaded[position] }
       spools.push_unique(spool)

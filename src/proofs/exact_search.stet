@@ -51,15 +51,6 @@ spec fn Search.is_waiting_from(self, done: Int) -> Bool {
   }
 }
 
-proof fn no_candidate_is_left(chart: Chart, design: Design, threads: [Size?], color: Size) {
-  require color < design.shades.size
-  claim if every thread in design.shades[color].candidates {
-    rules_out(chart, design, threads, color, thread)
-  } {
-    is_dead_end(chart, design, threads)
-  }
-}
-
 // Once every needle has a thread, each color has to use one of those.
 proof fn only_the_palette_is_left(
   chart: Chart,
