@@ -3,7 +3,8 @@
 A UDP server that matches a design's colors to a shop's embroidery threads as a set. Picking the
 nearest thread for each color can make a letter vanish into its background, so the server keeps
 neighboring shapes distinct, within the machine's needle count. It favors spools that are already
-loaded, combines similar colors where they don't meet, and flags the poorest matches.
+loaded, combines similar colors where they don't meet, and flags the poorest matches. For an
+[order](#orders) that mixes garment colors, it finds a colorway for each fabric.
 
 ## Running it
 
@@ -57,6 +58,7 @@ units, with up to two decimal places: 1 is barely visible, and black and white a
 | `loaded` | The codes of the spools on the machine | `[]` |
 | `tolerance` | A match that's further off than this is flagged | 5 |
 | `id` | A text that the reply repeats | none |
+| `fabrics`, `on_fabric` | See [Orders](#orders) | none |
 
 Names and ids have up to 64 bytes, and codes up to 32. An unknown member is refused, so that a
 misspelled `pin` isn't ignored.
@@ -64,13 +66,59 @@ misspelled `pin` isn't ignored.
 | `status` | The rest of the reply |
 |-|-|
 | `matched` | `matches` has each color's thread and how far off it is, in the request's order. `threads` has the spools that are needed. `poor` names the flagged colors, poorest first |
-| `no_match` | A `reason`, a `message`, and the `colors` to blame if they're known. The reasons `too_many_pins`, `pins_clash`, `too_few_needles` and `impossible` mean that there is no acceptable set. `gave_up` means that the search found none, though there may be one |
+| `no_match` | A `reason`, a `message`, and the `colors` to blame if they're known. The reasons `lost_on_fabric`, `too_many_pins`, `pins_clash`, `too_few_needles` and `impossible` mean that there is no acceptable set. `gave_up` means that the search found none, though there may be one |
 | `invalid` | A `message` that says what's wrong with the request |
 | `busy` | A `message`. The request waited 5 seconds for its turn, or its machine already has 1,024 under way, so ask again later |
 | `failed` | A `message`. The server met a bug, which it logged |
 
 Requests wait behind others from the same IP address, so one machine's batch doesn't hold up the
 rest of the shop. Up to 4,096 are held at once, which takes about 300 MB if all are the largest.
+
+## Orders
+
+A request with `fabrics` is an order. Each fabric gets a colorway, which is a thread for each color,
+and all of them are sewn without rethreading the machine. Here is [a sample](sample/order.json):
+
+    {"needles":6,
+     "colors":[{"name":"text","color":"#1b2950"},{"name":"shield","color":"#c8202f"},
+               {"name":"star","color":"#ffffff"}],
+     "distinct":[["shield","star"]], "on_fabric":["text","shield"],
+     "fabrics":[{"name":"white","color":"#f5f5f2"},{"name":"navy","color":"#1c2748"}]}
+
+Navy text would vanish on the navy shirts, so there it's moved to Royal and flagged. The star lies
+on the shield and not on the cloth, so it stays White on the white shirts.
+
+    {"status":"matched",
+     "colorways":[
+      {"fabric":"white","matches":[
+        {"color":"text","thread":"136","difference":0.62,"contrast":74.50},
+        {"color":"shield","thread":"111","difference":3.50,"contrast":48.26},
+        {"color":"star","thread":"101","difference":3.19}],"poor":[]},
+      {"fabric":"navy","matches":[
+        {"color":"text","thread":"135","difference":13.84,"contrast":15.44},
+        {"color":"shield","thread":"111","difference":3.50,"contrast":43.10},
+        {"color":"star","thread":"101","difference":3.19}],"poor":["text"]}],
+     "threads":[{"code":"136","name":"Navy","loaded":false},{"code":"111","name":"Scarlet","loaded":false},
+                {"code":"101","name":"White","loaded":false},{"code":"135","name":"Royal","loaded":false}]}
+
+| Member | Meaning | Default |
+|-|-|-|
+| `fabrics` | 1 to 10 of `{"name", "color", "contrast", "pins"}`, with the name and color written as a design color's are. Colors times fabrics is at most 100 | none |
+| A fabric's `contrast` | The least difference between its cloth and a thread that lies on it. 0 allows tone on tone. Distinct pairs still use the request's | the request's |
+| A fabric's `pins` | A list of `{"color", "thread"}`. Each replaces that color's own pin, if any, on that fabric alone | `[]` |
+| `on_fabric` | The names of the colors that lie on the cloth. It may be empty, or repeat a name | all of them |
+
+`needles` limits the threads of all the colorways together. The cloth takes no needle, and nor does a
+pin that every fabric replaces.
+
+A `matched` reply has `colorways` in place of `matches` and `poor`, with one for each fabric in the
+request's order. A match whose color lies on the cloth also has the `contrast` between its thread and
+that cloth. `threads` has each spool once, in order of first use.
+
+If any fabric can't be served, the whole order gets `no_match`. The reason `lost_on_fabric` comes
+before the others. It means that a color on the cloth lacks the fabric's contrast with its pin or, if
+it has none, with every available thread. The reply then has the first such `fabric`, and its lost
+`colors`. The other reasons speak of the whole order.
 
 ## How a set is chosen
 
@@ -79,36 +127,52 @@ differences, plus 1 for each loaded thread that it uses and 3 for each other. So
 one that's less than 2 nearer, and a color shares a thread unless one that has to be loaded is over 3
 nearer. Where several colors would move together, their differences count together.
 
+An order's set is all of its colorways. Their differences are added up, and each thread is paid for
+once. No fabric gets a colorway that's further off in total than another in the reply that would be
+acceptable on it.
+
 The server first tries to search in full (src/exact_search.stet). With hundreds of threads, even a
 design of five colors can be too much for that. It's then handed to a local search
 (src/local_search.stet), which may miss the cheapest set. That may also find none where very few
 sets are acceptable, as when the contrast is near the most that the chart allows. With 400 threads,
 15 colors took 0.1 s. The largest requests took about 1.5 s, and so does one that gets `gave_up`.
+An order is searched as one design with a copy of each color for each fabric, and the largest takes
+about as long.
 
 ## What's proved, and what's tested
 
 **Checked on every call.** Before a set is sent, it's compared with the request and the chart
 (src/rules.stet). It's proved that a set gets past that check exactly when:
 
-- each color has one thread, which is in stock or loaded
-- each pinned color has its pin
-- there are no more threads than needles
-- each pair names two colors of the request, and they have different threads
+- it has a colorway for each fabric, in order and by name, or just one if there are no fabrics
+- in each colorway, each color has one thread, which is in stock or loaded
+- each pinned color has its pin, or the fabric's pin if that replaces it
+- all the colorways together have no more threads than there are needles
+- each pair names two colors of the request, and they have different threads in each colorway
 - each distinct pair's threads have the required contrast
+- each color that lies on the cloth has a thread with the required contrast against that fabric
 
-A set that failed the check would be answered with `failed`. That the search never proposes one is
-only tested.
+A second check is proved to pass exactly when no fabric's colorway is further off in total than
+another that keeps that fabric's pins and contrast. A set that failed either check would be answered
+with `failed`. That the search never proposes one is only tested.
 
 **Proved,** for any chart and any request (`is_right` in src/protocol.stet):
 
-- If the reply is `no_match`, and its reason isn't `gave_up`, then no set keeps the five rules above.
-- A request that can be read is called `invalid` exactly when it repeats a color's name, pairs a
-  color with itself or with an unknown one, names a thread that isn't in the chart, or pins one that's
-  neither in stock nor loaded. One that can't be read is never searched.
+- If the reply is `no_match`, and its reason isn't `gave_up`, then no set keeps the seven rules above.
+- A request that can be read is called `invalid` exactly when it:
+  - repeats a color's or a fabric's name, or has over 100 colors times fabrics
+  - pairs a color with itself, or names an unknown one in a pair, `on_fabric` or `pins`
+  - has `on_fabric` without `fabrics`, or pins a color twice on one fabric
+  - names a thread that isn't in the chart, or pins one that's neither in stock nor loaded
+- A request that can't be read is never searched.
 - Each reported difference is the one between that color and its thread.
+- A match has a `contrast` exactly when its color lies on a cloth, and it's the one between that
+  cloth and its thread.
+- A `matched` reply has `colorways` exactly when the request has `fabrics`, and otherwise `matches`
+  and `poor`.
 - `threads` has just the spools that are used, once each, with the chart's names. One is marked
   `loaded` exactly when the request lists it.
-- `poor` has just the colors whose difference is over the request's tolerance, once each, poorest
+- Each `poor` has just the colors whose difference is over the request's tolerance, once each, poorest
   first.
 - Those replies repeat the id of a request that can be read.
 - The only thing that's ever sent is the JSON of such a reply, or of `busy` or `failed`, and it goes
@@ -124,14 +188,16 @@ valid request with `gave_up`, `busy` or `failed` would keep them all.
 
 - That a set is found, and a cheap one. Designs of up to 5 colors are compared with a matcher that
   tries every set, and those of up to 10 with one that says whether there is any. Larger ones are
-  built around a hidden answer.
-- Which reason a refusal gives, and which colors it blames.
+  built around a hidden answer. Orders of up to 3 colors on 3 fabrics are compared with a matcher that
+  tries every choice of spools, and larger ones are built around a hidden answer too.
+- Which reason a refusal gives, and which fabric and colors it blames.
+- That `threads` is in order of first use.
 - The color formulas, against published values and a second version of CIEDE2000.
-- Reading the chart and the JSON, writing the JSON, the defaults, which datagrams and senders are
-  answered, `busy`, and the exit codes.
+- Reading the chart and the JSON, writing the JSON, the defaults, the limit of 10
+  fabrics, which datagrams and senders are answered, `busy`, and the exit codes.
 - That a bug gets `failed`, is logged, and leaves the server answering. The test damages the chart's
   table to cause one.
 - That a machine gets its turn while up to three others flood the server. test/crowding.stet runs
   one such flood through the built server.
-- That the largest request and reply fit in a datagram, and that a flood is answered.
+- That the largest request and replies fit in a datagram, and that a flood is answered.
   test/largest.stet runs those through the built server.

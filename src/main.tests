@@ -166,3 +166,23 @@ test "the sample badge gets the reply that the README shows" {
         + `{"code":"101","name":"White","loaded":true}],"poor":["letter"]}`
   })
 }
+
+const sample_order: [u8] = embed "../sample/order.json"
+
+test "the sample order gets the reply that the README shows" {
+  scenarios.run(main, settings: settings, files: [("chart.csv", sample_chart)], () => {
+    expect ask("tool", sample_order)
+      == `{"status":"matched","colorways":[{"fabric":"white","matches":[`
+        + `{"color":"text","thread":"136","difference":0.62,"contrast":74.50},`
+        + `{"color":"shield","thread":"111","difference":3.50,"contrast":48.26},`
+        + `{"color":"star","thread":"101","difference":3.19}],"poor":[]},`
+        + `{"fabric":"navy","matches":[`
+        + `{"color":"text","thread":"135","difference":13.84,"contrast":15.44},`
+        + `{"color":"shield","thread":"111","difference":3.50,"contrast":43.10},`
+        + `{"color":"star","thread":"101","difference":3.19}],"poor":["text"]}],`
+        + `"threads":[{"code":"136","name":"Navy","loaded":false},`
+        + `{"code":"111","name":"Scarlet","loaded":false},`
+        + `{"code":"101","name":"White","loaded":false},`
+        + `{"code":"135","name":"Royal","loaded":false}]}`
+  })
+}
