@@ -25,18 +25,22 @@ None.
 ## Other rules
 - The same request and chart always get the same set. The search counts its steps, not the time.
 - Differences and contrasts are rounded down to hundredths, so rounding never grants contrast.
-- A poor match is flagged, and never refused. So too few needles can put unlike colors on one thread.
+- A poor match is flagged, and never refused. So too few needles can put unlike colors on one
+  thread.
 - A pair's order doesn't matter. A pair that's in both lists is distinct, and a distinct pair gets
   different threads even at a contrast of 0.
 - A request is invalid if it repeats a color's name, pairs a color with itself or with an unknown
   one, pins or loads a thread that isn't in the chart, or pins one that's neither in stock nor loaded.
 - An order is also invalid if it repeats a fabric's name, names an unknown color in `on_fabric` or
   `pins`, or pins a color twice on one fabric, even to the same thread. A pin that every fabric
-  replaces still has to be in the chart, and in stock or loaded. `on_fabric` needs `fabrics`, even if
-  it's empty.
-- If no thread is available at all, a color on the cloth is `lost_on_fabric`, even at a contrast of 0.
+  replaces still has to be in the chart, and in stock or loaded. `on_fabric` needs `fabrics`, even
+  if it's empty.
+- If no thread is available at all, a color on the cloth is `lost_on_fabric`, even at a contrast of
+  0.
 - A refusal names the colors that it blames once each, in the request's order.
-- Two fabrics whose colorways are equally far off, and would each do for the other, get the same one.
+- A `fabrics` or `on_fabric` of null counts as left out.
+- Two fabrics whose colorways are equally far off, and would each do for the other, get the same
+  one.
 - A loaded spool that the set doesn't use takes up no needle, since it can be swapped out.
 - A CSS color outside sRGB is brought into sRGB before it's matched.
 - A datagram gets no reply if it doesn't begin as a JSON object, or if it begins `{"status":`, as
