@@ -1,12 +1,17 @@
 # Notes
 
 ## Open questions
-None.
+1. Should a kept spool ever give up its needle? The ticket for `keep` doesn't mention needles, but
+   listing unused spools on top of a full set would break rule 3. So each kept spool takes a needle,
+   and the colors get the rest. With few needles, that can mean poorer matches than the same spools
+   in `loaded` would give, or `no_match`.
+2. Should a refusal say when the kept spools are to blame? It's `impossible` for now, since a new
+   reason would be one that the design tools don't know.
 
 ## Rules that must always hold
 1. Touching colors that I marked as distinct get threads with at least the contrast that I asked for.
 2. Colors that touch are never sewn with the same thread.
-3. I'm never given more threads than my machine has needles.
+3. I'm never given more threads than my machine has needles, counting the spools that I keep.
 4. A color that I pinned keeps its thread, except on a fabric where I pinned it to another.
 5. Each of my colors gets one thread, which the shop has in stock or is already on my machine.
 6. If no acceptable set is found, I'm told so. I'm never told that there is none when there is one.
@@ -21,6 +26,8 @@ None.
 12. What I'm told of an order is true: each difference and contrast, and that it has no answer.
 13. No fabric gets a colorway that's further off in total than another in the reply that would be
     acceptable on it.
+14. Whenever I get a match, every spool that I keep is in `threads`, once, and is marked as loaded.
+15. Every spool in `threads` is one that's used or one that I keep.
 
 ## Other rules
 - The same request and chart always get the same set. The search counts its steps, not the time.
@@ -30,7 +37,8 @@ None.
 - A pair's order doesn't matter. A pair that's in both lists is distinct, and a distinct pair gets
   different threads even at a contrast of 0.
 - A request is invalid if it repeats a color's name, pairs a color with itself or with an unknown
-  one, pins or loads a thread that isn't in the chart, or pins one that's neither in stock nor loaded.
+  one, pins, loads or keeps a thread that isn't in the chart, or pins one that's neither in stock nor
+  loaded. A kept spool counts as loaded.
 - An order is also invalid if it repeats a fabric's name, names an unknown color in `on_fabric` or
   `pins`, or pins a color twice on one fabric, even to the same thread. A pin that every fabric
   replaces still has to be in the chart, and in stock or loaded. `on_fabric` needs `fabrics`, even
@@ -41,7 +49,10 @@ None.
 - A `fabrics` or `on_fabric` of null counts as left out.
 - Two fabrics whose colorways are equally far off, and would each do for the other, get the same
   one.
-- A loaded spool that the set doesn't use takes up no needle, since it can be swapped out.
+- A loaded spool that the set doesn't use takes up no needle, since it can be swapped out, unless
+  it's kept. A kept spool takes one needle, whether or not it's used, and costs nothing if it isn't.
+- Keeping more spools than there are needles isn't `invalid`. If the kept spools and the pins don't
+  fit together, the reason is `impossible`, unless another would hold with those spools only loaded.
 - A CSS color outside sRGB is brought into sRGB before it's matched.
 - A datagram gets no reply if it doesn't begin as a JSON object, or if it begins `{"status":`, as
   replies do.
