@@ -164,18 +164,18 @@ fn positions_of(colors: [DesignColor]) -> Map<Text, Size> fails Error {
 
 spec fn marks_loaded(chart: Chart, request: Request, is_loaded: [Bool]) -> Bool {
   is_loaded.size == chart.threads.size
-    and every at, thread in chart.threads { is_loaded[at] == request.loaded.has(thread.code) }
+    and every at, thread in chart.threads { is_loaded[at] == rules.is_loaded(request, thread.code) }
 }
 
 fn mark_loaded(chart: Chart, request: Request) -> List<Bool> fails Error {
-  claim succeeds == every code in request.loaded {
+  claim succeeds == every code in request.loaded + request.keep {
     any thread in chart.threads { thread.code == code }
   }
 
   claim if succeeds { marks_loaded(chart, request, result) }
 
   var is_loaded = List.filled(chart.threads.size, false)
-  for code in request.loaded { is_loaded[thread_with(chart, code)] = true }
+  for code in request.loaded + request.keep { is_loaded[thread_with(chart, code)] = true }
 
   is_loaded
 }

@@ -7,6 +7,7 @@ import ./color { Difference }
 // A reply has a match for each color on each fabric. With more, it might not fit in one datagram.
 pub const max_matches = 100
 const max_fabrics = 10
+const max_kept = 6
 
 pub data Request is Json {
   id: Name? = none,
@@ -16,12 +17,14 @@ pub data Request is Json {
   distinct: List<Pair> = [],  // colors that meet, and whose threads need `contrast` between them
   contrast: Difference = 15,
   loaded: List<Code> = [],
+  keep: KeptCodes = [],           // spools that stay on the machine, and so count as loaded
   tolerance: Difference = 5,      // A match that's further off than this is flagged.
   fabrics: Fabrics? = none,       // A request that has these is an order.
   on_fabric: List<Name>? = none,  // the colors that lie on the cloth, if they don't all
 }
 
 pub type Needles = Int where it >= 1
+pub type KeptCodes = List<Code> where it.size <= max_kept
 pub type Pair = (Name, Name)
 pub type DesignColors = List<DesignColor> where 1 <= it.size <= max_matches
 pub data DesignColor { name: Name, color: Opaque, pin: Code? = none }

@@ -38,7 +38,7 @@ spec fn has_true_contrasts(
 // Each spool is used, is listed once, has its name from the chart, and is marked if it's loaded.
 spec fn has_true_spools(chart: Chart, request: Request, set: ThreadSet) -> Bool {
   set.threads.all_distinct(spool => spool.code) and every spool in set.threads {
-    spool.loaded == request.loaded.has(spool.code)
+    spool.loaded == rules.is_loaded(request, spool.code)
       and (any colorway in set.colorways {
         any found in colorway.matches { found.thread == spool.code }
       })

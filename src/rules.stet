@@ -5,8 +5,12 @@ import ./chart { Chart, Code, Name, Thread }
 import ./color { Difference }
 import ./messages { DesignColor, Fabric, Match, Pair, Pin, Request, ThreadSet }
 
+pub spec fn is_loaded(request: Request, code: Code) -> Bool {
+  request.loaded.has(code) or request.keep.has(code)
+}
+
 pub spec fn is_available(request: Request, thread: Thread) -> Bool {
-  thread.is_in_stock or request.loaded.has(thread.code)
+  thread.is_in_stock or is_loaded(request, thread.code)
 }
 
 pub spec fn is_valid_pair(colors: [DesignColor], pair: Pair) -> Bool {
@@ -51,7 +55,7 @@ pub spec fn is_valid(chart: Chart, request: Request) -> Bool {
     and (every pair in request.distinct { is_valid_pair(request.colors, pair) })
     and (every wanted in request.colors { has_valid_pin(chart, request, wanted) })
     and is_valid_order(chart, request)
-    and every code in request.loaded {
+    and every code in request.loaded + request.keep {
       any thread in chart.threads { thread.code == code }
     }
 }
@@ -277,7 +281,8 @@ fn has_allowed_threads(chart: Chart, request: Request, matches: [Match]) -> Bool
 
 fn is_allowed(chart: Chart, request: Request, wanted: DesignColor, found: Match) -> Bool {
   thread = chart.threads[chart.find(found.thread) else return false]
-  found.color == wanted.name and (thread.is_in_stock or request.loaded.has(thread.code))
+  found.color == wanted.name
+    and (thread.is_in_stock or request.loaded.has(thread.code) or request.keep.has(thread.code))
 }
 
 fn has_paired_colors(request: Request, matches: [Match]) -> Bool {

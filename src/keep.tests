@@ -1,0 +1,88 @@
+// Kept spools, from the request's JSON to the reply. The examples use the sample chart.
+import ./chart
+import ./color { Difference }
+import ./messages { Match, Matched, Reply }
+import ./protocol
+
+const sample_chart: Str = embed "../sample/chart.csv"
+
+const logo = `"colors":[{"name":"text","color":"#1b2950"},{"name":"shield","color":"#c8202f"},`
+  + `{"name":"star","color":"#ffffff"}],"distinct":[["shield","star"]]`
+
+const shirts = `"on_fabric":["text","shield"],`
+  + `"fabrics":[{"name":"white","color":"#f5f5f2"},{"name":"navy","color":"#1c2748"}]`
+
+const black_and_white = `"keep":["107","101"]`
+
+fn logo_with(members: Str, needles: Int = 10) -> Text {
+  "\{\"needles\":{needles},{logo},{members}}"
+}
+
+fn with_pin(request: Str, color: Str, thread: Str) -> Text {
+  request.replace("\"name\":\"{color}\"", "\"name\":\"{color}\",\"pin\":\"{thread}\"")
+}
+
+fn reply(request: Str) -> Reply { protocol.reply_to(chart.parse(sample_chart), request) }
+
+fn matched(request: Str) -> Matched {
+  :matched(set) = reply(request) else panic("{request} wasn't matched")
+  set
+}
+
+fn matches(request: Str) -> List<Match> { matched(request).matches else panic("it's an order") }
+
+// A color's thread, and how far off that is.
+fn match_of(request: Str, color: Str) -> (Text, Difference) {
+  found = matches(request).first_where(one => one.color == color) else panic("no such color")
+  (found.thread, found.difference)
+}
+
+// The codes in `threads`, with a star after each that's marked as loaded.
+fn spools(request: Str) -> Text {
+  matched(request).threads
+    .map(spool => "{spool.code}{if spool.loaded { "*" } else { "" }}")
+    .join(" ")
+}
+
+fn is_invalid(request: Str, reason: Str) -> Bool {
+  reply(request) is :invalid(problem) and problem.message.contains(reason)
+}
+
+test "a kept spool is favored as a loaded one is" {
+  kept = logo_with(black_and_white).replace("#ffffff", "#f4f0e0")
+  expect match_of(kept, "star") == ("101", 4.80)
+
+  plain = kept.replace(black_and_white, `"keep":[]`)
+  expect match_of(plain, "star") == ("102", 3.63) and spools(plain) == "136 111 102"
+  expect reply(plain) == reply(kept.replace(",{black_and_white}", ""))
+}
+
+test "a kept spool may be matched though it's out of stock" {
+  request = logo_with(`"keep":["110"]`).replace("#c8202f", "#c42a75")
+  expect match_of(request, "shield") == ("110", 0.22) and spools(request) == "136 110* 101"
+}
+
+test "a kept spool may be pinned though it's out of stock" {
+  pinned = with_pin(logo_with(black_and_white), "star", "124")
+  expect is_invalid(pinned, "neither in stock nor loaded")
+
+  kept = pinned.replace(black_and_white, `"keep":["124"]`)
+  expect match_of(kept, "star") == ("124", 20.11) and matched(kept).poor == ["star"]
+  expect spools(kept) == "136 111 124*"
+}
+
+test "a fabric may pin a kept spool that's out of stock" {
+  pinned = shirts.replace(`"navy"`, `"navy","pins":[{"color":"text","thread":"110"}]`)
+  expect spools(logo_with(`"keep":["110"],` + pinned)) == "136 111 101 110*"
+}
+
+test "up to 6 of the chart's codes may be kept, counting repeats" {
+  expect reply(logo_with(`"keep":["101","102","103","104","105","106"]`)) is :matched(_)
+  (codes, reason) = each(
+    (`["999"]`, "thread 999 isn't in the chart"),
+    (`"107"`, "keep"),
+    (`["101","102","103","104","105","106","107"]`, "keep"),
+    (`["101","101","101","101","101","101","101"]`, "keep"),
+  )
+  expect is_invalid(logo_with("\"keep\":{codes}"), reason)
+}
