@@ -18,6 +18,7 @@ pub data Design {
   colorway_size: Size,  // how many colors the request has
   needles: Int,
   is_loaded: List<Bool>,  // for each thread
+  kept: List<Size>,       // the threads that take a needle even if no color has them, once each
 }
 
 pub data Shade {
@@ -53,6 +54,7 @@ pub fn Design.fee(self, thread: Size) -> Int {
 // The design's tables are true of this chart and this request.
 pub spec fn Design.measures(self, chart: Chart, request: Request) -> Bool {
   marks_loaded(chart, request, @is_loaded)
+    and lists_kept(chart, request, @kept)
     and @colorway_size == request.colors.size
     and @shades.size == request.colorway_count() * @colorway_size
     and every at, shade in @shades {
@@ -66,7 +68,7 @@ spec fn are_misses(chart: Chart, wanted: DesignColor, misses: [Int]) -> Bool {
   }
 }
 
-// A thread for each color, and spools that include all of those threads.
+// A thread for each color, and spools that include all of those threads and the kept ones.
 pub spec data Plan { threads: List<Int>, spools: List<Int> }
 
 pub spec fn Shade.allows(self, thread: Int) -> Bool {
@@ -79,6 +81,7 @@ pub spec fn Shade.allows(self, thread: Int) -> Bool {
 pub spec fn Design.accepts(self, chart: Chart, plan: Plan) -> Bool {
   plan.threads.size == @shades.size
     and plan.spools.size <= @needles
+    and (every thread in @kept { plan.spools.has(thread) })
     and every at, shade in @shades {
       thread = plan.threads[at]
       shade.allows(thread) and plan.spools.has(thread) and every neighbor in shade.neighbors {
@@ -137,6 +140,7 @@ pub fn Design.new(chart: Chart, request: Request) -> Design fails Error {
     colorway_size: request.colors.size,
     needles: request.needles,
     is_loaded,
+    kept: kept_threads(chart, request),
   }
 
   proof loses_no_set(chart, request, design)
@@ -178,6 +182,30 @@ fn mark_loaded(chart: Chart, request: Request) -> List<Bool> fails Error {
   for code in request.loaded + request.keep { is_loaded[thread_with(chart, code)] = true }
 
   is_loaded
+}
+
+spec fn lists_kept(chart: Chart, request: Request, kept: [Size]) -> Bool {
+  kept.all_distinct(at => at)
+    and (every at in kept {
+      at < chart.threads.size and request.keep.has(chart.threads[at].code)
+    })
+    and every code in request.keep {
+      any at in kept { chart.threads[at].code == code }
+    }
+}
+
+// They're in order of first mention.
+fn kept_threads(chart: Chart, request: Request) -> List<Size> fails Error {
+  claim succeeds == every code in request.keep {
+    any thread in chart.threads { thread.code == code }
+  }
+
+  claim if succeeds { lists_kept(chart, request, result) }
+
+  var kept = List<Size>()
+  for code in request.keep { kept.push_unique(thread_with(chart, code)) }
+
+  kept
 }
 
 fn shades_for(chart: Chart, request: Request, is_loaded: [Bool]) -> List<Shade> fails Error {

@@ -13,12 +13,14 @@ pub data Outcome { best: Choice?, is_complete: Bool }
 pub fn run(chart: Chart, design: Design, steps: Int) -> Outcome {
   claim if result.is_complete and result.best is none { design.is_impossible(chart) }
 
+  if design.kept.size > design.needles { return Outcome { best: none, is_complete: true } }
   var search = Search {
     chart,
     design,
     order: hardest_first(design),
     threads: List.filled(design.shades.size, none),
-    is_threaded: List.filled(chart.threads.size, false),
+    palette: design.kept,
+    is_threaded: List.filled_by(chart.threads.size, thread => design.kept.has(thread)),
     best: none,
     steps_left: steps,
   }
@@ -30,10 +32,10 @@ pub fn run(chart: Chart, design: Design, steps: Int) -> Outcome {
 type Search {
   chart: read Chart,
   design: read Design,
-  order: List<Size>,         // the colors, in the order that they get their threads
-  threads: List<Size?>,      // for each color
-  palette: List<Size> = [],  // the threads in use
-  is_threaded: List<Bool>,   // for each thread, whether it's in the palette
+  order: List<Size>,        // the colors, in the order that they get their threads
+  threads: List<Size?>,     // for each color
+  palette: List<Size>,      // the threads that have a needle, because they're kept or in use
+  is_threaded: List<Bool>,  // for each thread, whether it's in the palette
   best: Choice?,
   steps_left: Int,
 }
@@ -89,19 +91,25 @@ fn Search.extend(edit self, done: Size, cost: Int) {
     new_cost = cost + shade.misses[thread]
     if @steps_left <= 0 or not @could_win(new_cost + rest) { break }
     if not @fits(color, thread) { continue }
+    fee = if @is_paid_for(thread) { 0 } else { design.fee(thread) }
     @threads[color] = thread
     if @is_threaded[thread] {
-      @extend(done + 1, new_cost)
+      @extend(done + 1, new_cost + fee)
     } else {
       @is_threaded[thread] = true
       @palette.push(thread)
-      @extend(done + 1, new_cost + design.fee(thread))
+      @extend(done + 1, new_cost + fee)
       _ = @palette.pop()
       @is_threaded[thread] = false
     }
 
     @threads[color] = none
   }
+}
+
+// A kept thread has its needle from the start, but isn't paid for until a color has it.
+fn Search.is_paid_for(self, thread: Size) -> Bool {
+  if @design.kept.has(thread) { @threads.has(some(thread)) } else { @is_threaded[thread] }
 }
 
 fn Search.could_win(self, cost: Int) -> Bool {

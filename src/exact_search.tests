@@ -1,9 +1,10 @@
 import ./model
 
 test "a small design gets its cheapest set, or is rightly called impossible" {
+  keeps = each(false, true)
   var possible = 0
   for seed in 0..600 {
-    (shop, request) = model.small_problem(seed)
+    (shop, request) = model.small_problem(seed, keeps)
     outcome = run(shop, Design(shop, request), 1_000_000)
     expect outcome.is_complete and outcome.best?.cost == model.least_cost(shop, request)
     if outcome.best is some(best) {
@@ -16,15 +17,17 @@ test "a small design gets its cheapest set, or is rightly called impossible" {
 }
 
 test "a search that's cut short doesn't pass for a complete one" (seed: Int, steps: u8) {
-  (shop, request) = model.small_problem(seed)
+  keeps = each(false, true)
+  (shop, request) = model.small_problem(seed, keeps)
   outcome = run(shop, Design(shop, request), steps)
   expect not outcome.is_complete or outcome.best?.cost == model.least_cost(shop, request)
 }
 
 test "a small order gets its cheapest set, or is rightly called impossible" {
+  keeps = each(false, true)
   var possible = 0
   for seed in 0..400 {
-    (shop, order) = model.small_order(seed)
+    (shop, order) = model.small_order(seed, keeps)
     outcome = run(shop, Design(shop, order), 1_000_000)
     expect outcome.is_complete and outcome.best?.cost == model.least_order_cost(shop, order)
     if outcome.best is some(best) {

@@ -48,23 +48,25 @@ pub fn run(chart: Chart, design: Design, known: Choice?, steps: Int) -> Choice? 
 type Search {
   chart: read Chart,
   design: read Design,
-  threads: List<Size?>,      // for each color, or none while it's being moved
-  uses: List<Int>,           // for each thread, how many colors have it
-  palette: List<Size> = [],  // the threads in use
-  held: Size? = none,        // the color that was kicked, which would otherwise move straight back
-  penalties: List<Int>,      // what a clash costs, with a row for each color (see `clash`)
-  has_cloth: Bool,           // whether any color lies on one, which saves time if none does
+  threads: List<Size?>,  // for each color, or none while it's being moved
+  uses: List<Int>,       // for each thread, how many colors have it
+  palette: List<Size>,   // the threads that have a needle, because they're kept or in use
+  held: Size? = none,    // the color that was kicked, which would otherwise move straight back
+  penalties: List<Int>,  // what a clash costs, with a row for each color (see `clash`)
+  has_cloth: Bool,       // whether any color lies on one, which saves time if none does
   rng: random.Rng,
   steps_left: Int,
 }
 
-// Returns none if the pins don't fit the needles, or a color has no thread to choose from.
+// Returns none if the pins and the kept threads don't fit the needles, or a color has no thread to
+// choose from.
 fn Search.start(chart: Chart, design: Design, steps: Int) -> Search? {
   var search = Search {
     chart,
     design,
     threads: List.filled(design.shades.size, none),
     uses: List.filled(chart.threads.size, 0),
+    palette: design.kept,
     penalties: List.filled(design.shades.size * design.shades.size, first_penalty),
     has_cloth: design.shades.any(shade => shade.is_lost is not none),
     rng: random.new(1),
@@ -86,7 +88,7 @@ fn Search.start(chart: Chart, design: Design, steps: Int) -> Search? {
 
 fn Search.place(edit self, color: Size, thread: Size) {
   @threads[color] = thread
-  if @uses[thread] == 0 { @palette.push(thread) }
+  if not @is_threaded(thread) { @palette.push(thread) }
   @uses[thread] += 1
 }
 
@@ -94,7 +96,7 @@ fn Search.lift(edit self, color: Size) {
   thread = @thread_of(color)
   @threads[color] = none
   @uses[thread] -= 1
-  if @uses[thread] == 0 { @palette.retain(used => used != thread) }
+  if not @is_threaded(thread) { @palette.retain(used => used != thread) }
 }
 
 fn Search.restore(edit self, threads: [Size]) {
@@ -106,6 +108,8 @@ fn Search.restore(edit self, threads: [Size]) {
 
 fn Search.thread_of(self, color: Size) -> Size { @threads[color] else panic("it has been placed") }
 fn Search.is_full(self) -> Bool { @palette.size >= @design.needles }
+
+fn Search.is_threaded(self, thread: Size) -> Bool { @uses[thread] > 0 or @design.kept.has(thread) }
 
 // Returns where a clash's penalty is kept. A color's clash with its cloth counts as one with
 // itself.
@@ -127,7 +131,7 @@ fn Search.movable_on(edit self, thread: Size) -> List<Size> {
 
 fn Search.choice(self) -> Choice {
   threads = List.filled_by(@threads.size, color => @thread_of(color))
-  var cost = @palette.sum(thread => @design.fee(thread))
+  var cost = @palette.sum(thread => if @uses[thread] > 0 { @design.fee(thread) } else { 0 })
   for color, thread in threads { cost += @design.shades[color].misses[thread] }
 
   Choice { threads, cost }
@@ -221,12 +225,13 @@ fn Search.kick(edit self) {
   var thread = candidates[@rng.below(min(candidates.size, 2 << @rng.below(12)))]
   @lift(color)
 
-  // If the new thread needs a needle, it takes one that no pin holds.
+  // If the new thread needs a needle, it takes one that no pin or kept thread holds.
   var evicted = List<Size>()
-  if @uses[thread] == 0 and @is_full() {
+  if not @is_threaded(thread) and @is_full() {
     victim = @palette[@rng.below(@palette.size)]
     group = @movable_on(victim)
-    if group.size == @uses[victim] { evicted = group } else { thread = victim }
+    can_evict = group.size == @uses[victim] and not design.kept.has(victim)
+    if can_evict { evicted = group } else { thread = victim }
   }
 
   for other in evicted { @lift(other) }

@@ -1,10 +1,13 @@
+import ./chart { Thread }
 import ./color { Difference }
 import ./exact_search
+import ./messages { Request }
 import ./model
 
 test "it finds the cheapest set of each of these small designs" {
+  keeps = each(false, true)
   for seed in 0..300 {
-    (shop, request) = model.small_problem(seed)
+    (shop, request) = model.small_problem(seed, keeps)
     best = run(shop, Design(shop, request), none, 50_000)
     expect best?.cost == model.least_cost(shop, request)
     if best is some(found) {
@@ -45,7 +48,8 @@ test "a set that's cut short is still acceptable, and no worse than the known on
   seed: Int,
   steps: u8,
 ) {
-  (shop, request) = model.small_problem(seed)
+  keeps = each(false, true)
+  (shop, request) = model.small_problem(seed, keeps)
   design = Design(shop, request)
   known = exact_search.run(shop, design, 40).best
   if run(shop, design, known, steps) is some(found) {
@@ -57,8 +61,9 @@ test "a set that's cut short is still acceptable, and no worse than the known on
 }
 
 test "it finds the cheapest set of each of these small orders" {
+  keeps = each(false, true)
   for seed in 0..300 {
-    (shop, order) = model.small_order(seed)
+    (shop, order) = model.small_order(seed, keeps)
     best = run(shop, Design(shop, order), none, 1_000_000)
     expect best?.cost == model.least_order_cost(shop, order)
     if best is some(found) {
@@ -78,7 +83,34 @@ test "a large order with a hidden answer gets a set that's at least as cheap" {
 }
 
 test "an order's set that's cut short is still acceptable" (seed: Int, steps: u16) {
-  (shop, order) = model.small_order(seed)
+  keeps = each(false, true)
+  (shop, order) = model.small_order(seed, keeps)
   found = run(shop, Design(shop, order), none, steps) else return
   expect model.cost_of_order(order, found.threads.map(at => shop.threads[at])) == found.cost
+}
+
+// The hidden answer needs every needle that the spare kept spools leave.
+test "a large design or order is fitted around its kept spools" {
+  var rng = random.new(each(0..3))
+  shop = model.random_chart(edit rng, 200)
+  (planted, hidden) = if each(false, true) {
+    model.planted_order(edit rng, shop, 10, 10, 6)
+  } else {
+    model.planted_problem(edit rng, shop, 40, 6, 0.5, 25)
+  }
+
+  spare = rng.sample(shop.threads.filter(thread => not hidden.has(thread)), each(1, 4))
+  keep = (spare + [hidden[0], hidden[1]]).map(thread => thread.code)
+  request = Request { ..planted, needles: planted.needles + spare.size, keep }
+  found = run(shop, Design(shop, request), none, 20_000_000) else panic("no set was found")
+  expect cost_of(request, found.threads.map(at => shop.threads[at])) == found.cost
+  expect cost_of(request, hidden) is some(hidden_cost) and found.cost <= hidden_cost
+}
+
+fn cost_of(request: Request, threads: [Thread]) -> Int? {
+  if request.fabrics is none {
+    model.cost_of(request, threads)
+  } else {
+    model.cost_of_order(request, threads)
+  }
 }

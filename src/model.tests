@@ -2,7 +2,7 @@
 // It shares only the color formulas with the real one.
 import colors
 import random
-import ./chart { Chart, Thread }
+import ./chart { Chart, Code, Thread }
 import ./color { DeltaE, Difference }
 import ./messages { DesignColor, Fabric, Pair, Pin, Request }
 
@@ -29,13 +29,17 @@ pub fn random_chart(edit rng: random.Rng, size: Int, spread: Int = 256) -> Chart
 }
 
 // Returns a problem that's small enough to try every set. Many have no answer.
-pub fn small_problem(seed: Int) -> (Chart, Request) {
-  random_problem(seed, Sizes { threads: (1, 6), colors: (1, 5), needles: (1, 4), pins: 0.2 })
+pub fn small_problem(seed: Int, keeps: Bool = false) -> (Chart, Request) {
+  random_problem(seed, Sizes { threads: (1, 6), colors: (1, 5), needles: (1, 4), pins: 0.2 }, keeps)
 }
 
 // Returns a problem that's too large for that, but not for `has_set`.
-pub fn medium_problem(seed: Int) -> (Chart, Request) {
-  random_problem(seed, Sizes { threads: (7, 10), colors: (6, 10), needles: (3, 5), pins: 0.1 })
+pub fn medium_problem(seed: Int, keeps: Bool = false) -> (Chart, Request) {
+  random_problem(
+    seed,
+    Sizes { threads: (7, 10), colors: (6, 10), needles: (3, 5), pins: 0.1 },
+    keeps,
+  )
 }
 
 // The least and the most of each, and the share of colors that are pinned.
@@ -45,13 +49,16 @@ fn draw(edit rng: random.Rng, range: (Int, Int)) -> Int {
   range.0 + rng.below(range.1 - range.0 + 1)
 }
 
-fn random_problem(seed: Int, sizes: Sizes) -> (Chart, Request) {
+// If it `keeps` spools, they may repeat, be loaded too, or outnumber the needles.
+fn random_problem(seed: Int, sizes: Sizes, keeps: Bool) -> (Chart, Request) {
   var rng = random.new(seed)
   spread = [4, 40, 256][rng.below(3)]
   size = draw(edit rng, sizes.threads)
   shop = random_chart(edit rng, size, spread)
   loaded = shop.threads.filter(_ => rng.chance(0.3)).map(thread => thread.code)
-  usable = shop.threads.filter(thread => thread.is_in_stock or loaded.has(thread.code))
+  kept_count = if keeps { draw(edit rng, (1, 3)) } else { 0 }
+  keep = List.filled_by(kept_count, _ => shop.threads[rng.below(size)].code)
+  usable = shop.threads.filter(thread => thread.is_in_stock or (loaded + keep).has(thread.code))
 
   var wanted = List<DesignColor>(), touching = List<Pair>(), distinct = List<Pair>()
   for at in 0..draw(edit rng, sizes.colors) {
@@ -67,7 +74,14 @@ fn random_problem(seed: Int, sizes: Sizes) -> (Chart, Request) {
   contrast =
     color.difference(shop.threads[0].color, shop.threads[rng.below(shop.threads.size)].color)
   needles = draw(edit rng, sizes.needles)
-  (shop, Request { needles, colors: wanted, touching, distinct, contrast, loaded })
+  (shop, Request { needles, colors: wanted, touching, distinct, contrast, loaded, keep })
+}
+
+pub fn is_loaded(request: Request, code: Code) -> Bool { (request.loaded + request.keep).has(code) }
+
+// The kept spools stay on their needles while these threads are sewn.
+fn fits_machine(request: Request, threads: [Thread]) -> Bool {
+  Set.of(threads.map(thread => thread.code) + request.keep).size <= request.needles
 }
 
 fn thread_of(request: Request, threads: [Thread], name: Str) -> Thread {
@@ -76,8 +90,7 @@ fn thread_of(request: Request, threads: [Thread], name: Str) -> Thread {
 
 // Returns what a set costs, in hundredths, or none if it isn't acceptable.
 pub fn cost_of(request: Request, threads: [Thread]) -> Int? {
-  spools = Set.of(threads.map(thread => Text(thread.code)))
-  if spools.size > request.needles { return none }
+  if not fits_machine(request, threads) { return none }
   for (one, other) in request.touching + request.distinct {
     if thread_of(request, threads, one).code == thread_of(request, threads, other).code {
       return none
@@ -96,15 +109,11 @@ pub fn cost_of(request: Request, threads: [Thread]) -> Int? {
   for at, wanted in request.colors {
     thread = threads[at]
     if wanted.pin is some(pin) and pin != thread.code { return none }
-    if not thread.is_in_stock and not request.loaded.has(thread.code) { return none }
+    if not thread.is_in_stock and not is_loaded(request, thread.code) { return none }
     cost += color.difference(color.from_screen(wanted.color), thread.color).units
   }
 
-  for code in spools {
-    cost += if request.loaded.any(loaded => loaded == code) { 100 } else { 300 }
-  }
-
-  cost
+  cost + fees(request, threads)
 }
 
 // Returns every way to give each color a thread.
@@ -171,11 +180,14 @@ pub fn planted_problem(
 }
 
 // Returns an order that's small enough to try every choice of spools. Many have no answer.
-pub fn small_order(seed: Int) -> (Chart, Request) {
-  (shop, design) =
-    random_problem(seed, Sizes { threads: (3, 6), colors: (1, 3), needles: (1, 4), pins: 0.1 })
+pub fn small_order(seed: Int, keeps: Bool = false) -> (Chart, Request) {
+  (shop, design) = random_problem(
+    seed,
+    Sizes { threads: (3, 6), colors: (1, 3), needles: (1, 4), pins: 0.1 },
+    keeps,
+  )
   var rng = random.new(~seed)
-  usable = shop.threads.filter(thread => thread.is_in_stock or design.loaded.has(thread.code))
+  usable = shop.threads.filter(thread => thread.is_in_stock or is_loaded(design, thread.code))
   var fabrics = List<Fabric>()
   for at in 0..draw(edit rng, (1, 3)) {
     cloth = random_color(edit rng, [4, 40, 256][rng.below(3)])
@@ -226,7 +238,7 @@ pub fn design_on(order: Request, fabric: Fabric) -> Request {
 
 fn fees(request: Request, threads: [Thread]) -> Int {
   codes = Set.of(threads.map(thread => thread.code)).keys()
-  codes.sum(code => if request.loaded.has(code) { 100 } else { 300 })
+  codes.sum(code => if is_loaded(request, code) { 100 } else { 300 })
 }
 
 // Returns how far off a colorway is in total, or none if it isn't acceptable on this fabric.
@@ -240,7 +252,7 @@ pub fn total_on(order: Request, fabric: Fabric, threads: [Thread]) -> Int? {
 
 // `threads` has each fabric's colorway in turn. Returns none if they aren't acceptable.
 pub fn cost_of_order(order: Request, threads: [Thread]) -> Int? {
-  if Set.of(threads.map(thread => thread.code)).size > order.needles { return none }
+  if not fits_machine(order, threads) { return none }
   size = order.colors.size
   var cost = fees(order, threads)
   for at, fabric in fabrics_of(order) {
@@ -261,7 +273,7 @@ pub fn least_order_cost(shop: Chart, order: Request) -> Int? {
   for thread in shop.threads { choices = choices + choices.map(spools => spools + [thread]) }
 
   choices
-    .filter(spools => spools.size <= order.needles)
+    .filter(spools => fits_machine(order, spools))
     .filter_map(spools => {
       var cost = fees(order, spools)
       for listed in options {
