@@ -1,7 +1,8 @@
 // Kept spools, from the request's JSON to the reply. The examples use the sample chart.
+import json
 import ./chart
 import ./color { Difference }
-import ./messages { Match, Matched, Reply }
+import ./messages { Match, Matched, NoMatch, Reply }
 import ./protocol
 
 const sample_chart: Str = embed "../sample/chart.csv"
@@ -37,6 +38,12 @@ fn match_of(request: Str, color: Str) -> (Text, Difference) {
   (found.thread, found.difference)
 }
 
+// The threads of each fabric's colorway.
+fn colorways(request: Str) -> List<Text> {
+  listed = matched(request).colorways else panic("it has no colorways")
+  listed.map(colorway => colorway.matches.map(found => Text(found.thread)).join(" "))
+}
+
 // The codes in `threads`, with a star after each that's marked as loaded.
 fn spools(request: Str) -> Text {
   matched(request).threads
@@ -48,9 +55,57 @@ fn is_invalid(request: Str, reason: Str) -> Bool {
   reply(request) is :invalid(problem) and problem.message.contains(reason)
 }
 
+test "a kept spool that no color uses is listed after those that are used" {
+  expect json.encode(reply(logo_with(black_and_white)))
+    == `{"status":"matched","matches":[{"color":"text","thread":"136","difference":0.62},`
+      + `{"color":"shield","thread":"111","difference":3.50},`
+      + `{"color":"star","thread":"101","difference":3.19}],`
+      + `"threads":[{"code":"136","name":"Navy","loaded":false},`
+      + `{"code":"111","name":"Scarlet","loaded":false},`
+      + `{"code":"101","name":"White","loaded":true},`
+      + `{"code":"107","name":"Black","loaded":true}],"poor":[]}`
+}
+
+test "unused spools are listed once, in order of first mention, and only if they're kept" {
+  request = logo_with(`"keep":["119","107","119"],"loaded":["107","104"]`)
+  expect matches(request) == matches(logo_with(black_and_white))
+  expect spools(request) == "136 111 101 119* 107*"
+}
+
+test "an order lists its kept spools after those of every colorway" {
+  request = logo_with("{black_and_white},{shirts}")
+  expect colorways(request) == ["136 111 101", "135 111 101"]
+  expect spools(request) == "136 111 101* 135 107*"
+}
+
+test "each kept spool takes one needle, and the colors get the rest" {
+  (needles, listed) = each((4, "136 111 101* 107*"), (3, "107* 111 101*"), (2, "107* 101*"))
+  expect spools(logo_with(black_and_white, needles)) == listed
+  expect spools(logo_with(`"keep":["107","101","107"],"loaded":["101"]`, needles)) == listed
+}
+
+test "an order's colorways share the needles that the kept spools leave" {
+  expect spools(logo_with("{black_and_white},{shirts}", 5)) == "136 111 101* 135 107*"
+
+  // With no needle for Royal, the text on the navy shirts gets the kept Black.
+  crowded = logo_with("{black_and_white},{shirts}", 4)
+  expect spools(crowded) == "136 111 101* 107*"
+  expect colorways(crowded) == ["136 111 101", "107 111 101"]
+}
+
+test "there's no match if the kept spools leave too few needles" {
+  request = each(
+    logo_with(`"keep":["107","101","119"]`, 2),
+    with_pin(logo_with(black_and_white, 2), "text", "136"),
+    logo_with(`"keep":["101","102"]`, 2),  // These are too alike for the shield and the star.
+  )
+  expect reply(request) is :no_match(NoMatch { reason: :impossible, .. })
+  expect reply(request.replace(`"keep"`, `"loaded"`)) is :matched(_)
+}
+
 test "a kept spool is favored as a loaded one is" {
   kept = logo_with(black_and_white).replace("#ffffff", "#f4f0e0")
-  expect match_of(kept, "star") == ("101", 4.80)
+  expect match_of(kept, "star") == ("101", 4.80) and spools(kept) == "136 111 101* 107*"
 
   plain = kept.replace(black_and_white, `"keep":[]`)
   expect match_of(plain, "star") == ("102", 3.63) and spools(plain) == "136 111 102"

@@ -71,7 +71,7 @@ pub data Matched {
 // The threads that were chosen, before they're laid out as a reply.
 pub data ThreadSet {
   colorways: List<Colorway>,  // in the order of the request's fabrics
-  threads: List<Spool>,       // each thread that's used, once, in order of first use
+  threads: List<Spool>,  // those that are used, in order of first use, and then other kept ones
 }
 
 pub data Colorway {

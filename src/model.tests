@@ -4,7 +4,7 @@ import colors
 import random
 import ./chart { Chart, Code, Thread }
 import ./color { DeltaE, Difference }
-import ./messages { DesignColor, Fabric, Pair, Pin, Request }
+import ./messages { DesignColor, Fabric, Pair, Pin, Request, Spool }
 
 // Colors with a small `spread` are alike, so they compete for the same threads.
 pub fn random_color(edit rng: random.Rng, spread: Int) -> colors.Color {
@@ -82,6 +82,15 @@ pub fn is_loaded(request: Request, code: Code) -> Bool { (request.loaded + reque
 // The kept spools stay on their needles while these threads are sewn.
 fn fits_machine(request: Request, threads: [Thread]) -> Bool {
   Set.of(threads.map(thread => thread.code) + request.keep).size <= request.needles
+}
+
+// Returns what a reply's `threads` should be, if these threads are sewn in this order.
+pub fn spools_for(shop: Chart, request: Request, threads: [Thread]) -> List<Spool> {
+  Set.of(threads.map(thread => thread.code) + request.keep).keys().map(code => {
+    name =
+      shop.threads.first_where(thread => thread.code == code)?.name else panic("no such thread")
+    Spool { code, name, loaded: is_loaded(request, code) }
+  })
 }
 
 fn thread_of(request: Request, threads: [Thread], name: Str) -> Thread {

@@ -245,7 +245,8 @@ test "an order may have 10 fabrics and 100 matches, but no more" {
 
 // The first fabric that loses any colors, and those colors.
 fn first_loss(shop: Chart, request: Request) -> (Name, List<Name>)? {
-  available = shop.threads.filter(thread => thread.is_in_stock or request.loaded.has(thread.code))
+  available =
+    shop.threads.filter(thread => thread.is_in_stock or model.is_loaded(request, thread.code))
   for fabric in model.fabrics_of(request) {
     lost = model.design_on(request, fabric).colors.filter(wanted => {
       allowed = available.filter(thread => wanted.pin is none or wanted.pin == thread.code)
@@ -300,14 +301,15 @@ fn check_set(shop: Chart, request: Request, set: Matched) -> Int {
   }
 
   used = sewn.flat_map(threads => threads)
-  expect set.threads.map(spool => spool.code) == Set.of(used.map(thread => thread.code)).keys()
+  expect set.threads == model.spools_for(shop, request, used)
   model.cost_of_order(request, used) else panic("it isn't acceptable")
 }
 
 test "the reply to a small order is the model's, in every part" {
+  keeps = each(false, true)
   var reasons = List<Reason>(), possible = 0
   for seed in 0..1000 {
-    (shop, request) = model.small_order(seed)
+    (shop, request) = model.small_order(seed, keeps)
     match protocol.reply_to(shop, json.encode(request)) {
       :matched(set) => {
         expect check_set(shop, request, set) == model.least_order_cost(shop, request)

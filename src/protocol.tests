@@ -177,7 +177,8 @@ test "a search that runs out of steps says so, and doesn't call the design impos
 }
 
 test "the reply to a small design is the model's, in every part" (seed: Int) {
-  (shop, request) = model.small_problem(seed)
+  keeps = each(false, true)
+  (shop, request) = model.small_problem(seed, keeps)
   least = model.least_cost(shop, request)
   set = match reply_to(shop, json.encode(request)) {
     :matched(found) => found
@@ -199,8 +200,7 @@ test "the reply to a small design is the model's, in every part" (seed: Int) {
       and poor_in(set).has(wanted.name) == (difference > 5)
   }
 
-  expect set.threads.size == Set.of(threads.map(thread => thread.code)).size
-  for spool in set.threads { expect spool.loaded == request.loaded.has(spool.code) }
+  expect set.threads == model.spools_for(shop, request, threads)
 }
 
 test "a request may begin with whitespace or a byte-order mark" {
@@ -210,9 +210,10 @@ test "a request may begin with whitespace or a byte-order mark" {
 
 test "a medium design is matched exactly when the model finds a set" {
   set_time_limit(120s)
+  keeps = each(false, true)
   var reasons = List<Reason>(), possible = 0
   for seed in 0..150 {
-    (shop, request) = model.medium_problem(seed)
+    (shop, request) = model.medium_problem(seed, keeps)
     match reply_to(shop, json.encode(request)) {
       :matched(_) => {
         expect model.has_set(shop, request)
@@ -235,12 +236,13 @@ fn is_listed(pairs: [Pair], one: Name, other: Name) -> Bool {
 }
 
 test "what a refusal says of the colors that it blames is true" {
+  keeps = each(false, true)
   var reasons = List<Reason>()
   for seed in 0..500 {
     (shop, request) = if seed % 2 == 0 {
-      model.small_problem(seed)
+      model.small_problem(seed, keeps)
     } else {
-      model.medium_problem(seed)
+      model.medium_problem(seed, keeps)
     }
 
     :no_match(refusal) = reply_to(shop, json.encode(request)) else continue

@@ -35,11 +35,12 @@ spec fn has_true_contrasts(
   }
 }
 
-// Each spool is used, is listed once, has its name from the chart, and is marked if it's loaded.
+// Each spool is used or kept, is listed once, has its name from the chart, and is marked if it's
+// loaded.
 spec fn has_true_spools(chart: Chart, request: Request, set: ThreadSet) -> Bool {
   set.threads.all_distinct(spool => spool.code) and every spool in set.threads {
     spool.loaded == rules.is_loaded(request, spool.code)
-      and (any colorway in set.colorways {
+      and (request.keep.has(spool.code) or any colorway in set.colorways {
         any found in colorway.matches { found.thread == spool.code }
       })
       and any thread in chart.threads { thread.code == spool.code and thread.name == spool.name }
@@ -82,7 +83,7 @@ pub fn describe(chart: Chart, request: Request, design: Design, chosen: [List<Si
     colorways.push(Colorway { fabric: request.fabric(at)?.name, matches, poor })
   }
 
-  ThreadSet { colorways, threads: spools_for(chart, design, chosen) }
+  ThreadSet { colorways, threads: spools_for(chart, design, copy chosen + [design.kept]) }
 }
 
 fn matches_for(
@@ -118,8 +119,8 @@ fn contrast_on(request: Request, fabric: Fabric?, name: Name, thread: Thread) ->
   color.difference(color.from_screen(cloth.color), thread.color)
 }
 
-spec fn is_spool_of(chart: Chart, design: Design, chosen: [List<Size>], spool: Spool) -> Bool {
-  any threads in chosen {
+spec fn is_spool_of(chart: Chart, design: Design, lists: [List<Size>], spool: Spool) -> Bool {
+  any threads in lists {
     any position in threads {
       position < chart.threads.size
         and position < design.is_loaded.size
@@ -130,12 +131,13 @@ spec fn is_spool_of(chart: Chart, design: Design, chosen: [List<Size>], spool: S
   }
 }
 
-fn spools_for(chart: Chart, design: Design, chosen: [List<Size>]) -> List<Spool> {
+// Lists each thread once, where it's first mentioned.
+fn spools_for(chart: Chart, design: Design, lists: [List<Size>]) -> List<Spool> {
   claim result.all_distinct(spool => spool.code)
-  claim every spool in result { is_spool_of(chart, design, chosen, spool) }
+  claim every spool in result { is_spool_of(chart, design, lists, spool) }
 
   var spools = List<Spool>()
-  for threads in chosen {
+  for threads in lists {
     invariant spools.all_distinct(spool => spool.code)
 
     for position in threads {

@@ -97,6 +97,13 @@ pub spec fn fits_needles(request: Request, set: ThreadSet) -> Bool {
   }
 }
 
+// The kept spools stay on the machine, so they're among those that have to fit the needles.
+pub spec fn keeps_spools(request: Request, set: ThreadSet) -> Bool {
+  every code in request.keep {
+    any spool in set.threads { spool.code == code }
+  }
+}
+
 // Each pair names colors that have matches. The next two rules say nothing of one that doesn't.
 pub spec fn covers_pairs(request: Request, matches: [Match]) -> Bool {
   every pair in request.touching + request.distinct {
@@ -173,6 +180,7 @@ pub spec fn suits(chart: Chart, request: Request, fabric: Fabric?, matches: [Mat
 pub spec fn keeps_rules(chart: Chart, request: Request, set: ThreadSet) -> Bool {
   set.colorways.size == request.colorway_count()
     and fits_needles(request, set)
+    and keeps_spools(request, set)
     and every at, colorway in set.colorways {
       colorway.fabric == request.fabric(at)?.name
         and is_colorway(chart, request, colorway.matches)
@@ -180,18 +188,19 @@ pub spec fn keeps_rules(chart: Chart, request: Request, set: ThreadSet) -> Bool 
     }
 }
 
-// However a set lists its spools, the machine has a needle for each thread that's sewn.
-pub proof fn needs_no_rethreading(chart: Chart, request: Request, set: ThreadSet, sewn: [Code]) {
-  require keeps_rules(chart, request, set), sewn.all_distinct(code => code)
-  require every code in sewn {
-    any colorway in set.colorways {
+// However a set lists its spools, the machine has a needle for each thread that's sewn or kept. So
+// no kept spool has to come off to make room.
+pub proof fn needs_no_rethreading(chart: Chart, request: Request, set: ThreadSet, needed: [Code]) {
+  require keeps_rules(chart, request, set), needed.all_distinct(code => code)
+  require every code in needed {
+    request.keep.has(code) or any colorway in set.colorways {
       any found in colorway.matches { found.thread == code }
     }
   }
 
-  claim sewn.size <= request.needles
+  claim needed.size <= request.needles
 
-  pigeonhole(sewn, code => code, set.threads.map(spool => spool.code))
+  pigeonhole(needed, code => code, set.threads.map(spool => spool.code))
 }
 
 // A thread of the cloth's very color only lies on it if tone on tone was asked for.
@@ -249,6 +258,7 @@ pub fn is_acceptable(chart: Chart, request: Request, set: ThreadSet) -> Bool {
 
   set.colorways.size == request.colorway_count()
     and has_needles(request, set)
+    and request.keep.all(code => set.threads.any(spool => spool.code == code))
     and every at, colorway in set.colorways {
       colorway.fabric == request.fabric(at)?.name
         and can_sew(chart, request, colorway.matches)

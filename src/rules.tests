@@ -11,12 +11,19 @@ fn set_of(request: Request, threads: [Thread]) -> ThreadSet {
     spools.push_unique(Spool { code: thread.code, name: thread.name, loaded: false })
   }
 
+  for code in request.keep {
+    if not spools.any(spool => spool.code == code) {
+      spools.push(Spool { code, name: "Kept", loaded: true })
+    }
+  }
+
   ThreadSet { colorways: [Colorway { fabric: none, matches, poor: [] }], threads: spools }
 }
 
 test "the check passes just the sets that the model accepts" {
+  keeps = each(false, true)
   for seed in 0..100 {
-    (shop, request) = model.small_problem(seed)
+    (shop, request) = model.small_problem(seed, keeps)
     for threads in model.all_sets(shop, request) {
       is_allowed_by_model = model.cost_of(request, threads) is not none
       expect is_acceptable(shop, request, set_of(request, threads)) == is_allowed_by_model
@@ -34,6 +41,7 @@ test "the check refuses a set with a part that's missing or made up" {
   expect not is_acceptable(shop, request, ThreadSet { ..set, colorways: [no_matches] })
   expect not is_acceptable(shop, request, ThreadSet { ..set, colorways: [] })
   expect not is_acceptable(shop, request, ThreadSet { ..set, threads: [] })
+  expect not is_acceptable(shop, Request { ..request, needles: 2, keep: ["W"] }, set)
   expect not is_acceptable(
     shop,
     Request { ..request, colors: [DesignColor { ..ink, name: "sky" }] },
@@ -86,16 +94,19 @@ fn order_of(order: Request, sewn: [List<Thread>]) -> ThreadSet {
   for at, fabric in model.fabrics_of(order) {
     set = set_of(order, sewn[at])
     whole.colorways.push(Colorway { ..set.colorways[0], fabric: fabric.name })
-    for spool in set.threads { whole.threads.push_unique(spool) }
+    for spool in set.threads {
+      if not whole.threads.any(listed => listed.code == spool.code) { whole.threads.push(spool) }
+    }
   }
 
   whole
 }
 
 test "the check passes just the orders' sets that the model accepts" {
+  keeps = each(false, true)
   var rng = random.new(1), passed = 0
   for seed in 0..200 {
-    (shop, order) = model.small_order(seed)
+    (shop, order) = model.small_order(seed, keeps)
     sets = model.all_sets(shop, order)
     for _ in 0..100 {
       sewn = model.fabrics_of(order).map(_ => sets[rng.below(sets.size)])
