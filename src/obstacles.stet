@@ -17,6 +17,7 @@ pub fn find(chart: Chart, design: Design) -> Obstacle? {
     else too_many_pins(design)
     else clashing_pins(chart, design)
     else too_few_needles(design)
+    else too_many_kept(design)
 }
 
 fn lost_on_fabric(design: Design) -> Obstacle? {
@@ -88,4 +89,13 @@ fn too_few_needles(design: Design) -> Obstacle? {
   }
 
   none
+}
+
+// The kept threads and the pins each need a needle, whatever the other colors get.
+fn too_many_kept(design: Design) -> Obstacle? {
+  claim if result is not none { lacks_needles(design) }
+
+  threads = Set.of(design.kept + design.shades.filter_map(shade => shade.pin()))
+  proof pins_need_needles(design, threads.keys())
+  if threads.size > design.needles { Obstacle { reason: :impossible } } else { none }
 }

@@ -1,13 +1,14 @@
 import ./model
 
 test "an obstacle is only found where there's no acceptable set" {
+  keeps = each(false, true)
   var reasons = List<Reason>()
   for seed in 0..1000 {
-    (shop, request) = model.small_problem(seed)
+    (shop, request) = model.small_problem(seed, keeps)
     obstacle = find(shop, Design(shop, request)) else continue
     expect model.least_cost(shop, request) is none
     reasons.push_unique(obstacle.reason)
   }
 
-  expect reasons.size == 3
+  expect reasons.size == if keeps { 4 } else { 3 }
 }

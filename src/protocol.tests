@@ -176,6 +176,18 @@ test "a search that runs out of steps says so, and doesn't call the design impos
   expect reply_to(shop, json.encode(request)) is :no_match(NoMatch { reason: :gave_up, .. })
 }
 
+// The search would run out of steps before it had placed the last pin.
+test "pins that don't fit beside the kept spools are refused at once, however large the design" {
+  var rng = random.new(1)
+  shop = model.random_chart(edit rng, 200)
+  (planted, hidden) = model.planted_problem(edit rng, shop, 100, 50, 1.0, 20)
+  spare = shop.threads.first_where(thread => not hidden.has(thread)) else panic("there are 200")
+  var request = Request { ..planted, keep: [spare.code] }
+  for at in 0..50 { request.colors[at].pin = hidden[at].code }
+
+  expect reply_to(shop, json.encode(request)) is :no_match(NoMatch { reason: :impossible, .. })
+}
+
 test "the reply to a small design is the model's, in every part" (seed: Int) {
   keeps = each(false, true)
   (shop, request) = model.small_problem(seed, keeps)

@@ -12,8 +12,10 @@ spec fn is_pin(design: Design, thread: Size) -> Bool {
   any shade in design.shades { shade.is_pinned and shade.candidates.first() == thread }
 }
 
+// A kept thread holds its needle as a pin does.
 proof fn pins_need_needles(design: Design, pins: [Size]) {
-  require pins.all_distinct(pin => pin), every pin in pins { is_pin(design, pin) }
+  require pins.all_distinct(pin => pin),
+    every pin in pins { is_pin(design, pin) or design.kept.has(pin) }
   claim if pins.size > design.needles { lacks_needles(design) }
 
   prove every chart: Chart {
