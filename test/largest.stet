@@ -9,6 +9,7 @@ import tasks
 
 const chart_size = 4096
 const design_size = 100
+const kept_count = 6
 
 // Returns a text that JSON doubles in size, and that's different for each number.
 fn awkward(number: Int, size: Int) -> Text {
@@ -26,6 +27,17 @@ fn chart_file(edit rng: random.Rng) -> Text {
   }
 
   text
+}
+
+// As many spools as may be kept, none of which the largest replies' colors are pinned to.
+fn spare_spools() -> Text {
+  codes = List.filled_by(kept_count, at => json.quote(awkward(design_size + at, 32)))
+  "\"keep\":[{codes.join(",")}]"
+}
+
+// Makes a request keep those spools, and gives it as many more needles.
+fn with_kept(request: Str, needles: Int) -> Text {
+  request.replace("\"needles\":{needles},", "\"needles\":{needles + kept_count},{spare_spools()},")
 }
 
 // Every color has the longest name, a thread of its own and a flag.
@@ -116,6 +128,13 @@ fn main() {
   check_size(largest_order, "colorways", 10)
   check_size(largest_order, "threads", design_size)
   check_size(receive(send(port, hard_order(edit rng))), "colorways", 10)
+
+  // Kept spools that no color uses make the replies larger still.
+  for request in [request_for_largest_reply(), order_for_largest_reply()] {
+    check_size(receive(send(port, with_kept(request, 100))), "threads", design_size + kept_count)
+  }
+
+  check_size(receive(send(port, with_kept(hard_order(edit rng), 12))), "colorways", 10)
 
   // In a flood, everyone hears back, and the work isn't spread so thin that none of it finishes.
   var clients = List<net.Socket>(), matched = 0
