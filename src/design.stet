@@ -62,6 +62,11 @@ pub spec fn Design.measures(self, chart: Chart, request: Request) -> Bool {
     }
 }
 
+// Each kept thread is in the chart, and is listed once.
+pub spec fn Design.keeps_threads_of(self, chart: Chart) -> Bool {
+  @kept.all_distinct(thread => thread) and every thread in @kept { thread < chart.threads.size }
+}
+
 spec fn are_misses(chart: Chart, wanted: DesignColor, misses: [Int]) -> Bool {
   misses.size == chart.threads.size and every at, thread in chart.threads {
     color.known_miss(wanted.color, thread.color) is some(miss) and misses[at] == miss.units

@@ -11,8 +11,10 @@ pub data Outcome { best: Choice?, is_complete: Bool }
 // A step is about one look at a thread or a neighbor. Counting them, and not the time, means that
 // a request always gets the same reply.
 pub fn run(chart: Chart, design: Design, steps: Int) -> Outcome {
+  proved require design.keeps_threads_of(chart)
   claim if result.is_complete and result.best is none { design.is_impossible(chart) }
 
+  proof kept_need_needles(chart, design)
   if design.kept.size > design.needles { return Outcome { best: none, is_complete: true } }
   var search = Search {
     chart,

@@ -11,6 +11,7 @@ const local_steps = 300_000_000
 
 // Returns a thread for each color.
 pub fn choose_threads(chart: Chart, design: Design) -> List<Size> fails Obstacle {
+  proved require design.keeps_threads_of(chart)
   claim if fails obstacle { obstacle.reason == :gave_up or design.is_impossible(chart) }
 
   if obstacles.find(chart, design) is some(obstacle) { fail obstacle }

@@ -84,6 +84,7 @@ spec fn is_shade_at(
 
 spec fn asks_no_more(chart: Chart, request: Request, design: Design) -> Bool {
   design.needles == request.needles
+    and lists_kept(chart, request, design.kept)
     and design.shades.size == request.colorway_count() * request.colors.size
     and every at, shade in design.shades {
       is_shade_at(chart, request, request.fabric(at / request.colors.size), at, shade)

@@ -32,15 +32,16 @@ spec fn rules_out(
 // The search only leaves a branch untried if it has a set already, or is out of steps.
 spec fn Search.has_excuse(self) -> Bool { @best is not none or @steps_left <= 0 }
 
-// Each thread in the palette is there once, and some color has it.
-spec fn is_palette_of(threads: [Size?], palette: [Size]) -> Bool {
-  palette.all_distinct(thread => thread) and every thread in palette { threads.has(some(thread)) }
+// Each thread in the palette is there once, and it's kept or some color has it.
+spec fn is_palette_of(design: Design, threads: [Size?], palette: [Size]) -> Bool {
+  palette.all_distinct(thread => thread)
+    and every thread in palette { design.kept.has(thread) or threads.has(some(thread)) }
 }
 
 // The palette and its marks agree with the threads that have been placed.
 spec fn Search.is_in_step(self) -> Bool {
   @threads.size == @design.shades.size
-    and is_palette_of(@threads, @palette)
+    and is_palette_of(@design, @threads, @palette)
     and every thread in @palette { thread < @is_threaded.size and @is_threaded[thread] }
 }
 
@@ -59,7 +60,7 @@ proof fn only_the_palette_is_left(
   palette: [Size],
   color: Size,
 ) {
-  require is_palette_of(threads, palette)
+  require is_palette_of(design, threads, palette)
   claim every plan: Plan {
     if finishes(chart, design, threads, plan)
         and palette.size >= design.needles
@@ -68,5 +69,14 @@ proof fn only_the_palette_is_left(
     }
   } by {
     pigeonhole(palette, thread => Int(thread), plan.spools)
+  }
+}
+
+proof fn kept_need_needles(chart: Chart, design: Design) {
+  require design.kept.all_distinct(thread => thread)
+  claim every plan: Plan {
+    if design.accepts(chart, plan) { design.kept.size <= design.needles }
+  } by {
+    pigeonhole(design.kept, thread => Int(thread), plan.spools)
   }
 }
