@@ -40,7 +40,7 @@ replies on someone else. To choose the networks yourself, repeat `--allow 203.0.
 
 The chart is a CSV file of up to 4,096 threads, with the columns `code,name,L,a,b,spools`. `L`, `a`
 and `b` are the thread's measured CIELAB color under D65. A thread with 0 spools is only used if
-it's loaded. The file is read at startup. The sample's threads are made up.
+it's loaded or kept. The file is read at startup. The sample's threads are made up.
 
 ## The protocol
 
@@ -50,12 +50,13 @@ units, with up to two decimal places: 1 is barely visible, and black and white a
 
 | Member | Meaning | Default |
 |-|-|-|
-| `needles` | The most threads that may be used | required |
+| `needles` | The most threads that may be used or kept | required |
 | `colors` | 1 to 100 of `{"name", "color", "pin"}`. `color` is an opaque CSS color, such as `#1b2950`. The optional `pin` is the code of the thread that it must have | required |
 | `touching` | Pairs of names of colors that meet. They get different threads | `[]` |
 | `distinct` | Pairs that meet, and whose threads must have `contrast` between them | `[]` |
 | `contrast` | The least difference between a distinct pair's threads | 15 |
 | `loaded` | The codes of the spools on the machine | `[]` |
+| `keep` | Up to 6 codes of [spools that stay](#spools-that-stay) on the machine | `[]` |
 | `tolerance` | A match that's further off than this is flagged | 5 |
 | `id` | A text that the reply repeats | none |
 | `fabrics`, `on_fabric` | See [Orders](#orders) | none |
@@ -65,7 +66,7 @@ misspelled `pin` isn't ignored.
 
 | `status` | The rest of the reply |
 |-|-|
-| `matched` | `matches` has each color's thread and how far off it is, in the request's order. `threads` has the spools that are needed. `poor` names the flagged colors, poorest first |
+| `matched` | `matches` has each color's thread and how far off it is, in the request's order. `threads` has the spools that are used or kept. `poor` names the flagged colors, poorest first |
 | `no_match` | A `reason`, a `message`, and the `colors` to blame if they're known. The reasons `lost_on_fabric`, `too_many_pins`, `pins_clash`, `too_few_needles` and `impossible` mean that there is no acceptable set. `gave_up` means that the search found none, though there may be one |
 | `invalid` | A `message` that says what's wrong with the request |
 | `busy` | A `message`. The request waited 5 seconds for its turn, or its machine already has 1,024 under way, so ask again later |
@@ -73,6 +74,26 @@ misspelled `pin` isn't ignored.
 
 Requests wait behind others from the same IP address, so one machine's batch doesn't hold up the
 rest of the shop. Up to 4,096 are held at once, which takes about 300 MB if all are the largest.
+
+## Spools that stay
+
+To leave black and white on the machine all week, add `"keep":["107","101"]` to each request, with or
+without `fabrics`. A repeated code is harmless, though it counts toward the 6.
+
+A kept spool counts as loaded, whether or not `loaded` lists it. So it may be matched or pinned even
+if it's out of stock, and using it costs what using a loaded spool does. No color has to use it.
+
+`threads` has the spools that are used, in order of first use, and then the kept ones that aren't, in
+order of first mention. A spool that's only in `loaded`, and isn't used, is left out. For a logo in
+navy, red and white, that's:
+
+    "threads":[{"code":"136","name":"Navy","loaded":false},{"code":"111","name":"Scarlet","loaded":false},
+               {"code":"101","name":"White","loaded":true},{"code":"107","name":"Black","loaded":true}]
+
+**Each kept spool takes a needle,** even if no color uses it, so `threads` always fits the machine.
+With only 3 needles, that logo's navy is sewn in Black. If the kept spools leave too few needles for
+any acceptable set, the reply is `no_match`, usually as `impossible`. To let a spool come off for one
+job, move it from `keep` to `loaded`.
 
 ## Orders
 
@@ -113,7 +134,7 @@ pin that every fabric replaces.
 
 A `matched` reply has `colorways` in place of `matches` and `poor`, with one for each fabric in the
 request's order. A match whose color lies on the cloth also has the `contrast` between its thread and
-that cloth. `threads` has each spool once, in order of first use.
+that cloth. `threads` has each spool once, in order of first use, and then any other kept ones.
 
 If any fabric can't be served, the whole order gets `no_match`. The reason `lost_on_fabric` comes
 before the others. It means that a color on the cloth lacks the fabric's contrast with its pin or, if
@@ -145,9 +166,10 @@ about as long.
 (src/rules.stet). It's proved that a set gets past that check exactly when:
 
 - it has a colorway for each fabric, in order and by name, or just one if there are no fabrics
-- in each colorway, each color has one thread, which is in stock or loaded
+- in each colorway, each color has one thread, which is in stock, loaded or kept
 - each pinned color has its pin, or the fabric's pin if that replaces it
-- all the colorways together have no more threads than there are needles
+- `threads` has every kept spool
+- `threads` has the threads of all the colorways, and no more spools than there are needles
 - each pair names two colors of the request, and they have different threads in each colorway
 - each distinct pair's threads have the required contrast
 - each color that lies on the cloth has a thread with the required contrast against that fabric
@@ -158,20 +180,20 @@ with `failed`. That the search never proposes one is only tested.
 
 **Proved,** for any chart and any request (`is_right` in src/protocol.stet):
 
-- If the reply is `no_match`, and its reason isn't `gave_up`, then no set keeps the seven rules above.
+- If the reply is `no_match`, and its reason isn't `gave_up`, then no set keeps the eight rules above.
 - A request that can be read is called `invalid` exactly when it:
   - repeats a color's or a fabric's name, or has over 100 colors times fabrics
   - pairs a color with itself, or names an unknown one in a pair, `on_fabric` or `pins`
   - has `on_fabric` without `fabrics`, or pins a color twice on one fabric
-  - names a thread that isn't in the chart, or pins one that's neither in stock nor loaded
+  - names a thread that isn't in the chart, or pins one that isn't in stock, loaded or kept
 - A request that can't be read is never searched.
 - Each reported difference is the one between that color and its thread.
 - A match has a `contrast` exactly when its color lies on a cloth, and it's the one between that
   cloth and its thread.
 - A `matched` reply has `colorways` exactly when the request has `fabrics`, and otherwise `matches`
   and `poor`.
-- `threads` has just the spools that are used, once each, with the chart's names. One is marked
-  `loaded` exactly when the request lists it.
+- `threads` has only spools that are used or kept, once each, with the chart's names. One is marked
+  `loaded` exactly when the request lists it in `loaded` or `keep`.
 - Each `poor` has just the colors whose difference is over the request's tolerance, once each, poorest
   first.
 - Those replies repeat the id of a request that can be read.
@@ -189,12 +211,13 @@ valid request with `gave_up`, `busy` or `failed` would keep them all.
 - That a set is found, and a cheap one. Designs of up to 5 colors are compared with a matcher that
   tries every set, and those of up to 10 with one that says whether there is any. Larger ones are
   built around a hidden answer. Orders of up to 3 colors on 3 fabrics are compared with a matcher that
-  tries every choice of spools, and larger ones are built around a hidden answer too.
+  tries every choice of spools, and larger ones are built around a hidden answer too. Each kind is
+  tried with and without kept spools.
 - Which reason a refusal gives, and which fabric and colors it blames.
-- That `threads` is in order of first use.
+- The order of `threads`.
 - The color formulas, against published values and a second version of CIEDE2000.
-- Reading the chart and the JSON, writing the JSON, the defaults, the limit of 10
-  fabrics, which datagrams and senders are answered, `busy`, and the exit codes.
+- Reading the chart and the JSON, writing the JSON, the defaults, the limits of 10
+  fabrics and 6 kept codes, which datagrams and senders are answered, `busy`, and the exit codes.
 - That a bug gets `failed`, is logged, and leaves the server answering. The test damages the chart's
   table to cause one.
 - That a machine gets its turn while up to three others flood the server. test/crowding.stet runs
