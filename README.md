@@ -154,11 +154,12 @@ acceptable on it.
 
 The server first tries to search in full (src/exact_search.stet). With hundreds of threads, even a
 design of five colors can be too much for that. It's then handed to a local search
-(src/local_search.stet), which may miss the cheapest set. That may also find none where very few
-sets are acceptable, as when the contrast is near the most that the chart allows. With 400 threads,
-15 colors took 0.1 s. The largest requests took about 1.5 s, and so does one that gets `gave_up`.
-An order is searched as one design with a copy of each color for each fabric, and the largest takes
-about as long.
+(src/local_search.stet), which may miss the cheapest set. It may also find none when there is one,
+as when the contrast is near the most that the chart allows, or an order has many fabrics and a
+contrast of 30 or more. That can happen even with a needle to spare. With 400 threads, 15 colors
+took 0.1 s. The largest requests took about 1.5 s, and so does one that gets `gave_up`. An order is
+searched as one design with a copy of each color for each fabric, and the largest takes about as
+long.
 
 ## What's proved, and what's tested
 
@@ -175,18 +176,19 @@ about as long.
 - each color that lies on the cloth has a thread with the required contrast against that fabric
 
 A second check is proved to pass exactly when no fabric's colorway is further off in total than
-another that keeps that fabric's pins and contrast. A set that failed either check would be answered
-with `failed`. That the search never proposes one is only tested.
+another in the reply that keeps that fabric's pins and contrast. If a set fails either check, the
+reply is `failed`. That the search never proposes such a set is only tested.
 
-**Proved,** for any chart and any request (`is_right` in src/protocol.stet):
+**Proved,** for any chart and any request, unless the reply is `busy` or `failed` (`is_right` in
+src/protocol.stet):
 
 - If the reply is `no_match`, and its reason isn't `gave_up`, then no set keeps the eight rules above.
-- A request that can be read is called `invalid` exactly when it:
+- A request that can't be read, such as one with broken JSON or an unknown member, is `invalid`.
+  Any other is `invalid` exactly when it:
   - repeats a color's or a fabric's name, or has over 100 colors times fabrics
   - pairs a color with itself, or names an unknown one in a pair, `on_fabric` or `pins`
   - has `on_fabric` without `fabrics`, or pins a color twice on one fabric
   - names a thread that isn't in the chart, or pins one that isn't in stock, loaded or kept
-- A request that can't be read is never searched.
 - Each reported difference is the one between that color and its thread.
 - A match has a `contrast` exactly when its color lies on a cloth, and it's the one between that
   cloth and its thread.
@@ -196,28 +198,36 @@ with `failed`. That the search never proposes one is only tested.
   `loaded` exactly when the request lists it in `loaded` or `keep`.
 - Each `poor` has just the colors whose difference is over the request's tolerance, once each, poorest
   first.
-- Those replies repeat the id of a request that can be read.
-- The only thing that's ever sent is the JSON of such a reply, or of `busy` or `failed`, and it goes
-  to the request's sender.
-- A thread's code is unique in the chart, and looking it up finds that thread.
+- The reply repeats the request's id, if the request can be read.
 
-**Where the proofs stop.** They begin with the chart and the request as they were read, and end with
-the reply that's handed to the JSON writer. A difference or a contrast in them is whatever the color
-formulas in src/color.stet return. They don't say that a set is ever found: a server that met every
-valid request with `gave_up`, `busy` or `failed` would keep them all.
+It's also proved that the server sends nothing but its replies, each to its request's sender, and
+that no two threads in the chart have the same code.
+
+**Where the proofs stop.**
+
+- They begin with the chart and the request as they were read, and end before the reply is written
+  as JSON.
+- They take each difference and contrast from the color formulas in src/color.stet, which are only
+  tested.
+- A color or a cloth outside sRGB is brought into sRGB as it's read. Differences, contrasts against
+  the cloth and flags are all measured from that changed color, and the reply doesn't say so.
+- They don't say that a set is ever found, or that it's a good one. A server that met every valid
+  request with `gave_up`, `busy` or `failed` would keep them all. REVIEWS.md has an order that gets
+  `gave_up` though it has a set, and one whose set costs 31% more than it needs to.
 
 **Only tested.**
 
-- That a set is found, and a cheap one. Designs of up to 5 colors are compared with a matcher that
-  tries every set, and those of up to 10 with one that says whether there is any. Larger ones are
-  built around a hidden answer. Orders of up to 3 colors on 3 fabrics are compared with a matcher that
-  tries every choice of spools, and larger ones are built around a hidden answer too. Each kind is
-  tried with and without kept spools.
+- That a set is found, and a cheap one, which favors loaded and kept spools. On charts of up to 10
+  threads, the server is compared with slow matchers that try everything. They give the cheapest set
+  for up to 5 colors, or for 3 colors on 3 fabrics, and say whether there is any set for up to 10
+  colors. Larger designs and orders are built around a hidden answer. Each kind is tried with and
+  without kept spools.
 - Which reason a refusal gives, and which fabric and colors it blames.
 - The order of `threads`.
 - The color formulas, against published values and a second version of CIEDE2000.
-- Reading the chart and the JSON, writing the JSON, the defaults, the limits of 10
-  fabrics and 6 kept codes, which datagrams and senders are answered, `busy`, and the exit codes.
+- Reading the chart and the JSON, which includes refusing an unknown member, the defaults, and the
+  limits of 10 fabrics and 6 kept codes.
+- Writing the JSON, which datagrams and senders are answered, `busy`, and the exit codes.
 - That a bug gets `failed`, is logged, and leaves the server answering. The test damages the chart's
   table to cause one.
 - That a machine gets its turn while up to three others flood the server. test/crowding.stet runs
