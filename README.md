@@ -183,8 +183,7 @@ reply is `failed`. That the search never proposes such a set is only tested.
 src/protocol.stet):
 
 - If the reply is `no_match`, and its reason isn't `gave_up`, then no set keeps the eight rules above.
-- A request that can't be read, such as one with broken JSON or an unknown member, is `invalid`.
-  Any other is `invalid` exactly when it:
+- A request that the JSON reader refuses is `invalid`. Any other is `invalid` exactly when it:
   - repeats a color's or a fabric's name, or has over 100 colors times fabrics
   - pairs a color with itself, or names an unknown one in a pair, `on_fabric` or `pins`
   - has `on_fabric` without `fabrics`, or pins a color twice on one fabric
