@@ -75,3 +75,68 @@ All use the sample chart.
        {"needles":3,"keep":["107","101"],
         "colors":[{"name":"text","color":"#1b2950","pin":"136"},
                   {"name":"shield","color":"#c8202f","pin":"111"}]}
+
+## 2027-01-07, at bec657f (a second look)
+
+**No bug found.** This review looked where the one above didn't. Six more gaps are listed below.
+
+### What was tried
+
+All of it went through the built server, on the loopback address.
+
+- About 20,000 random designs and orders of up to 100 colors: gradients, repeated colors, stripes,
+  grids, and mosaics built around a known answer. The charts had 40 to 4,096 threads, some with many
+  equal threads or almost no stock. A separate program checked each match, and none broke a rule.
+- The reason, fabric and blamed colors of about 2,200 refusals. All were right. A separate search
+  found no set for any of about 480 that were `impossible`.
+- Both tickets' promise that older requests get the same reply. The bytes were the same for 1,500
+  requests against the build before `keep`, and for 890 against the build before orders. An empty
+  `keep`, and reversed or repeated pairs, changed nothing either.
+- 1,500 colors, each written in 12 CSS forms, which all gave the hex form's differences. Every
+  Unicode character that a name may have came back unchanged, and none as a long escape. Odd numbers,
+  pairs, nulls and escaped member names were read rightly or refused.
+- A chart through a link or a pipe, one replaced or removed while in use, and one with repeated
+  columns, decimal commas or blank cells. A second server on the same port exits with 1.
+- Sustained floods, a full line of the largest requests, and 150,000 requests from as many
+  addresses, over which memory didn't grow.
+
+### For the owner to decide
+
+These use the sample chart, unless they say otherwise.
+
+1. **Touching colors can get two threads that look the same, with no flag.** `touching` only asks for
+   different codes, so this happens if the chart has one shade in two weights or brands. With
+   `236,Navy 60wt,17.8,7.3,-24.6,1` added, this gets 136 and 236, which are 0 apart. It takes a second
+   needle, and the edge still vanishes. Marking the pair `distinct` is the way around it.
+
+       {"needles":6,"touching":[["a","b"]],
+        "colors":[{"name":"a","color":"#1b2950"},{"name":"b","color":"#24345f"}]}
+
+2. **A thread that has run out is still matched until the server is restarted.** The chart is read at
+   startup, as README.md says. After Navy's `spools` was set to 0 in the file, `#1b2950` still got
+   Navy, with no warning. A new server gave Midnight. SIGHUP doesn't reload it, but ends the server.
+
+3. **`pins_clash` doesn't say which fabric's pins clash.** This blames `text` and `shield`, though
+   `shield` is only pinned on red. The ticket allows that, but with ten fabrics it means a hunt.
+
+       {"needles":6,"distinct":[["text","shield"]],
+        "colors":[{"name":"text","color":"#1b2950","pin":"136"},{"name":"shield","color":"#c8202f"}],
+        "fabrics":[{"name":"white","color":"#f5f5f2"},
+                   {"name":"red","color":"#c8202f","pins":[{"color":"shield","thread":"137"}]}]}
+
+4. **Items 1 and 2 of the review above also happen without kept spools or many fabrics,** at the
+   default contrast. Both are rare. Of 2,877 mosaics with a known answer, 2 got `gave_up`, each with
+   100 colors, 3 needles and 4,096 threads. Of 3,871 matches, 3 were over 8% dearer than the separate
+   search's. The worst was 61% dearer, for a ring of 100 colors on one fabric, with 2 needles and 400
+   threads. Also, listing the colors or the pairs backward changed the set's cost for 43 of 1,500
+   requests, by up to 3%. So a design that's saved in another order may be sewn in other threads.
+
+5. **One machine's flood can cost another a resend** (rule 9 in NOTES.md). Once the socket's buffer
+   is full, datagrams are dropped whoever sent them. With one machine sending 5,000 small designs a
+   second, another lost none of 40 requests. At about 850 Mbit/s it lost 3, and with no limit up to
+   21. Each loss means the 10-second wait that README.md describes. The rest were matched in about
+   0.1 s or less.
+
+6. **README.md's figures for the worst case are low.** On 4,096 threads, the slowest requests took
+   about 3 s here, against its 1.5 s. They had 100 matches, many pairs, and 50 or 100 needles. A full
+   line of the largest requests on that chart peaked at about 440 MB, against its 300 MB.
