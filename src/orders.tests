@@ -199,6 +199,23 @@ test "a refusal names each blamed color once, in the request's order" {
   expect found.reason == reason and found.colors.map(name => Text(name)).join(" ") == blamed
 }
 
+test "pins that clash are refused with the first fabric on which they do" {
+  design = `{"needles":6,"distinct":[["text","shield"]],"colors":[`
+    + `{"name":"text","color":"#1b2950","pin":"136"},{"name":"shield","color":"#c8202f"}]`
+  fabrics = `"fabrics":[{"name":"white","color":"#f5f5f2"},`
+    + `{"name":"red","color":"#c8202f","pins":[{"color":"shield","thread":"137"}]}]`
+  pinned = with_pin(design, "shield", "137")
+  (request, fabric) = each(
+    ("{design},{fabrics}}", `"fabric":"red",`),
+    ("{pinned},{fabrics}}", `"fabric":"white",`),
+    ("{pinned}}", ""),
+  )
+  expect json.encode(reply(request))
+    == `{"status":"no_match","reason":"pins_clash","message":"`
+      + Reason.pins_clash.message
+      + "\",{fabric}\"colors\":[\"text\",\"shield\"]}"
+}
+
 // Only Midnight has this much contrast with lemon, and the shield and the star can't both have it.
 test "a fabric that can't be served is found at once, however many come before it" {
   easy = ["red", "tan", "gray"].map(name => "\{\"name\":\"{name}\",\"color\":\"{name}\"}")
