@@ -3,7 +3,7 @@ import json
 import random
 import ./chart { Chart, Name, Thread }
 import ./color { Difference }
-import ./messages { Matched, NoMatch, Reason, Reply, Request }
+import ./messages { Fabric, Matched, NoMatch, Pin, Reason, Reply, Request }
 import ./model
 import ./protocol
 
@@ -195,7 +195,7 @@ test "a refusal names each blamed color once, in the request's order" {
     (with_needles(order, 1), Reason.too_few_needles, "shield star"),
   )
   found = refusal(request)
-  expect found.fabric is none
+  expect if reason == :pins_clash { found.fabric == "navy" } else { found.fabric is none }
   expect found.reason == reason and found.colors.map(name => Text(name)).join(" ") == blamed
 }
 
@@ -277,6 +277,20 @@ fn first_loss(shop: Chart, request: Request) -> (Name, List<Name>)? {
   none
 }
 
+// The pairs whose pins clash on this fabric, each with its colors in the request's order.
+fn clashes_on(shop: Chart, request: Request, fabric: Fabric) -> List<List<Name>> {
+  pinned = model.design_on(request, fabric).colors.filter_map(wanted => {
+    (wanted.name, try shop.threads.first_where(thread => wanted.pin == thread.code))
+  })
+
+  (request.touching + request.distinct).filter_map(pair => {
+    [one, other] = pinned.filter(((name, _)) => name == pair.0 or name == pair.1) else return none
+    is_too_near =
+      request.distinct.has(pair) and color.difference(one.1.color, other.1.color) < request.contrast
+    if one.1 == other.1 or is_too_near { [one.0, other.0] } else { none }
+  })
+}
+
 fn check_refusal(shop: Chart, request: Request, found: NoMatch) {
   expect model.least_order_cost(shop, request) is none and found.reason != :gave_up
   if first_loss(shop, request) is some((fabric, colors)) {
@@ -284,7 +298,7 @@ fn check_refusal(shop: Chart, request: Request, found: NoMatch) {
     return
   }
 
-  expect found.reason != :lost_on_fabric and found.fabric is none
+  expect found.reason != :lost_on_fabric
   in_force = model.fabrics_of(request).flat_map(fabric => model.design_on(request, fabric).colors)
   pins = Set.of(in_force.filter_map(wanted => wanted.pin))
   expect (found.reason == :too_many_pins) == (pins.size > request.needles)
@@ -292,7 +306,14 @@ fn check_refusal(shop: Chart, request: Request, found: NoMatch) {
     pinned = in_force.filter(wanted => wanted.pin is not none).map(wanted => wanted.name)
     expect found.colors
       == request.colors.map(wanted => wanted.name).filter(name => pinned.has(name))
+    expect found.fabric is none
+    return
   }
+
+  clashing = model.fabrics_of(request)
+    .first_where(fabric => not clashes_on(shop, request, fabric).is_empty())
+  expect (found.reason == :pins_clash) == (clashing is not none) and found.fabric == clashing?.name
+  if clashing is some(fabric) { expect clashes_on(shop, request, fabric).has(found.colors) }
 }
 
 // Compares a reply with the model, and returns its cost.
@@ -341,6 +362,29 @@ test "the reply to a small order is the model's, in every part" {
   }
 
   expect possible >= 300 and reasons.size == 5  // That's every reason but gave_up.
+}
+
+test "a refusal names the fabric that has the trouble, however many fabrics have pins" {
+  var rng = random.new(1), later_clashes = 0
+  for seed in 0..1000 {
+    (shop, drawn) = model.small_order(seed, seed % 2 == 0)
+    stock = shop.threads.filter(thread => thread.is_in_stock)
+    fabrics = model.fabrics_of(drawn).map(fabric => {
+      pinned = drawn.colors.filter(_ => rng.chance(0.7))
+      pins = pinned.filter_map(wanted => {
+        Pin { color: wanted.name, thread: try rng.choice(stock)?.code }
+      })
+
+      Fabric { ..fabric, pins }
+    })
+
+    request = Request { ..drawn, needles: 5, fabrics, on_fabric: [] }
+    :no_match(found) = protocol.reply_to(shop, json.encode(request)) else continue
+    check_refusal(shop, request, found)
+    if found.reason == :pins_clash and found.fabric != "f0" { later_clashes += 1 }
+  }
+
+  expect later_clashes >= 30
 }
 
 test "an order that's too large to search in full still keeps every rule" {
