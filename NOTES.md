@@ -28,6 +28,7 @@
     acceptable on it.
 14. Whenever I get a match, every spool that I keep is in `threads`, once, and is marked as loaded.
 15. Every spool in `threads` is one that's used or one that I keep.
+16. A fabric that a refusal names is one that really has that trouble.
 
 ## Other rules
 - The same request and chart always get the same set. The search counts its steps, not the time.

@@ -139,7 +139,8 @@ that cloth. `threads` has each spool once, in order of first use, and then any o
 If any fabric can't be served, the whole order gets `no_match`. The reason `lost_on_fabric` comes
 before the others. It means that a color on the cloth lacks the fabric's contrast with its pin or, if
 it has none, with every available thread. The reply then has the first such `fabric`, and its lost
-`colors`. The other reasons speak of the whole order.
+`colors`. With `pins_clash`, it has the first `fabric` on which pins in force clash, and `colors` is a
+pair that clashes there. The other reasons speak of the whole order.
 
 ## How a set is chosen
 

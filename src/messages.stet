@@ -93,7 +93,7 @@ pub data NoMatch {
   id: Name?,
   reason: Reason,
   message: Text,
-  fabric: Name?,  // the one that the colors are lost on
+  fabric: Name?,  // the one that the colors are lost on, or that their pins clash on
   colors: List<Name>,
 }
 

@@ -6,7 +6,8 @@ import ./chart { Chart }
 import ./design { Design }
 import ./messages { Reason }
 
-// `colors` are the positions of the shades that are to blame, if any are known.
+// `colors` are the positions of the shades that are to blame, if any are known. `fabric` is the
+// first colorway that has the trouble, unless that's the whole design's.
 pub data Obstacle { reason: Reason, colors: List<Size> = [], fabric: Size? = none }
 
 // Returns none if it sees no obstacle, which doesn't mean that there is a set.
@@ -56,7 +57,8 @@ fn clashing_pins(chart: Chart, design: Design) -> Obstacle? {
     for neighbor in shade.neighbors {
       other_pin = design.shades[neighbor.color].pin() else continue
       if not chart.separates(pin, other_pin, neighbor.contrast) {
-        return Obstacle { reason: :pins_clash, colors: [at, neighbor.color] }
+        fabric = design.colorway_of(at)
+        return Obstacle { reason: :pins_clash, colors: [at, neighbor.color], fabric }
       }
     }
   }
