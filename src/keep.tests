@@ -51,6 +51,12 @@ fn spools(request: Str) -> Text {
     .join(" ")
 }
 
+// A refusal's reason and colors, and its message.
+fn refusal(request: Str) -> (Text, Text) {
+  :no_match(found) = reply(request) else panic("{request} wasn't refused")
+  (([Text(found.reason.name)] + found.colors.map(name => Text(name))).join(" "), found.message)
+}
+
 fn is_invalid(request: Str, reason: Str) -> Bool {
   reply(request) is :invalid(problem) and problem.message.contains(reason)
 }
@@ -101,6 +107,24 @@ test "there's no match if the kept spools leave too few needles" {
   )
   expect reply(request) is :no_match(NoMatch { reason: :impossible, .. })
   expect reply(request.replace(`"keep"`, `"loaded"`)) is :matched(_)
+}
+
+test "a refusal says when the kept spools and the pins need too many needles" {
+  plain = `{"needles":3,"keep":["107","101"],`
+    + `"colors":[{"name":"text","color":"#1b2950"},{"name":"shield","color":"#c8202f"}]}`
+  pinned = with_pin(with_pin(plain, "text", "136"), "shield", "111")
+  message = "the kept spools and the pins need more needles than there are"
+  expect refusal(pinned) == ("impossible text shield", message)
+  expect refusal(plain.replace(`"needles":3`, `"needles":1`)) == ("impossible", message)
+  expect reply(pinned.replace(`"needles":3`, `"needles":4`)) is :matched(_)
+  expect refusal(pinned.replace(`"needles":3`, `"needles":1`)).0 == "too_many_pins text shield"
+}
+
+test "any other impossible request is told that its kept spools were counted" {
+  request = `{"needles":2,"keep":["136","137"],"distinct":[["a","b"]],`
+    + `"colors":[{"name":"a","color":"#000000"},{"name":"b","color":"#ffffff"}]}`
+  message = "no set of the available threads keeps these colors apart with this many needles"
+  expect refusal(request) == ("impossible", message + ", counting one for each kept spool")
 }
 
 test "a kept spool is favored as a loaded one is" {
