@@ -2,7 +2,7 @@
 // It shares only the color formulas with the real one.
 import colors
 import random
-import ./chart { Chart, Code, Thread }
+import ./chart { Chart, Code, Name, Thread }
 import ./color { DeltaE, Difference }
 import ./messages { DesignColor, Fabric, Pair, Pin, Request, Spool }
 
@@ -243,6 +243,25 @@ pub fn design_on(order: Request, fabric: Fabric) -> Request {
   }
 
   design
+}
+
+// Returns the message and the colors that this request should get if it's `impossible`.
+pub fn why_impossible(request: Request) -> (Text, List<Name>) {
+  in_force = if request.fabrics is some(fabrics) {
+    fabrics.flat_map(fabric => design_on(request, fabric).colors)
+  } else {
+    copy request.colors
+  }
+
+  if Set.of(request.keep + in_force.filter_map(wanted => wanted.pin)).size > request.needles {
+    unkept = in_force.filter(wanted => wanted.pin is some(pin) and not request.keep.has(pin))
+    names = request.colors.map(wanted => wanted.name)
+    blamed = names.filter(name => unkept.any(wanted => wanted.name == name))
+    return ("the kept spools and the pins need more needles than there are", blamed)
+  }
+
+  counting = if request.keep.is_empty() { "" } else { ", counting one for each kept spool" }
+  ("no set of the available threads keeps these colors apart with this many needles{counting}", [])
 }
 
 fn fees(request: Request, threads: [Thread]) -> Int {

@@ -314,6 +314,9 @@ fn check_refusal(shop: Chart, request: Request, found: NoMatch) {
     .first_where(fabric => not clashes_on(shop, request, fabric).is_empty())
   expect (found.reason == :pins_clash) == (clashing is not none) and found.fabric == clashing?.name
   if clashing is some(fabric) { expect clashes_on(shop, request, fabric).has(found.colors) }
+  if found.reason == :impossible {
+    expect (found.message, found.colors) == model.why_impossible(request)
+  }
 }
 
 // Compares a reply with the model, and returns its cost.
@@ -364,27 +367,45 @@ test "the reply to a small order is the model's, in every part" {
   expect possible >= 300 and reasons.size == 5  // That's every reason but gave_up.
 }
 
+// Each fabric pins most of the colors.
+fn with_many_pins(edit rng: random.Rng, shop: Chart, request: Request) -> Request {
+  stock = shop.threads.filter(thread => thread.is_in_stock)
+  fabrics = model.fabrics_of(request).map(fabric => {
+    pinned = request.colors.filter(_ => rng.chance(0.7))
+    pins = pinned.filter_map(wanted => {
+      Pin { color: wanted.name, thread: try rng.choice(stock)?.code }
+    })
+
+    Fabric { ..fabric, pins }
+  })
+
+  Request { ..request, fabrics }
+}
+
 test "a refusal names the fabric that has the trouble, however many fabrics have pins" {
   var rng = random.new(1), later_clashes = 0
   for seed in 0..1000 {
     (shop, drawn) = model.small_order(seed, seed % 2 == 0)
-    stock = shop.threads.filter(thread => thread.is_in_stock)
-    fabrics = model.fabrics_of(drawn).map(fabric => {
-      pinned = drawn.colors.filter(_ => rng.chance(0.7))
-      pins = pinned.filter_map(wanted => {
-        Pin { color: wanted.name, thread: try rng.choice(stock)?.code }
-      })
-
-      Fabric { ..fabric, pins }
-    })
-
-    request = Request { ..drawn, needles: 5, fabrics, on_fabric: [] }
+    request = Request { ..with_many_pins(edit rng, shop, drawn), needles: 5, on_fabric: [] }
     :no_match(found) = protocol.reply_to(shop, json.encode(request)) else continue
     check_refusal(shop, request, found)
     if found.reason == :pins_clash and found.fabric != "f0" { later_clashes += 1 }
   }
 
   expect later_clashes >= 30
+}
+
+test "the colors that crowd out the kept spools are those with another pin in force" {
+  var rng = random.new(1), blames = 0
+  for seed in 0..1000 {
+    (shop, drawn) = model.small_order(seed, keeps: true)
+    request = Request { ..with_many_pins(edit rng, shop, drawn), needles: 3, on_fabric: [] }
+    :no_match(found) = protocol.reply_to(shop, json.encode(request)) else continue
+    check_refusal(shop, request, found)
+    if found.reason == :impossible and not found.colors.is_empty() { blames += 1 }
+  }
+
+  expect blames >= 30
 }
 
 test "an order that's too large to search in full still keeps every rule" {

@@ -276,7 +276,8 @@ test "what a refusal says of the colors that it blames is true" {
       }
       :too_few_needles => expect all_touch and blamed.size > request.needles
       :lost_on_fabric => panic("there are no fabrics")
-      :impossible | :gave_up => expect blamed.is_empty()
+      :impossible => expect (refusal.message, refusal.colors) == model.why_impossible(request)
+      :gave_up => expect blamed.is_empty()
     }
 
     reasons.push_unique(refusal.reason)
