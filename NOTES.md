@@ -1,13 +1,5 @@
 # Notes
 
-## Open questions
-1. Should a kept spool ever give up its needle? The ticket for `keep` doesn't mention needles, but
-   listing unused spools on top of a full set would break rule 3. So each kept spool takes a needle,
-   and the colors get the rest. With few needles, that can mean poorer matches than the same spools
-   in `loaded` would give, or `no_match`.
-2. Should a refusal say when the kept spools are to blame? It's `impossible` for now, since a new
-   reason would be one that the design tools don't know.
-
 ## Rules that must always hold
 1. Touching colors that I marked as distinct get threads with at least the contrast that I asked for.
 2. Colors that touch are never sewn with the same thread.
@@ -51,7 +43,7 @@
 - Two fabrics whose colorways are equally far off, and would each do for the other, get the same
   one.
 - A loaded spool that the set doesn't use takes up no needle, since it can be swapped out, unless
-  it's kept. A kept spool takes one needle, whether or not it's used, and costs nothing if it isn't.
+  it's kept. A kept spool never gives up its needle, and costs nothing if it isn't used.
 - Keeping more spools than there are needles isn't `invalid`. If the kept spools and the pins don't
   fit together, the reason is `impossible`, unless another would hold with those spools only loaded.
 - A CSS color outside sRGB is brought into sRGB before it's matched.

@@ -95,6 +95,11 @@ With only 3 needles, that logo's navy is sewn in Black. If the kept spools leave
 any acceptable set, the reply is `no_match`, usually as `impossible`. To let a spool come off for one
 job, move it from `keep` to `loaded`.
 
+If the kept spools and the pins in force are together more spools than there are needles, the message
+of that `impossible` is "the kept spools and the pins need more needles than there are". Its `colors`
+are those with a pin in force that isn't kept. Any other `impossible`, for a request that keeps a
+spool, has a message that ends ", counting one for each kept spool".
+
 ## Orders
 
 A request with `fabrics` is an order. Each fabric gets a colorway, which is a thread for each color,
@@ -222,7 +227,8 @@ that no two threads in the chart have the same code.
   for up to 5 colors, or for 3 colors on 3 fabrics, and say whether there is any set for up to 10
   colors. Larger designs and orders are built around a hidden answer. Each kind is tried with and
   without kept spools.
-- Which reason a refusal gives, and which fabric and colors it blames.
+- Which reason a refusal gives, which fabric and colors it blames, and whether it blames the kept
+  spools.
 - The order of `threads`.
 - The color formulas, against published values and a second version of CIEDE2000.
 - Reading the chart and the JSON, which includes refusing an unknown member, the defaults, and the

@@ -106,4 +106,8 @@ pub table Reason  | message: Str {
   gave_up         | "the search found no acceptable set, though there may be one"
 }
 
+// If the request keeps a spool, `impossible` has one of these messages in place of its own.
+pub const crowded_message = "the kept spools and the pins need more needles than there are"
+pub const counted_message = Reason.impossible.message + ", counting one for each kept spool"
+
 pub data Problem { id: Name?, message: Text }

@@ -8,7 +8,12 @@ import ./messages { Reason }
 
 // `colors` are the positions of the shades that are to blame, if any are known. `fabric` is the
 // first colorway that has the trouble, unless that's the whole design's.
-pub data Obstacle { reason: Reason, colors: List<Size> = [], fabric: Size? = none }
+pub data Obstacle {
+  reason: Reason,
+  colors: List<Size> = [],
+  fabric: Size? = none,
+  is_crowded: Bool = false,  // whether the kept threads and the pins alone need too many needles
+}
 
 // Returns none if it sees no obstacle, which doesn't mean that there is a set.
 pub fn find(chart: Chart, design: Design) -> Obstacle? {
@@ -99,5 +104,12 @@ fn too_many_kept(design: Design) -> Obstacle? {
 
   threads = Set.of(design.kept + design.shades.filter_map(shade => shade.pin()))
   proof pins_need_needles(design, threads.keys())
-  if threads.size > design.needles { Obstacle { reason: :impossible } } else { none }
+  if threads.size <= design.needles { return none }
+
+  var colors = List<Size>()
+  for at, shade in design.shades {
+    if shade.pin() is some(pin) and not design.kept.has(pin) { colors.push(at) }
+  }
+
+  Obstacle { reason: :impossible, colors, is_crowded: true }
 }

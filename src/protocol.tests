@@ -173,7 +173,8 @@ test "a search that runs out of steps says so, and doesn't call the design impos
 
   for edit wanted in request.colors { wanted.pin = none }
 
-  expect reply_to(shop, json.encode(request)) is :no_match(NoMatch { reason: :gave_up, .. })
+  :no_match(refusal) = reply_to(shop, json.encode(request)) else panic("it was matched")
+  expect refusal.reason == :gave_up and refusal.colors.is_empty()
 }
 
 // The search would run out of steps before it had placed the last pin.
@@ -277,7 +278,7 @@ test "what a refusal says of the colors that it blames is true" {
       :too_few_needles => expect all_touch and blamed.size > request.needles
       :lost_on_fabric => panic("there are no fabrics")
       :impossible => expect (refusal.message, refusal.colors) == model.why_impossible(request)
-      :gave_up => expect blamed.is_empty()
+      :gave_up => panic("these are small enough to search in full")
     }
 
     reasons.push_unique(refusal.reason)
