@@ -1,5 +1,10 @@
 # Notes
 
+## Open questions
+1. Which curve do the design tools mean by `color(rec2020 …)`? CSS's drafts have had two. The server
+   uses BT.2020's own, on which `0.5 0.5 0.5` is `#8b8b8b`, so a color that a screen can show means
+   what it always has here. On the other, a plain gamma of 2.4, that gray is `#787878`.
+
 ## Rules that must always hold
 1. Touching colors that I marked as distinct get threads with at least the contrast that I asked for.
 2. Colors that touch are never sewn with the same thread.
@@ -21,6 +26,7 @@
 14. Whenever I get a match, every spool that I keep is in `threads`, once, and is marked as loaded.
 15. Every spool in `threads` is one that's used or one that I keep.
 16. A fabric that a refusal names is one that really has that trouble.
+17. Each difference, contrast and flag that I'm given is true of the color as I wrote it.
 
 ## Other rules
 - The same request and chart always get the same set. The search counts its steps, not the time.
@@ -46,7 +52,6 @@
   it's kept. A kept spool never gives up its needle, and costs nothing if it isn't used.
 - Keeping more spools than there are needles isn't `invalid`. If the kept spools and the pins don't
   fit together, the reason is `impossible`, unless another would hold with those spools only loaded.
-- A CSS color outside sRGB is brought into sRGB before it's matched.
 - A datagram gets no reply if it doesn't begin as a JSON object, or if it begins `{"status":`, as
   replies do.
 - SIGTERM or Ctrl-C stops the server at once, and requests under way may get no reply. The exit code

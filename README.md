@@ -51,7 +51,7 @@ units, with up to two decimal places: 1 is barely visible, and black and white a
 | Member | Meaning | Default |
 |-|-|-|
 | `needles` | The most threads that may be used or kept | required |
-| `colors` | 1 to 100 of `{"name", "color", "pin"}`. `color` is an opaque CSS color, such as `#1b2950`. The optional `pin` is the code of the thread that it must have | required |
+| `colors` | 1 to 100 of `{"name", "color", "pin"}`. `color` is an opaque [CSS color](#colors), such as `#1b2950`. The optional `pin` is the code of the thread that it must have | required |
 | `touching` | Pairs of names of colors that meet. They get different threads | `[]` |
 | `distinct` | Pairs that meet, and whose threads must have `contrast` between them | `[]` |
 | `contrast` | The least difference between a distinct pair's threads | 15 |
@@ -74,6 +74,23 @@ misspelled `pin` isn't ignored.
 
 Requests wait behind others from the same IP address, so one machine's batch doesn't hold up the
 rest of the shop. Up to 4,096 are held at once, which takes about 300 MB if all are the largest.
+
+## Colors
+
+A color or a cloth that's written as `lab()`, `lch()`, `oklab()`, `oklch()` or `color()` is measured
+as written, whether or not a screen can show it. Each has its meaning in CSS Color 4. So `lab()` and
+`lch()` are under D50, and are adapted to the chart's D65. A lightness outside its range is clamped,
+and a negative chroma counts as 0. Any other way to write a color, such as hex, a name, `rgb()` or
+`hsl()`, is rounded and clamped to 8 bits of sRGB.
+
+These make a request `invalid`:
+
+- A `color()` in any space but `srgb`, `srgb-linear`, `display-p3`, `display-p3-linear`, `a98-rgb`,
+  `prophoto-rgb`, `rec2020`, `xyz`, `xyz-d50` and `xyz-d65`.
+- A color that depends on a page or has to be calculated, as with `var()`, `calc()` or `from`.
+- A color that's too extreme to measure. In CIELAB under D65, its `L` has to be from -100 to 200,
+  and its `a` and `b` from -1,000 to 1,000. A hue has to be within a billion degrees of 0. No real
+  color comes near those limits.
 
 ## Spools that stay
 
@@ -212,10 +229,8 @@ that no two threads in the chart have the same code.
 
 - They begin with the chart and the request as they were read, and end before the reply is written
   as JSON.
-- They take each difference and contrast from the color formulas in src/color.stet, which are only
-  tested.
-- A color or a cloth outside sRGB is brought into sRGB as it's read. Differences, contrasts against
-  the cloth and flags are all measured from that changed color, and the reply doesn't say so.
+- They take each difference and contrast from the color formulas in src/color.stet, and each color's
+  measurement from src/css_color.stet. Both are only tested.
 - They don't say that a set is ever found, or that it's a good one. A server that met every valid
   request with `gave_up`, `busy` or `failed` would keep them all. REVIEWS.md has an order that gets
   `gave_up` though it has a set, and one whose set costs 31% more than it needs to.
@@ -231,6 +246,8 @@ that no two threads in the chart have the same code.
   spools.
 - The order of `threads`.
 - The color formulas, against published values and a second version of CIEDE2000.
+- That a color is measured as written, and which colors are too extreme. Drawn colors are written in
+  each notation, and the replies are compared with what's true of the drawn color.
 - Reading the chart and the JSON, which includes refusing an unknown member, the defaults, and the
   limits of 10 fabrics and 6 kept codes.
 - Writing the JSON, which datagrams and senders are answered, `busy`, and the exit codes.

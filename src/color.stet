@@ -1,9 +1,13 @@
 // Colors as a spectrophotometer measures them, and how different two of them look.
 import colors
 
-// A color in CIELAB, under D65 daylight. No real color is outside these ranges.
-pub data Lab { l: F64, a: F64, b: F64 }
-  where 0.0 <= l <= 100.0, -200.0 <= a <= 200.0, -200.0 <= b <= 200.0
+// A color in CIELAB, under D65 daylight. These ranges go well past any real color, as CSS can.
+// Within them, any two colors' difference fits its type.
+pub data Lab { l: F64, a: F64, b: F64 } where is_measurable(l, a, b)
+
+fn is_measurable(l: F64, a: F64, b: F64) -> Bool {
+  -100.0 <= l <= 200.0 and -1000.0 <= a <= 1000.0 and -1000.0 <= b <= 1000.0
+}
 
 // How different two colors look. About 1 is just noticeable, and black and white are 100 apart.
 pub type DeltaE = Decimal(2)
@@ -15,13 +19,22 @@ pub fn from_screen(color: colors.Color) -> Lab {
   green = light(color.green())
   blue = light(color.blue())
 
-  // These are CIE's X, Y and Z, each as a share of white's.
-  x = perceived((0.4124564 * red + 0.3575761 * green + 0.1804375 * blue) / 0.95047)
-  y = perceived(0.2126729 * red + 0.7151521 * green + 0.072175 * blue)
-  z = perceived((0.0193339 * red + 0.119192 * green + 0.9503041 * blue) / 1.08883)
+  lab = from_shares(
+    (0.4124564 * red + 0.3575761 * green + 0.1804375 * blue) / 0.95047,
+    0.2126729 * red + 0.7151521 * green + 0.072175 * blue,
+    (0.0193339 * red + 0.119192 * green + 0.9503041 * blue) / 1.08883,
+  ) else panic("a screen's colors are real")
 
-  // Rounding can leave black or white a hair outside the range.
-  Lab { l: (116.0 * y - 16.0).clamp(0.0, 100.0), a: 500.0 * (x - y), b: 200.0 * (y - z) }
+  // Rounding can leave black or white a hair outside its lightness.
+  Lab { ..lab, l: lab.l.clamp(0.0, 100.0) }
+}
+
+// Converts CIE's X, Y and Z, each as a share of white's. Returns none if the color is too extreme.
+pub fn from_shares(x: F64, y: F64, z: F64) -> Lab? {
+  l = 116.0 * perceived(y) - 16.0
+  a = 500.0 * (perceived(x) - perceived(y))
+  b = 200.0 * (perceived(y) - perceived(z))
+  if is_measurable(l, a, b) { Lab { l, a, b } } else { none }
 }
 
 fn light(channel: u8) -> F64 { colors.srgb_to_linear(F64(channel) / 255.0) }
@@ -44,11 +57,6 @@ pub fn difference(one: Lab, other: Lab) -> Difference {
 // `difference` as the claims use it. Nothing proves that the formula's floats stay in range, and a
 // proof reads a call that panics as none.
 pub fn known_difference(one: Lab, other: Lab) -> Difference? { difference(one, other) }
-
-// The same, for how far a thread is from a color on the screen.
-pub fn known_miss(wanted: colors.Color, thread: Lab) -> Difference? {
-  difference(from_screen(wanted), thread)
-}
 
 pub proof fn is_symmetric(one: Lab, other: Lab) {
   claim known_difference(one, other) == known_difference(other, one)

@@ -59,9 +59,20 @@ test "any two colors have a difference, which is the same both ways" (one: Lab, 
 }
 
 test "the most extreme colors have a difference" {
-  one = lab(each(0.0, 100.0), each(-200.0, 0.0, 200.0), each(-200.0, 0.0, 200.0))
-  other = lab(0.0, each(-200.0, 0.0, 200.0), each(-200.0, 0.0, 200.0))
+  (darkest, lightest, edge) = each((0.0, 100.0, 200.0), (-100.0, 200.0, 1000.0))
+  one = lab(each(darkest, lightest), each(-edge, 0.0, edge), each(-edge, 0.0, edge))
+  other = lab(darkest, each(-edge, 0.0, edge), each(-edge, 0.0, edge))
   expect (difference(one, other) == 0) == (one == other)
+}
+
+// The formula is largest for opposite hues, and varies with which ones they are.
+test "the most extreme colors of any two hues have a difference" {
+  rim = List
+    .filled_by(101, at => F64(20 * at - 1000))
+    .flat_map(part => [(part, -1000.0), (part, 1000.0), (-1000.0, part), (1000.0, part)])
+  for (a, b) in rim {
+    expect rim.all(other => difference(lab(-100.0, a, b), lab(200.0, other.0, other.1)) < 500)
+  }
 }
 
 // A color as a chart gives it, in whole hundredths, so that hues can be compared exactly.

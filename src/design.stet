@@ -69,7 +69,7 @@ pub spec fn Design.keeps_threads_of(self, chart: Chart) -> Bool {
 
 spec fn are_misses(chart: Chart, wanted: DesignColor, misses: [Int]) -> Bool {
   misses.size == chart.threads.size and every at, thread in chart.threads {
-    color.known_miss(wanted.color, thread.color) is some(miss) and misses[at] == miss.units
+    wanted.color.known_miss(thread.color) is some(miss) and misses[at] == miss.units
   }
 }
 
@@ -300,7 +300,7 @@ fn shade_for(chart: Chart, available: [Size], wanted: DesignColor) -> Shade fail
     }
   }
 
-  lab = color.from_screen(wanted.color)
+  lab = wanted.color.lab()
   misses = chart.threads.map(thread => Int(color.difference(lab, thread.color).units))
   if wanted.pin is some(code) {
     pinned = thread_with(chart, code)

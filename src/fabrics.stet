@@ -85,7 +85,7 @@ fn copy_of(
 fn mark_lost(chart: Chart, request: Request, fabric: Fabric) -> List<Bool> {
   claim marks_lost(chart, request, fabric, result)
 
-  cloth = color.from_screen(fabric.color)
+  cloth = fabric.color.lab()
   least = fabric.contrast else request.contrast
   chart.threads.map(thread => color.difference(cloth, thread.color) < least)
 }

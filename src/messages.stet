@@ -1,8 +1,8 @@
 // What a design tool sends, and what it gets back. Each is one JSON object in one datagram.
-import colors
 import json { Json }
 import ./chart { Code, Name }
 import ./color { Difference }
+import ./css_color { CssColor }
 
 // A reply has a match for each color on each fabric. With more, it might not fit in one datagram.
 pub const max_matches = 100
@@ -28,7 +28,9 @@ pub type KeptCodes = List<Code> where it.size <= max_kept
 pub type Pair = (Name, Name)
 pub type DesignColors = List<DesignColor> where 1 <= it.size <= max_matches
 pub data DesignColor { name: Name, color: Opaque, pin: Code? = none }
-pub type Opaque = colors.Color where it.alpha() == 255, "can't be transparent"
+
+pub type Opaque = CssColor
+  where it.is_opaque, "can't be transparent", it.measured is not none, "is too extreme to measure"
 
 pub type Fabrics = List<Fabric> where 1 <= it.size <= max_fabrics
 

@@ -4,12 +4,17 @@ import colors
 import random
 import ./chart { Chart, Code, Name, Thread }
 import ./color { DeltaE, Difference }
-import ./messages { DesignColor, Fabric, Pair, Pin, Request, Spool }
+import ./css_color { CssColor }
+import ./messages { DesignColor, Fabric, Opaque, Pair, Pin, Request, Spool }
 
 // Colors with a small `spread` are alike, so they compete for the same threads.
 pub fn random_color(edit rng: random.Rng, spread: Int) -> colors.Color {
   low = (256 - spread) / 2
   colors.rgb(u8(low + rng.below(spread)), u8(low + rng.below(spread)), u8(low + rng.below(spread)))
+}
+
+pub fn written(on_screen: colors.Color) -> Opaque {
+  CssColor.read("{on_screen}") else panic("a color can be read from its text")
 }
 
 // About one thread in ten is out of stock.
@@ -63,7 +68,7 @@ fn random_problem(seed: Int, sizes: Sizes, keeps: Bool) -> (Chart, Request) {
   var wanted = List<DesignColor>(), touching = List<Pair>(), distinct = List<Pair>()
   for at in 0..draw(edit rng, sizes.colors) {
     pin = if rng.chance(sizes.pins) { rng.choice(usable)?.code } else { none }
-    wanted.push(DesignColor { name: "c{at}", color: random_color(edit rng, spread), pin })
+    wanted.push(DesignColor { name: "c{at}", color: written(random_color(edit rng, spread)), pin })
     for earlier in 0..at {
       if rng.chance(0.25) { touching.push(("c{earlier}", "c{at}")) }
       if rng.chance(0.25) { distinct.push(("c{at}", "c{earlier}")) }
@@ -119,7 +124,7 @@ pub fn cost_of(request: Request, threads: [Thread]) -> Int? {
     thread = threads[at]
     if wanted.pin is some(pin) and pin != thread.code { return none }
     if not thread.is_in_stock and not is_loaded(request, thread.code) { return none }
-    cost += color.difference(color.from_screen(wanted.color), thread.color).units
+    cost += color.difference(wanted.color.lab(), thread.color).units
   }
 
   cost + fees(request, threads)
@@ -176,7 +181,7 @@ pub fn planted_problem(
   var wanted = List<DesignColor>(), touching = List<Pair>(), distinct = List<Pair>()
   for at, thread in hidden {
     pin = if rng.chance(0.03) { thread.code } else { none }
-    wanted.push(DesignColor { name: "c{at}", color: random_color(edit rng, 256), pin })
+    wanted.push(DesignColor { name: "c{at}", color: written(random_color(edit rng, 256)), pin })
     for earlier, other in hidden[..at] {
       if other.code == thread.code or not rng.chance(density) { continue }
       is_far = color.difference(thread.color, other.color) >= contrast
@@ -199,7 +204,7 @@ pub fn small_order(seed: Int, keeps: Bool = false) -> (Chart, Request) {
   usable = shop.threads.filter(thread => thread.is_in_stock or is_loaded(design, thread.code))
   var fabrics = List<Fabric>()
   for at in 0..draw(edit rng, (1, 3)) {
-    cloth = random_color(edit rng, [4, 40, 256][rng.below(3)])
+    cloth = written(random_color(edit rng, [4, 40, 256][rng.below(3)]))
     var pins = List<Pin>()
     for wanted in design.colors {
       if rng.chance(0.1) and rng.choice(usable) is some(thread) {
@@ -218,8 +223,8 @@ pub fn small_order(seed: Int, keeps: Bool = false) -> (Chart, Request) {
   (shop, Request { ..design, fabrics, on_fabric })
 }
 
-pub fn contrast_on(cloth: colors.Color, thread: Thread) -> Difference {
-  color.difference(color.from_screen(cloth), thread.color)
+pub fn contrast_on(cloth: Opaque, thread: Thread) -> Difference {
+  color.difference(cloth.lab(), thread.color)
 }
 
 pub fn fabrics_of(order: Request) -> List<Fabric> { order.fabrics else panic("it's an order") }
@@ -328,7 +333,7 @@ pub fn planted_order(
   var fabrics = List<Fabric>(), hidden = List<Thread>()
   for at in 0..count {
     threads = List.filled_by(size, position => first[(position + at) % needles])
-    cloth = random_color(edit rng, 256)
+    cloth = written(random_color(edit rng, 256))
     contrast = threads[..on_cloth].map(thread => contrast_on(cloth, thread)).min()
     fabrics.push(Fabric { name: "f{at}", color: cloth, contrast })
     hidden.append(threads)

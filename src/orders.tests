@@ -236,6 +236,7 @@ test "an order that makes no sense is refused, with the reason" {
     (with_member(order, "navy", `"contrast":-1`), "fabrics[1].contrast"),
     (order.replace(`"navy"`, `""`), "must be 1 to 64 bytes"),
     (order.replace("#1c2748", "#1c274880"), "can't be transparent"),
+    (order.replace("#1c2748", "color(xyz 0 90 0)"), "is too extreme to measure"),
     (with_member(order, "navy", `"pin":"101"`), "Did you mean pins?"),
     (with_pins_on(order, "navy", [("txet", "101")]), "no color is named txet"),
     (with_pins_on(order, "navy", [("text", "101"), ("text", "101")]), "text is pinned twice"),
@@ -333,7 +334,7 @@ fn check_set(shop: Chart, request: Request, set: Matched) -> Int {
     for position, wanted in request.colors {
       found = listed[at].matches[position]
       thread = sewn[at][position]
-      expect found.difference == color.difference(color.from_screen(wanted.color), thread.color)
+      expect found.difference == color.difference(wanted.color.lab(), thread.color)
       expect listed[at].poor.has(wanted.name) == (found.difference > 5)
       contrast = model.contrast_on(fabric.color, thread)
       expect found.contrast

@@ -130,6 +130,9 @@ test "a request that makes no sense is refused, with its id and the reason" {
     (`"colors":[]`, "colors"),
     (`"colors":[{"name":"a","color":"#12345"}]`, "colors[0].color"),
     (`"colors":[{"name":"a","color":"#00000080"}]`, "can't be transparent"),
+    (`"colors":[{"name":"a","color":"lab(50 0 0 / 0.5)"}]`, "can't be transparent"),
+    (`"colors":[{"name":"a","color":"lab(50 1e30 0)"}]`, "is too extreme to measure"),
+    (`"colors":[{"name":"a","color":"color(--press 0 1 1 0)"}]`, "must be a color"),
     (`"colors":[{"name":"","color":"red"}]`, "must be 1 to 64 bytes"),
     (`"colors":[{"name":"a","color":"red","pinned":"W"}]`, "Did you mean pin?"),
     (`"colors":[{"name":"a","color":"red"}],"tolerance":-1`, "tolerance"),
@@ -208,7 +211,7 @@ test "the reply to a small design is the model's, in every part" (seed: Int) {
 
   expect least is not none and model.cost_of(request, threads) == least
   for at, wanted in request.colors {
-    difference = color.difference(color.from_screen(wanted.color), threads[at].color)
+    difference = color.difference(wanted.color.lab(), threads[at].color)
     expect matches_in(set)[at].difference == difference
       and poor_in(set).has(wanted.name) == (difference > 5)
   }
@@ -311,7 +314,7 @@ test "a loaded spool that isn't used takes up no needle" {
   expect set.threads.map(spool => (Text(spool.code), spool.loaded)) == [("K", false)]
 }
 
-test "a color outside sRGB is matched as one inside it" {
+test "an rgb() outside sRGB is brought into it, and an oklch() outside it is still matched" {
   expect reply(`{"needles":1,"colors":[{"name":"a","color":"rgb(300 -20 0)"}]}`)
     == reply(`{"needles":1,"colors":[{"name":"a","color":"#f00"}]}`)
   expect codes(`{"needles":1,"colors":[{"name":"a","color":"oklch(0.6 0.4 29)"}]}`) == ["D"]

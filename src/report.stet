@@ -11,7 +11,7 @@ spec fn has_true_differences(chart: Chart, request: Request, matches: [Match]) -
   matches.size <= request.colors.size and every at, found in matches {
     found.color == request.colors[at].name and any thread in chart.threads {
       thread.code == found.thread
-        and color.known_miss(request.colors[at].color, thread.color) == found.difference
+        and request.colors[at].color.known_miss(thread.color) == found.difference
     }
   }
 }
@@ -26,8 +26,7 @@ spec fn has_true_contrasts(
   every found in matches {
     if fabric is some(cloth) and rules.lies_on_cloth(request, found.color) {
       found.contrast is not none and any thread in chart.threads {
-        thread.code == found.thread
-          and color.known_miss(cloth.color, thread.color) == found.contrast
+        thread.code == found.thread and cloth.color.known_miss(thread.color) == found.contrast
       }
     } else {
       found.contrast is none
@@ -116,7 +115,7 @@ fn matches_for(
 fn contrast_on(request: Request, fabric: Fabric?, name: Name, thread: Thread) -> Difference? {
   cloth = try fabric
   if not request.is_on_fabric(name) { return none }
-  color.difference(color.from_screen(cloth.color), thread.color)
+  color.difference(cloth.color.lab(), thread.color)
 }
 
 spec fn is_spool_of(chart: Chart, design: Design, lists: [List<Size>], spool: Spool) -> Bool {

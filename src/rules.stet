@@ -156,7 +156,7 @@ pub spec fn lies_on_cloth(request: Request, name: Name) -> Bool {
 }
 
 pub spec fn stands_out(request: Request, fabric: Fabric, thread: Thread) -> Bool {
-  color.known_miss(fabric.color, thread.color) is some(contrast)
+  fabric.color.known_miss(thread.color) is some(contrast)
     and contrast >= (fabric.contrast else request.contrast)
 }
 
@@ -216,7 +216,7 @@ pub proof fn never_vanishes(
   claim every thread in chart.threads {
     if request.fabric(at) is some(fabric)
         and thread.code == found.thread
-        and thread.color == color.from_screen(fabric.color) {
+        and thread.color == fabric.color.lab() {
       (fabric.contrast else request.contrast) == 0
     }
   }
@@ -340,7 +340,7 @@ fn can_sew_on(chart: Chart, request: Request, fabric: Fabric?, matches: [Match])
 
 fn is_visible(chart: Chart, request: Request, fabric: Fabric, code: Str) -> Bool {
   thread = chart.threads[chart.find(code) else return false]
-  contrast = color.difference(color.from_screen(fabric.color), thread.color)
+  contrast = color.difference(fabric.color.lab(), thread.color)
   contrast >= (fabric.contrast else request.contrast)
 }
 

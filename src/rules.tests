@@ -33,7 +33,7 @@ test "the check passes just the sets that the model accepts" {
 
 test "the check refuses a set with a part that's missing or made up" {
   shop = chart.parse("code,name,L,a,b,spools\nK,Black,0,0,0,1\n")
-  ink = DesignColor { name: "ink", color: colors.rgb(0, 0, 0) }
+  ink = DesignColor { name: "ink", color: model.written(colors.rgb(0, 0, 0)) }
   request = Request { needles: 1, colors: [ink] }
   set = set_of(request, shop.threads)
   expect is_acceptable(shop, request, set)
@@ -54,7 +54,7 @@ test "the check refuses a set with a part that's missing or made up" {
 
 test "the check refuses a set if a pair doesn't name two of its colors" {
   shop = chart.parse("code,name,L,a,b,spools\nK,Black,0,0,0,1\nW,White,100,0,0,1\n")
-  ink = DesignColor { name: "ink", color: colors.rgb(0, 0, 0) }
+  ink = DesignColor { name: "ink", color: model.written(colors.rgb(0, 0, 0)) }
   plain = Request { needles: 2, colors: [ink, DesignColor { ..ink, name: "sky" }] }
   (one, other, is_right) =
     each(("ink", "sky", true), ("inc", "sky", false), ("ink", "ski", false), ("ink", "ink", false))
@@ -65,8 +65,8 @@ test "the check refuses a set if a pair doesn't name two of its colors" {
 
 test "the check refuses a colorway that's further off than one that would suit its fabric" {
   shop = chart.parse("code,name,L,a,b,spools\nK,Black,0,0,0,1\nG,Gray,50,0,0,1\n")
-  ink = DesignColor { name: "ink", color: colors.rgb(0, 0, 0) }
-  white = Fabric { name: "white", color: colors.rgb(255, 255, 255) }
+  ink = DesignColor { name: "ink", color: model.written(colors.rgb(0, 0, 0)) }
+  white = Fabric { name: "white", color: model.written(colors.rgb(255, 255, 255)) }
   (second, is_needed) = each(
     (Fabric { ..white, name: "other" }, false),
     (Fabric { name: "other", color: ink.color }, true),

@@ -25,7 +25,10 @@ fn shaded_problem(seed: Int, size: Int, needles: Int) -> (Chart, Request, List<T
     dye = dyes[dye_of[at]]
     red = near(edit rng, dye.red())
     green = near(edit rng, dye.green())
-    DesignColor { name: "c{at}", color: colors.rgb(red, green, near(edit rng, dye.blue())) }
+    DesignColor {
+      name: "c{at}",
+      color: model.written(colors.rgb(red, green, near(edit rng, dye.blue()))),
+    }
   })
 
   var request = Request { needles, colors: wanted }

@@ -1,0 +1,118 @@
+import random
+
+fn measured(text: Str) -> Lab? { CssColor.read(text)?.measured }
+
+fn are_same(one: Str, other: Str) -> Bool {
+  measured(one) is some(first)
+    and measured(other) is some(second)
+    and color.difference(first, second) == 0
+}
+
+test "numbers mean what they do in CSS" {
+  (one, other) = each(
+    ("lab(50% -80% 100%)", "lab(50 -100 125)"),
+    ("lch(50% 100% 30)", "lch(50 150 30)"),
+    ("oklab(50% -100% 50%)", "oklab(0.5 -0.4 0.2)"),
+    ("oklch(50% 100% 30)", "oklch(0.5 0.4 30)"),
+    ("color(display-p3 100% -10% 50%)", "color(display-p3 1 -0.1 0.5)"),
+    ("lch(50 120 180deg)", "lab(50 -120 0)"),
+    ("lch(50 120 200grad)", "lab(50 -120 0)"),
+    ("lch(50 120 3.14159265rad)", "lab(50 -120 0)"),
+    ("lch(50 120 -2.5turn)", "lab(50 -120 0)"),
+    ("lch(50 120 none)", "lab(50 120 none)"),
+    ("lab(+.5e2 -1E2 0)", "lab(50 -100 0)"),
+    ("OKLCH( 0.5\t0.3\n90DEG/100% )", "oklab(0.5 0 0.3)"),
+    ("Color( Display-P3 0 1 0 / 1)", "color(display-p3 0 1 0)"),
+  )
+  expect are_same(one, other)
+}
+
+test "CSS clamps a lightness and a negative chroma, and nothing else" {
+  expect are_same("lab(150 -90 0)", "lab(100 -90 0)") and are_same("lch(-5 90 0)", "lch(0 90 0)")
+  expect are_same("oklab(2 0.3 0)", "oklab(1 0.3 0)") and are_same("lch(50 -90 0)", "lab(50 0 0)")
+  expect not are_same("lab(50 150 0)", "lab(50 125 0)")
+  expect not are_same("color(srgb 1.2 1.2 1.2)", "color(srgb 1 1 1)")
+}
+
+test "the notations of a screen are measured in 8 bits of sRGB" {
+  text = each("#1b2950", "Teal", "rgb(300 -20 0.4)", "hsla(210, 100%, 50%, 1)", "hwb(90 10% 20%)")
+  expect measured(text) == colors.parse(text).map(color.from_screen)
+}
+
+const spaces = [
+  "srgb", "srgb-linear", "display-p3", "display-p3-linear", "a98-rgb", "prophoto-rgb", "rec2020",
+  "xyz", "xyz-d50", "xyz-d65",
+]
+
+// The library has its own formulas, and only rounds a color that's inside sRGB.
+test "a color that a screen can show is measured as the screen shows it" {
+  starts = spaces.map(space => "color({space} ") + ["lab(", "lch(", "oklab(", "oklch("]
+  start = starts[each(0..14)]
+  var rng = random.new(1), shown = 0
+  for _ in 0..2000 {
+    unit = if start.contains("lch") { "grad" } else { "%" }
+    text = "{start}{rng.below(100)}% {rng.below(100)}% {rng.below(100)}{unit})"
+    on_screen = colors.parse(text) else panic("it's a color")
+    if [on_screen.red(), on_screen.green(), on_screen.blue()].any(part => part is 0 | 255) {
+      continue
+    }
+
+    expect measured(text) is some(found)
+      and color.difference(found, color.from_screen(on_screen)) < 1
+    shown += 1
+  }
+
+  expect shown >= 100
+}
+
+test "every color within CSS's usual ranges can be measured" {
+  for first in 0..=100 by 10 {
+    for second in 0..=100 by 10 {
+      for third in 0..=100 by 5 {
+        for space in spaces {
+          expect measured("color({space} {first}% {second}% {third}%)") is not none
+        }
+
+        for prefix in ["", "ok"] {
+          axes = "{2 * second - 100}% {2 * third - 100}%"
+          expect measured("{prefix}lab({first}% {axes})") is not none
+          expect measured("{prefix}lch({first}% {second}% {4 * third}grad)") is not none
+        }
+      }
+    }
+  }
+}
+
+test "a value that's too extreme has no measurement" {
+  text = each(
+    "lab(50 1200 0)",
+    "lab(50 1e300 -1e300)",
+    "lch(50 1e308% 0)",
+    "oklch(0.5 3 0)",
+    "lch(50 30 1.1e9)",
+    "lch(50 30 1e308turn)",
+    "color(srgb 3 3 3)",
+    "color(rec2020 1e300 -1e300 0)",
+    "color(xyz -0.2 -0.2 -0.2)",
+  )
+  expect CssColor.read(text) is some(found) and found.measured is none
+}
+
+test "whatever the library reads as one of these notations is measured, if its numbers are small" {
+  starts = ["lab(", "lch(", "oklab(", "oklch(", "color("] + spaces.map(space => "color({space} ")
+  words = ["0", ".2", "-1e-1", "+9%", "none", "9deg", "1turn", "0.", "x", ""]
+  gaps = [" ", " ", " ", " ", "\n ", "/", " / ", ",", ""]
+  var rng = random.new(1), accepted = 0
+  for _ in 0..100_000 {
+    var text = starts[rng.below(starts.size)] + words[rng.below(words.size)]
+    for _ in 0..rng.below(5) {
+      text += gaps[rng.below(gaps.size)] + words[rng.below(words.size)]
+    }
+
+    found = CssColor.read(text + ")") else continue
+    expect found.measured is not none
+    accepted += 1
+  }
+
+  expect accepted >= 1000
+}
