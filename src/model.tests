@@ -342,3 +342,95 @@ pub fn planted_order(
   on_fabric = unpinned[..on_cloth].map(wanted => wanted.name)
   (Request { ..design, colors: unpinned, fabrics, on_fabric }, hidden)
 }
+
+// An order's rules as tables, so that spools can be tried by the thousand. A thread or a color is
+// its position in the chart or the request.
+pub type Tables {
+  misses: List<List<List<Int?>>>,     // by fabric, color and thread, or none if it isn't allowed
+  pairs: List<List<(Int, Difference)>>,  // by color, each earlier one that it meets, and how far apart
+  contrasts: List<List<Difference>>,
+}
+
+pub fn Tables.new(shop: Chart, order: Request) -> Tables {
+  misses = fabrics_of(order).map(fabric => design_on(order, fabric).colors.map(wanted => {
+    shop.threads.map(thread => miss_on(order, fabric, wanted, thread))
+  }))
+
+  pairs = List.filled_by(order.colors.size, at => {
+    var met = List<(Int, Difference)>()
+    for earlier, other in order.colors[..at] {
+      name = order.colors[at].name
+      both_ways = [(name, other.name), (other.name, name)]
+      if both_ways.any(pair => order.touching.has(pair)) { met.push((earlier, 0)) }
+      if both_ways.any(pair => order.distinct.has(pair)) { met.push((earlier, order.contrast)) }
+    }
+
+    met
+  })
+
+  contrasts =
+    shop.threads.map(one => shop.threads.map(other => color.difference(one.color, other.color)))
+  Tables { misses, pairs, contrasts }
+}
+
+fn miss_on(order: Request, fabric: Fabric, wanted: DesignColor, thread: Thread) -> Int? {
+  if not thread.is_in_stock and not is_loaded(order, thread.code) { return none }
+  if wanted.pin is some(pin) and pin != thread.code { return none }
+  if is_lost(order, fabric, wanted, thread) { return none }
+  color.difference(wanted.color.lab(), thread.color).units
+}
+
+// Returns the next color's miss with this thread, or none if that breaks a rule.
+fn Tables.miss_after(self, fabric: Int, first: [Int], thread: Int) -> Int? {
+  miss = try @misses[fabric][first.size][thread]
+  are_apart = @pairs[first.size].all(((earlier, contrast)) => {
+    first[earlier] != thread and @contrasts[first[earlier]][thread] >= contrast
+  })
+
+  if are_apart { miss } else { none }
+}
+
+// Returns the least that the colors after `first` can miss by, if that's under `limit`.
+fn Tables.least_total(self, fabric: Int, spools: [Int], first: [Int], limit: Int) -> Int? {
+  if limit <= 0 { return none }
+  if first.size == @pairs.size { return 0 }
+  var least: Int? = none
+  for thread in spools {
+    miss = @miss_after(fabric, first, thread) else continue
+    rest = @least_total(fabric, spools, copy first + [thread], (least else limit) - miss)
+    least = miss + (rest else continue)
+  }
+
+  least
+}
+
+// The codes of the kept spools and of the pins in force, once each.
+pub fn fixed_spools(order: Request) -> List<Code> {
+  in_force = fabrics_of(order).flat_map(fabric => design_on(order, fabric).colors)
+  Set.of(order.keep + in_force.filter_map(wanted => wanted.pin)).keys()
+}
+
+// `least_order_cost`, for a larger order whose kept spools and pins leave one needle free.
+pub fn least_cost_with_one_free(shop: Chart, order: Request) -> Int? {
+  tables = Tables(shop, order)
+  fixed = fixed_spools(order)
+  var choices: List<List<Int>> = [[]], others = List<Int>()
+  for at, thread in shop.threads {
+    if fixed.has(thread.code) {
+      choices = choices + choices.map(spools => spools + [at])
+    } else {
+      others.push(at)
+    }
+  }
+
+  (choices + others.flat_map(at => choices.map(spools => spools + [at])))
+    .filter_map(spools => {
+      var cost = fees(order, spools.map(at => shop.threads[at]))
+      for fabric in 0..tables.misses.size {
+        cost += try tables.least_total(fabric, spools, [], Int.max_value())
+      }
+
+      cost
+    })
+    .min()
+}

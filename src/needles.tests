@@ -1,8 +1,11 @@
 // Orders with few needles to spare, from the request's JSON to the reply. They use the sample
 // chart.
 import json
+import random
 import ./chart { Chart }
-import ./messages { Matched, Request }
+import ./color { Difference }
+import ./css_color { CssColor }
+import ./messages { DesignColor, Fabric, Matched, Pin, Request }
 import ./model
 import ./protocol
 
@@ -72,4 +75,55 @@ test "the one free needle gets the spool that makes the cheapest set" {
   set = set_for(shop, order) else panic("it wasn't matched")
   expect set.threads.map(listed => Text(listed.code)).sorted() == ["101", "107", spool]
   expect cost_of(shop, order, set) == cost
+}
+
+// Returns an order like a shop's, on 6 to 10 of the cloths, that keeps black and white.
+fn random_order(edit rng: random.Rng, size: Int, pairs: Int, contrast: Difference) -> Request {
+  colors = List.filled_by(size, at => {
+    DesignColor { name: "c{at}", color: model.written(model.random_color(edit rng, 256)) }
+  })
+
+  count = 6 + rng.below(5)
+  fabrics = rng.sample(cloths, count).map(((name, written)) => {
+    Fabric { name, color: CssColor.read(written) else panic("it's a color") }
+  })
+
+  distinct = List.filled_by(pairs, _ => {
+    two = rng.sample(colors, 2)
+    (two[0].name, two[1].name)
+  })
+
+  Request { needles: 3, colors, distinct, contrast, keep: ["107", "101"], fabrics }
+}
+
+// Gives the order some of everything else that bears on its cost, and leaves it one needle free.
+fn with_one_free(edit rng: random.Rng, shop: Chart, take order: Request) -> Request {
+  stock = shop.threads.filter(thread => thread.is_in_stock).map(thread => thread.code)
+  order.on_fabric = order.colors[1..].filter(_ => rng.chance(0.7)).map(wanted => wanted.name)
+  order.loaded = rng.sample(shop.threads, 4).map(thread => thread.code)
+  if rng.chance(0.3) { order.touching.push(("c1", "c2")) }
+  if rng.chance(0.3) { order.keep += rng.sample(stock, 1) }
+  if rng.chance(0.3) and edit order.fabrics is some(fabrics) {
+    fabrics[1].pins.push(Pin { color: "c0", thread: stock[rng.below(stock.size)] })
+  }
+
+  order.needles = model.fixed_spools(order).size + 1
+  order
+}
+
+test "an order with one needle free gets the model's cheapest set" {
+  set_time_limit(120s)
+  shop = chart.parse(sample_chart)
+  size = each(4, 6, 8, 10)
+  var rng = random.new(size), possible = 0
+  for _ in 0..25 {
+    pairs = rng.below(size)
+    contrast = Difference(20 + 5 * rng.below(5))
+    order = with_one_free(edit rng, shop, random_order(edit rng, size, pairs, contrast))
+    cost = set_for(shop, order).map(set => cost_of(shop, order, set))
+    expect cost == model.least_cost_with_one_free(shop, order)
+    if cost is not none { possible += 1 }
+  }
+
+  expect possible >= 10
 }
