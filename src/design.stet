@@ -35,6 +35,11 @@ pub fn Shade.pin(self) -> Size? {
   if @is_pinned { @candidates.first() } else { none }
 }
 
+// Whether it may have this thread, given that the thread is in stock or loaded.
+pub fn Shade.can_have(self, thread: Size) -> Bool {
+  if @is_pinned { @pin() == thread } else { not @is_lost_with(thread) }
+}
+
 // The contrast is 0 if the two colors only need different threads.
 pub data Neighbor { color: Size, contrast: Int }
 

@@ -195,11 +195,17 @@ pub fn planted_problem(
 
 // Returns an order that's small enough to try every choice of spools. Many have no answer.
 pub fn small_order(seed: Int, keeps: Bool = false) -> (Chart, Request) {
-  (shop, design) = random_problem(
-    seed,
-    Sizes { threads: (3, 6), colors: (1, 3), needles: (1, 4), pins: 0.1 },
-    keeps,
-  )
+  random_order(seed, Sizes { threads: (3, 6), colors: (1, 3), needles: (1, 4), pins: 0.1 }, keeps)
+}
+
+// Returns an order that's too large for that, but not for `Tables`. It has a needle for each thread.
+pub fn medium_order(seed: Int, keeps: Bool = false) -> (Chart, Request) {
+  sizes = Sizes { threads: (7, 10), colors: (4, 8), needles: (10, 10), pins: 0.05 }
+  random_order(seed, sizes, keeps)
+}
+
+fn random_order(seed: Int, sizes: Sizes, keeps: Bool) -> (Chart, Request) {
+  (shop, design) = random_problem(seed, sizes, keeps)
   var rng = random.new(~seed)
   usable = shop.threads.filter(thread => thread.is_in_stock or is_loaded(design, thread.code))
   var fabrics = List<Fabric>()
@@ -381,7 +387,7 @@ fn miss_on(order: Request, fabric: Fabric, wanted: DesignColor, thread: Thread) 
 }
 
 // Returns the next color's miss with this thread, or none if that breaks a rule.
-fn Tables.miss_after(self, fabric: Int, first: [Int], thread: Int) -> Int? {
+fn Tables.miss_after(self, fabric: Int, first: [Size], thread: Size) -> Int? {
   miss = try @misses[fabric][first.size][thread]
   are_apart = @pairs[first.size].all(((earlier, contrast)) => {
     first[earlier] != thread and @contrasts[first[earlier]][thread] >= contrast
@@ -391,7 +397,7 @@ fn Tables.miss_after(self, fabric: Int, first: [Int], thread: Int) -> Int? {
 }
 
 // Returns the least that the colors after `first` can miss by, if that's under `limit`.
-fn Tables.least_total(self, fabric: Int, spools: [Int], first: [Int], limit: Int) -> Int? {
+pub fn Tables.least_total(self, fabric: Int, spools: [Size], first: [Size], limit: Int) -> Int? {
   if limit <= 0 { return none }
   if first.size == @pairs.size { return 0 }
   var least: Int? = none
@@ -404,6 +410,12 @@ fn Tables.least_total(self, fabric: Int, spools: [Int], first: [Int], limit: Int
   least
 }
 
+// The positions of the threads that are in stock or loaded.
+pub fn available(shop: Chart, request: Request) -> List<Size> {
+  List.filled_by(shop.threads.size, at => Size(at))
+    .filter(at => shop.threads[at].is_in_stock or is_loaded(request, shop.threads[at].code))
+}
+
 // The codes of the kept spools and of the pins in force, once each.
 pub fn fixed_spools(order: Request) -> List<Code> {
   in_force = fabrics_of(order).flat_map(fabric => design_on(order, fabric).colors)
@@ -414,7 +426,7 @@ pub fn fixed_spools(order: Request) -> List<Code> {
 pub fn least_cost_with_one_free(shop: Chart, order: Request) -> Int? {
   tables = Tables(shop, order)
   fixed = fixed_spools(order)
-  var choices: List<List<Int>> = [[]], others = List<Int>()
+  var choices: List<List<Size>> = [[]], others = List<Size>()
   for at, thread in shop.threads {
     if fixed.has(thread.code) {
       choices = choices + choices.map(spools => spools + [at])

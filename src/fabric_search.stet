@@ -1,0 +1,135 @@
+// Once the spools are chosen, the fabrics have nothing more to share, so each can be searched by
+// itself. Every color starts on its nearest spool, and the search only branches where two clash.
+import ./chart { Chart }
+import ./design { Choice, Design, Shade }
+
+// Returns the nearest colorway that these spools can sew on this fabric, if its misses come to less
+// than `limit`. Its cost has no fees. If the steps run out, it may not be the nearest, or be found.
+pub fn nearest(
+  chart: Chart,
+  design: Design,
+  fabric: Size,
+  spools: [Size],
+  limit: Int,
+  edit steps_left: Int,
+) -> Choice? {
+  start = fabric * design.colorway_size
+  shades = design.shades[start..start + design.colorway_size]
+  options = shades.map(shade => {
+    spools.filter(spool => shade.can_have(spool)).sorted_by(spool => shade.misses[spool])
+  })
+
+  steps_left -= shades.size * (50 + 10 * spools.size)
+  if options.any(listed => listed.is_empty()) { return none }
+  var search = Search {
+    chart,
+    shades,
+    start,
+    options,
+    is_held: List.filled(shades.size, false),
+    limit,
+    steps_left,
+  }
+
+  search.settle(List.filled(shades.size, 0))
+  steps_left = search.steps_left
+  take search.best
+}
+
+// Here a color is its position in the colorway, and a rank is a position in its options.
+type Search {
+  chart: read Chart,
+  shades: [Shade],
+  start: Int,                 // the first shade's position in the design
+  options: List<List<Size>>,  // for each color, the spools that it may have, nearest first
+  is_held: List<Bool>,        // for each color, whether its neighbors have to give way to it
+  limit: Int,
+  best: Choice? = none,
+  steps_left: Int,
+}
+
+// Each held color has the option at its rank, and each other has that or a later one. A color that
+// clashes either holds its thread or moves on, and both are tried.
+// allow(deep-input): each level holds one more color, and a request has at most 100.
+fn Search.settle(edit self, take ranks: List<Size>) {
+  while @steps_left > 0 {
+    threads = List.filled_by(ranks.size, color => @options[color][ranks[color]])
+    var cost = 0
+    for color, thread in threads { cost += @shades[color].misses[thread] }
+
+    if not @could_win(cost) { return }
+    color = @most_pressed(ranks, threads) else {
+      @best = Choice { threads, cost }
+      return
+    }
+
+    @is_held[color] = true
+    if @make_way(ranks, color) is some(moved) { @settle(moved) }
+    @is_held[color] = false
+    ranks[color] = @next_fit(ranks, color, ranks[color] + 1) else return
+  }
+}
+
+fn Search.could_win(self, cost: Int) -> Bool { cost < (@best?.cost else @limit) }
+
+// Of the colors that clash, returns the one to settle first. No color clashes with a held one.
+fn Search.most_pressed(edit self, ranks: [Size], threads: [Size]) -> Size? {
+  var chosen: Size? = none, most = -1
+  for color, thread in threads {
+    @steps_left -= 10
+    if @is_held[color] { continue }
+    neighbors = @shades[color].neighbors
+    @steps_left -= neighbors.size
+    clashes = neighbors.count(neighbor => {
+      not @chart.separates(thread, threads[neighbor.color - @start], neighbor.contrast)
+    })
+
+    if clashes == 0 { continue }
+    pressure = @pressure(color, ranks[color], clashes)
+    if pressure > most {
+      chosen = color
+      most = pressure
+    }
+  }
+
+  chosen
+}
+
+// A color is pressed by its clashes, and by what it would lose by moving on.
+fn Search.pressure(self, color: Size, rank: Size, clashes: Int) -> Int {
+  options = @options[color]
+  next = options.get(rank + 1) else return Int.max_value()
+  misses = @shades[color].misses
+  clashes * (1 + misses[next] - misses[options[rank]])
+}
+
+// Moves the neighbors that clash with a held color. Returns none if one has nowhere to go.
+fn Search.make_way(edit self, ranks: [Size], held: Size) -> List<Size>? {
+  shades = @shades
+  var moved = copy ranks
+  for neighbor in shades[held].neighbors {
+    color = Size(neighbor.color - @start)
+    if not @is_held[color] { moved[color] = try @next_fit(ranks, color, ranks[color]) }
+  }
+
+  moved
+}
+
+// Returns the color's first rank, from this one on, that clashes with no held color.
+fn Search.next_fit(edit self, ranks: [Size], color: Size, from: Size) -> Size? {
+  shades = @shades
+  neighbors = shades[color].neighbors
+  for rank in from..@options[color].size {
+    thread = @options[color][rank]
+    @steps_left -= neighbors.size
+    fits = neighbors.all(neighbor => {
+      other = neighbor.color - @start
+      not @is_held[other]
+        or @chart.separates(thread, @options[other][ranks[other]], neighbor.contrast)
+    })
+
+    if fits { return rank }
+  }
+
+  none
+}

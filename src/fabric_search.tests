@@ -1,0 +1,27 @@
+import random
+import ./model
+
+test "each fabric gets the model's nearest colorway from any spools, if that's under the limit" {
+  keeps = each(false, true)
+  var rng = random.new(1), possible = 0
+  for seed in 0..400 {
+    (shop, order) = model.medium_order(seed, keeps)
+    design = Design(shop, order)
+    tables = model.Tables(shop, order)
+    spools = model.available(shop, order).filter(_ => rng.chance(0.8))
+    fabric = rng.below(design.colorway_count())
+    var steps_left = 100_000_000
+    found = nearest(shop, design, fabric, spools, Int.max_value(), edit steps_left)
+    expect found?.cost == tables.least_total(fabric, spools, [], Int.max_value())
+
+    colorway = found else continue
+    threads = colorway.threads.map(at => shop.threads[at])
+    expect model.total_on(order, model.fabrics_of(order)[fabric], threads) == colorway.cost
+    expect colorway.threads.all(thread => spools.has(thread))
+    expect nearest(shop, design, fabric, spools, colorway.cost, edit steps_left) is none
+    expect nearest(shop, design, fabric, spools, colorway.cost + 1, edit steps_left) == found
+    possible += 1
+  }
+
+  expect 80 < possible < 320  // Both outcomes are well represented.
+}
