@@ -184,6 +184,20 @@ took 0.1 s. The largest requests took about 1.5 s, and so does one that gets `ga
 searched as one design with a copy of each color for each fabric, and the largest takes about as
 long.
 
+**With one needle free,** once the kept spools and the pins have theirs, a design of up to 10 colors
+gets the cheapest set, on any number of fabrics. After the local search, the server tries each thread
+on that needle (src/last_needle.stet). That has a limit on its work, which is enough for about this
+many pairs, counting both `touching` and `distinct`, with 10 colors on 10 fabrics:
+
+| Threads in the chart | Pairs |
+|-|-|
+| 40, as in the sample | 30 |
+| 400 | 15 |
+| 4,096 | 10 |
+
+Those figures come from drawn orders, and aren't proved. Past the limit, the reply has the best set
+that was found, and doesn't say so.
+
 ## What's proved, and what's tested
 
 **Checked on every call.** Before a set is sent, it's compared with the request and the chart
@@ -233,7 +247,7 @@ that no two threads in the chart have the same code.
   measurement from src/css_color.stet. Both are only tested.
 - They don't say that a set is ever found, or that it's a good one. A server that met every valid
   request with `gave_up`, `busy` or `failed` would keep them all. REVIEWS.md has an order that gets
-  `gave_up` though it has a set, and one whose set costs 31% more than it needs to.
+  `gave_up` though it has a set.
 
 **Only tested.**
 
@@ -242,6 +256,8 @@ that no two threads in the chart have the same code.
   for up to 5 colors, or for 3 colors on 3 fabrics, and say whether there is any set for up to 10
   colors. Larger designs and orders are built around a hidden answer. Each kind is tried with and
   without kept spools.
+- That one free needle gets the cheapest set. Orders of up to 10 colors on 10 fabrics, on the sample
+  chart, are compared with a slow matcher that tries every choice of spools.
 - Which reason a refusal gives, which fabric and colors it blames, and whether it blames the kept
   spools.
 - The order of `threads`.

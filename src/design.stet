@@ -56,6 +56,29 @@ pub fn Design.fee(self, thread: Size) -> Int {
   if @is_loaded[thread] { loaded_fee } else { unloaded_fee }
 }
 
+pub fn Design.fees(self, threads: [Size]) -> Int { threads.sum(thread => @fee(thread)) }
+
+// Prices a thread for each shade.
+pub fn Design.choice(self, take threads: List<Size>) -> Choice {
+  var cost = @fees(Set.of(threads).keys())
+  for at, thread in threads { cost += @shades[at].misses[thread] }
+
+  Choice { threads, cost }
+}
+
+pub fn Design.pins(self) -> List<Size> { Set.of(@shades.filter_map(shade => shade.pin())).keys() }
+
+// The kept threads and the pins, once each. They take a needle whatever the other colors get.
+pub fn Design.fixed_threads(self) -> List<Size> { Set.of(@kept + @pins()).keys() }
+
+// The other threads that some color may have.
+pub fn Design.free_threads(self) -> List<Size> {
+  var threads = Set<Size>()
+  for shade in @shades { threads.extend(shade.candidates) }
+
+  threads.difference(Set.of(@fixed_threads())).keys()
+}
+
 // The design's tables are true of this chart and this request.
 pub spec fn Design.measures(self, chart: Chart, request: Request) -> Bool {
   marks_loaded(chart, request, @is_loaded)

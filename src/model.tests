@@ -198,7 +198,8 @@ pub fn small_order(seed: Int, keeps: Bool = false) -> (Chart, Request) {
   random_order(seed, Sizes { threads: (3, 6), colors: (1, 3), needles: (1, 4), pins: 0.1 }, keeps)
 }
 
-// Returns an order that's too large for that, but not for `Tables`. It has a needle for each thread.
+// Returns an order that's too large for that, but not for `Tables`. It has a needle for each
+// thread.
 pub fn medium_order(seed: Int, keeps: Bool = false) -> (Chart, Request) {
   sizes = Sizes { threads: (7, 10), colors: (4, 8), needles: (10, 10), pins: 0.05 }
   random_order(seed, sizes, keeps)
@@ -352,8 +353,9 @@ pub fn planted_order(
 // An order's rules as tables, so that spools can be tried by the thousand. A thread or a color is
 // its position in the chart or the request.
 pub type Tables {
-  misses: List<List<List<Int?>>>,     // by fabric, color and thread, or none if it isn't allowed
-  pairs: List<List<(Int, Difference)>>,  // by color, each earlier one that it meets, and how far apart
+  misses: List<List<List<Int?>>>,  // by fabric, color and thread, or none if it isn't allowed
+  // by color, each earlier one that it meets, and how far apart
+  pairs: List<List<(Int, Difference)>>,
   contrasts: List<List<Difference>>,
 }
 
@@ -412,7 +414,8 @@ pub fn Tables.least_total(self, fabric: Int, spools: [Size], first: [Size], limi
 
 // The positions of the threads that are in stock or loaded.
 pub fn available(shop: Chart, request: Request) -> List<Size> {
-  List.filled_by(shop.threads.size, at => Size(at))
+  List
+    .filled_by(shop.threads.size, at => Size(at))
     .filter(at => shop.threads[at].is_in_stock or is_loaded(request, shop.threads[at].code))
 }
 

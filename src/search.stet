@@ -2,12 +2,14 @@
 import ./chart { Chart }
 import ./design { Design }
 import ./exact_search
+import ./last_needle
 import ./local_search
 import ./obstacles { Obstacle }
 
 // Together these take about a second and a half at most.
 const exact_steps = 5_000_000
 const local_steps = 300_000_000
+const last_needle_steps = 200_000_000
 
 // Returns a thread for each color.
 pub fn choose_threads(chart: Chart, design: Design) -> List<Size> fails Obstacle {
@@ -20,6 +22,10 @@ pub fn choose_threads(chart: Chart, design: Design) -> List<Size> fails Obstacle
     return exact.best?.threads else fail Obstacle { reason: :impossible }
   }
 
-  local_search.run(chart, design, exact.best, local_steps)?.threads
-    else fail Obstacle { reason: :gave_up }
+  var best = local_search.run(chart, design, exact.best, local_steps)
+  if last_needle.suits(design) {
+    best = last_needle.run(chart, design, best, last_needle_steps)
+  }
+
+  best?.threads else fail Obstacle { reason: :gave_up }
 }

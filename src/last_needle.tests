@@ -1,0 +1,58 @@
+import ./messages { Request }
+import ./model
+
+fn with_one_free(order: Request) -> Request {
+  Request { ..order, needles: model.fixed_spools(order).size + 1 }
+}
+
+// A pin that's lost on its cloth holds no needle, so that order doesn't suit. Nor has it a set.
+fn cheapest(shop: Chart, design: Design, known: Choice?, steps: Int) -> Choice? {
+  if suits(design) { run(shop, design, known, steps) } else { none }
+}
+
+// Their colors are often so alike that the fees decide which kept spools are worth using.
+test "it finds the cheapest set of each of these orders" {
+  (keeps, is_small) = (each(false, true), each(false, true))
+  var possible = 0
+  for seed in 0..400 {
+    (shop, drawn) = if is_small {
+      model.small_order(seed, keeps)
+    } else {
+      model.medium_order(seed, keeps)
+    }
+
+    order = with_one_free(drawn)
+    best = cheapest(shop, Design(shop, order), none, 100_000_000)
+    expect best?.cost == model.least_cost_with_one_free(shop, order)
+    expect not is_small or best?.cost == model.least_order_cost(shop, order)
+
+    found = best else continue
+    expect model.cost_of_order(order, found.threads.map(at => shop.threads[at])) == found.cost
+    possible += 1
+  }
+
+  expect possible >= 10
+}
+
+test "it finds the cheapest set of a design that has no fabrics" (seed: Int) {
+  (shop, drawn) = model.small_problem(seed, keeps: true)
+  pins = drawn.colors.filter_map(wanted => wanted.pin)
+  request = Request { ..drawn, needles: Set.of(pins + drawn.keep).size + 1 }
+  expect run(shop, Design(shop, request), none, 1_000_000)?.cost == model.least_cost(shop, request)
+}
+
+test "a set that's cut short is still acceptable, and no worse than the known one" (
+  seed: Int,
+  steps: u16,
+) {
+  (shop, drawn) = model.small_order(seed, keeps: true)
+  order = with_one_free(drawn)
+  design = Design(shop, order)
+  known = cheapest(shop, design, none, 1000)
+  if cheapest(shop, design, known, steps) is some(found) {
+    expect model.cost_of_order(order, found.threads.map(at => shop.threads[at])) == found.cost
+    expect found.cost <= (known?.cost else found.cost)
+  } else {
+    expect known is none
+  }
+}
