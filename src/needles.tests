@@ -77,6 +77,24 @@ test "the one free needle gets the spool that makes the cheapest set" {
   expect cost_of(shop, order, set) == cost
 }
 
+test "an order that's matched on 5 needles is matched on more, at no more cost" {
+  five = order_of(
+    `"needles":5,"contrast":35,"distinct":[["c","a"],["c","b"],["d","b"],["d","c"],["e","c"]]`,
+    "#f03061 #19ad20 #000000 #ffffff #ae6cd6",
+    "gold pink navy maroon black charcoal sky",
+  )
+  shop = chart.parse(sample_chart)
+  order = Request { ..five, needles: each(4, 5, 6, 7) }
+  if order.needles == 4 {
+    expect protocol.reply_to(shop, json.encode(order)) is :no_match(refusal)
+      and refusal.reason == :impossible
+    return
+  }
+
+  set = set_for(shop, order) else panic("it wasn't matched")
+  expect cost_of(shop, order, set) <= 927_04
+}
+
 // Returns an order like a shop's, on 6 to 10 of the cloths, that keeps black and white.
 fn random_order(edit rng: random.Rng, size: Int, pairs: Int, contrast: Difference) -> Request {
   colors = List.filled_by(size, at => {
