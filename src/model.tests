@@ -412,6 +412,38 @@ pub fn Tables.least_total(self, fabric: Int, spools: [Size], first: [Size], limi
   least
 }
 
+fn Tables.can_finish(self, fabric: Int, spools: [Size], first: [Size]) -> Bool {
+  first.size == @pairs.size or spools.any(thread => {
+    @miss_after(fabric, first, thread) is not none
+      and @can_finish(fabric, spools, copy first + [thread])
+  })
+}
+
+// Whether these spools can sew every fabric.
+pub fn Tables.can_sew(self, spools: [Size]) -> Bool {
+  every fabric in 0..@misses.size { @can_finish(fabric, spools, []) }
+}
+
+// Returns how few needles a set was found for, or none if there's no set. Each try begins with every
+// spool, and takes away all that it can in a random order.
+pub fn enough_needles(edit rng: random.Rng, shop: Chart, order: Request) -> Int? {
+  tables = Tables(shop, order)
+  all = available(shop, order)
+  if not tables.can_sew(all) { return none }
+  var least = all.size
+  for _ in 0..10 {
+    var spools = copy all
+    for thread in rng.sample(all, all.size) {
+      fewer = spools.filter(spool => spool != thread)
+      if not order.keep.has(shop.threads[thread].code) and tables.can_sew(fewer) { spools = fewer }
+    }
+
+    least = min(least, spools.size)
+  }
+
+  least
+}
+
 // The positions of the threads that are in stock or loaded.
 pub fn available(shop: Chart, request: Request) -> List<Size> {
   List

@@ -145,3 +145,18 @@ test "an order with one needle free gets the model's cheapest set" {
 
   expect possible >= 10
 }
+
+// At these contrasts, each cloth leaves a color few threads, and only a few spools suit them all.
+test "an order of many fabrics at a high contrast is matched whenever its needles are enough" {
+  set_time_limit(120s)
+  shop = chart.parse(sample_chart)
+  size = each(4, 5, 6)
+  var rng = random.new(each(0..3) + 10 * size), possible = 0
+  while possible < 6 {
+    contrast = Difference(35 + 5 * rng.below(2))
+    drawn = random_order(edit rng, size, size + 1, contrast)
+    needles = model.enough_needles(edit rng, shop, drawn) else continue
+    expect set_for(shop, Request { ..drawn, needles }) is not none
+    possible += 1
+  }
+}
