@@ -177,12 +177,9 @@ acceptable on it.
 
 The server first tries to search in full (src/exact_search.stet). With hundreds of threads, even a
 design of five colors can be too much for that. It's then handed to a local search
-(src/local_search.stet), which may miss the cheapest set. It may also find none when there is one,
-as when the contrast is near the most that the chart allows, or an order has many fabrics and a
-contrast of 30 or more. That can happen even with a needle to spare. With 400 threads, 15 colors
-took 0.1 s. The largest requests took about 1.5 s, and so does one that gets `gave_up`. An order is
-searched as one design with a copy of each color for each fabric, and the largest takes about as
-long.
+(src/local_search.stet), which may miss the cheapest set. With 400 threads, 15 colors took 0.1 s. The
+largest requests took about 1.5 s, and so does one that gets `gave_up`. An order is searched as one
+design with a copy of each color for each fabric, and the largest takes about as long.
 
 **With one needle free,** once the kept spools and the pins have theirs, a design of up to 10 colors
 gets the cheapest set, on any number of fabrics. After the local search, the server tries each thread
@@ -197,6 +194,17 @@ many pairs, counting both `touching` and `distinct`, with 10 colors on 10 fabric
 
 Those figures come from drawn orders, and aren't proved. Past the limit, the reply has the best set
 that was found, and doesn't say so.
+
+**If the local search finds no set,** the server looks for any spools that can sew every fabric
+(src/spool_search.stet). On the sample chart, that matched every drawn order that had a set, with up to
+10 colors, 10 fabrics and 15 pairs, at contrasts of up to 45. Expect `gave_up`:
+
+- where there's no set, but the full search couldn't show it. This is the usual cause, as when a large
+  order is a needle or two short, or its contrast is more than the chart allows.
+- now and then where there is one, if the order has about 20 distinct pairs or more, or over 10 colors,
+  and few sets would do. One more needle can then turn a match into `gave_up`.
+- on a chart of over 48 threads, if just a few of them would do. This last search only tries the 48
+  that are most unlike each other, besides the kept spools and the pins.
 
 ## What's proved, and what's tested
 
@@ -246,8 +254,7 @@ that no two threads in the chart have the same code.
 - They take each difference and contrast from the color formulas in src/color.stet, and each color's
   measurement from src/css_color.stet. Both are only tested.
 - They don't say that a set is ever found, or that it's a good one. A server that met every valid
-  request with `gave_up`, `busy` or `failed` would keep them all. REVIEWS.md has an order that gets
-  `gave_up` though it has a set.
+  request with `gave_up`, `busy` or `failed` would keep them all.
 
 **Only tested.**
 
@@ -256,6 +263,8 @@ that no two threads in the chart have the same code.
   for up to 5 colors, or for 3 colors on 3 fabrics, and say whether there is any set for up to 10
   colors. Larger designs and orders are built around a hidden answer. Each kind is tried with and
   without kept spools.
+- That an order of many fabrics at a high contrast is matched. Orders of up to 6 colors on 10 fabrics,
+  on the sample chart, get the fewest needles that a slow matcher found a set for.
 - That one free needle gets the cheapest set. Orders of up to 10 colors on 10 fabrics, on the sample
   chart, are compared with a slow matcher that tries every choice of spools.
 - Which reason a refusal gives, which fabric and colors it blames, and whether it blames the kept

@@ -3,14 +3,17 @@
 import ./chart { Chart }
 import ./design { Choice, Design, Shade }
 
-// Returns the nearest colorway that these spools can sew on this fabric, if its misses come to less
-// than `limit`. Its cost has no fees. If the steps run out, it may not be the nearest, or be found.
-pub fn nearest(
+// Which colorway to look for: the nearest whose misses come to less than a limit, or any at all.
+pub type Goal = nearest(Int) | any
+
+// Returns a colorway that these spools can sew on this fabric. Its cost has no fees. If the steps
+// run out, it may not be the nearest, or be found.
+pub fn run(
   chart: Chart,
   design: Design,
   fabric: Size,
   spools: [Size],
-  limit: Int,
+  goal: Goal,
   edit steps_left: Int,
 ) -> Choice? {
   start = fabric * design.colorway_size
@@ -27,7 +30,8 @@ pub fn nearest(
     start,
     options,
     is_held: List.filled(shades.size, false),
-    limit,
+    dead_ends: shades.map(shade => 1 + shade.neighbors.size),
+    goal,
     steps_left,
   }
 
@@ -43,14 +47,15 @@ type Search {
   start: Int,                 // the first shade's position in the design
   options: List<List<Size>>,  // for each color, the spools that it may have, nearest first
   is_held: List<Bool>,        // for each color, whether its neighbors have to give way to it
-  limit: Int,
+  dead_ends: List<Int>,       // for each color, how often it ran out of options, with a head start
+  goal: Goal,
   best: Choice? = none,
   steps_left: Int,
 }
 
 // Each held color has the option at its rank, and each other has that or a later one. A color that
 // clashes either holds its thread or moves on, and both are tried.
-// allow(deep-input): each level holds one more color, and a request has at most 100.
+// allow(may-not-terminate): each level holds one more color, and a request has at most 100.
 fn Search.settle(edit self, take ranks: List<Size>) {
   while @steps_left > 0 {
     threads = List.filled_by(ranks.size, color => @options[color][ranks[color]])
@@ -70,7 +75,12 @@ fn Search.settle(edit self, take ranks: List<Size>) {
   }
 }
 
-fn Search.could_win(self, cost: Int) -> Bool { cost < (@best?.cost else @limit) }
+fn Search.could_win(self, cost: Int) -> Bool {
+  match @goal {
+    :nearest(limit) => cost < (@best?.cost else limit)
+    :any => @best is none
+  }
+}
 
 // Of the colors that clash, returns the one to settle first. No color clashes with a held one.
 fn Search.most_pressed(edit self, ranks: [Size], threads: [Size]) -> Size? {
@@ -95,10 +105,12 @@ fn Search.most_pressed(edit self, ranks: [Size], threads: [Size]) -> Size? {
   chosen
 }
 
-// A color is pressed by its clashes, and by what it would lose by moving on.
+// A color is pressed by its clashes, and by what it would lose by moving on. If any colorway
+// will do, it's pressed by its dead ends, and by having few options left.
 fn Search.pressure(self, color: Size, rank: Size, clashes: Int) -> Int {
   options = @options[color]
   next = options.get(rank + 1) else return Int.max_value()
+  if @goal is :any { return 1000 * @dead_ends[color] / (options.size - rank) }
   misses = @shades[color].misses
   clashes * (1 + misses[next] - misses[options[rank]])
 }
@@ -131,5 +143,6 @@ fn Search.next_fit(edit self, ranks: [Size], color: Size, from: Size) -> Size? {
     if fits { return rank }
   }
 
+  @dead_ends[color] += 1
   none
 }

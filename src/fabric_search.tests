@@ -11,15 +11,17 @@ test "each fabric gets the model's nearest colorway from any spools, if that's u
     spools = model.available(shop, order).filter(_ => rng.chance(0.8))
     fabric = rng.below(design.colorway_count())
     var steps_left = 100_000_000
-    found = nearest(shop, design, fabric, spools, Int.max_value(), edit steps_left)
+    found = run(shop, design, fabric, spools, :nearest(Int.max_value()), edit steps_left)
     expect found?.cost == tables.least_total(fabric, spools, [], Int.max_value())
+
+    expect (run(shop, design, fabric, spools, :any, edit steps_left) is none) == (found is none)
 
     colorway = found else continue
     threads = colorway.threads.map(at => shop.threads[at])
     expect model.total_on(order, model.fabrics_of(order)[fabric], threads) == colorway.cost
     expect colorway.threads.all(thread => spools.has(thread))
-    expect nearest(shop, design, fabric, spools, colorway.cost, edit steps_left) is none
-    expect nearest(shop, design, fabric, spools, colorway.cost + 1, edit steps_left) == found
+    expect run(shop, design, fabric, spools, :nearest(colorway.cost), edit steps_left) is none
+    expect run(shop, design, fabric, spools, :nearest(colorway.cost + 1), edit steps_left) == found
     possible += 1
   }
 

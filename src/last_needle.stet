@@ -54,8 +54,8 @@ fn Search.nearest_set(edit self, spools: [Size], limit: Int) -> List<Size>? {
   var threads = List<Size>(), room = limit - floors.sum()
   if room <= 0 { return none }
   for fabric, floor in floors {
-    colorway =
-      try fabric_search.nearest(@chart, design, fabric, spools, floor + room, edit @steps_left)
+    goal = fabric_search.Goal.nearest(floor + room)
+    colorway = try fabric_search.run(@chart, design, fabric, spools, goal, edit @steps_left)
     threads += colorway.threads
     room -= colorway.cost - floor
   }

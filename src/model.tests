@@ -424,8 +424,8 @@ pub fn Tables.can_sew(self, spools: [Size]) -> Bool {
   every fabric in 0..@misses.size { @can_finish(fabric, spools, []) }
 }
 
-// Returns how few needles a set was found for, or none if there's no set. Each try begins with every
-// spool, and takes away all that it can in a random order.
+// Returns how few needles a set was found for, or none if there's no set. Each try begins with
+// every spool, and takes away all that it can in a random order.
 pub fn enough_needles(edit rng: random.Rng, shop: Chart, order: Request) -> Int? {
   tables = Tables(shop, order)
   all = available(shop, order)

@@ -5,11 +5,13 @@ import ./exact_search
 import ./last_needle
 import ./local_search
 import ./obstacles { Obstacle }
+import ./spool_search
 
 // Together these take about a second and a half at most.
 const exact_steps = 5_000_000
 const local_steps = 300_000_000
 const last_needle_steps = 200_000_000
+const spool_steps = 100_000_000
 
 // Returns a thread for each color.
 pub fn choose_threads(chart: Chart, design: Design) -> List<Size> fails Obstacle {
@@ -25,6 +27,8 @@ pub fn choose_threads(chart: Chart, design: Design) -> List<Size> fails Obstacle
   var best = local_search.run(chart, design, exact.best, local_steps)
   if last_needle.suits(design) {
     best = last_needle.run(chart, design, best, last_needle_steps)
+  } else if best is none {
+    best = spool_search.run(chart, design, spool_steps)
   }
 
   best?.threads else fail Obstacle { reason: :gave_up }

@@ -1,0 +1,48 @@
+import random
+import ./messages { Request }
+import ./model
+
+test "it finds a set for each of these small orders that has one" {
+  keeps = each(false, true)
+  for seed in 0..1000 {
+    (shop, order) = model.small_order(seed, keeps)
+    found = run(shop, Design(shop, order), 100_000_000)
+    expect (found is none) == (model.least_order_cost(shop, order) is none)
+    if found is some(set) {
+      expect model.cost_of_order(order, set.threads.map(at => shop.threads[at])) == set.cost
+    }
+  }
+}
+
+test "it finds a set for a medium order on the fewest needles that any set takes, and no fewer" {
+  var possible = 0
+  for seed in 0..200 {
+    (shop, drawn) = model.medium_order(seed)
+    tables = model.Tables(shop, drawn)
+    var choices: List<List<Size>> = [[]]
+    for at in model.available(shop, drawn) { choices = choices + choices.map(one => one + [at]) }
+
+    needles = choices.filter(one => tables.can_sew(one)).map(one => one.size).min() else continue
+    order = Request { ..drawn, needles }
+    found = run(shop, Design(shop, order), 100_000_000) else panic("no set was found")
+    expect model.cost_of_order(order, found.threads.map(at => shop.threads[at])) == found.cost
+    expect run(shop, Design { ..Design(shop, order), needles: needles - 1 }, 100_000_000) is none
+    possible += 1
+  }
+
+  expect possible >= 40
+}
+
+test "on a large chart, it finds a set among the most unlike threads" {
+  var rng = random.new(each(0..3))
+  shop = model.random_chart(edit rng, 400)
+  (order, _) = model.planted_order(edit rng, shop, 10, 10, 6)
+  found = run(shop, Design(shop, order), 100_000_000) else panic("no set was found")
+  expect model.cost_of_order(order, found.threads.map(at => shop.threads[at])) == found.cost
+}
+
+test "a set that's cut short is still acceptable" (seed: Int, steps: u16) {
+  (shop, order) = model.medium_order(seed, each(false, true))
+  found = run(shop, Design(shop, order), steps) else return
+  expect model.cost_of_order(order, found.threads.map(at => shop.threads[at])) == found.cost
+}
