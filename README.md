@@ -196,7 +196,8 @@ Those figures come from drawn orders, and aren't proved. Past the limit, the rep
 that was found, and doesn't say so.
 
 **If the local search finds no set,** the server looks for any spools that can sew every fabric
-(src/spool_search.stet). On the sample chart, that matched every drawn order that had a set, with up to
+(src/spool_search.stet), and then swaps them one at a time while that's cheaper.
+On the sample chart, that matched every drawn order that had a set, with up to
 10 colors, 10 fabrics and 15 pairs, at contrasts of up to 45. Expect `gave_up`:
 
 - where there's no set, but the full search couldn't show it. This is the usual cause, as when a large

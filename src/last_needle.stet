@@ -14,16 +14,48 @@ pub fn suits(design: Design) -> Bool {
 pub fn run(chart: Chart, design: Design, take known: Choice?, steps: Int) -> Choice? {
   require suits(design)
 
-  var search = Search { chart, design, best: known, steps_left: steps }
-  pins = design.pins()
-  spare = design.kept.filter(thread => not pins.has(thread))
-  search.try_spools(pins, spare)
-  for thread in design.free_threads() { search.try_spools(copy pins + [thread], spare) }
-
+  var search = Search.new(chart, design, known, steps)
+  search.fill_needle([])
   take search.best
 }
 
-type Search { chart: read Chart, design: read Design, best: Choice?, steps_left: Int }
+// Improves a set that has more needles free. It treats each of them in turn as the last, until no
+// other spool would be cheaper on any.
+pub fn swap_spools(chart: Chart, design: Design, take known: Choice, steps: Int) -> Choice {
+  var search = Search.new(chart, design, known, steps)
+  fixed = design.fixed_threads()
+  loop {
+    before = copy search.best else panic("it began with a set")
+    chosen = Set.of(before.threads).difference(Set.of(fixed)).keys()
+    if fixed.size + chosen.size < design.needles { search.fill_needle(chosen) }
+    for out in chosen { search.fill_needle(chosen.filter(spool => spool != out)) }
+
+    if search.best == before { return before }
+  }
+}
+
+type Search {
+  chart: read Chart,
+  design: read Design,
+  free: List<Size>,  // the threads to choose from
+  best: Choice?,
+  steps_left: Int,
+}
+
+fn Search.new(chart: Chart, design: Design, take known: Choice?, steps: Int) -> Search {
+  Search { chart, design, free: design.free_threads(), best: known, steps_left: steps }
+}
+
+// Tries no thread, and then each one, on a needle beside these spools, the kept ones and the pins.
+fn Search.fill_needle(edit self, chosen: [Size]) {
+  design = @design
+  paid = design.pins() + chosen
+  spare = design.kept.filter(thread => not paid.has(thread))
+  @try_spools(paid, spare)
+  for thread in copy @free {
+    if not paid.has(thread) { @try_spools(copy paid + [thread], spare) }
+  }
+}
 
 // Tries the sets that use all of `paid`, and any of `spare`. A kept spool costs nothing unless it's
 // used, so the nearest set may not be the cheapest.

@@ -1,5 +1,6 @@
 import ./messages { Request }
 import ./model
+import ./spool_search
 
 fn with_one_free(order: Request) -> Request {
   Request { ..order, needles: model.fixed_spools(order).size + 1 }
@@ -55,4 +56,32 @@ test "a set that's cut short is still acceptable, and no worse than the known on
   } else {
     expect known is none
   }
+}
+
+test "after the swaps, no set that differs by one spool is cheaper" {
+  keeps = each(false, true)
+  var improved = 0
+  for seed in 0..300 {
+    (shop, drawn) = model.medium_order(seed, keeps)
+    order = Request { ..drawn, needles: model.fixed_spools(drawn).size + 2 + seed % 3 }
+    design = Design(shop, order)
+    known = spool_search.run(shop, design, 1_000_000) else continue
+    found = swap_spools(shop, design, known, 100_000_000)
+    expect model.cost_of_order(order, found.threads.map(at => shop.threads[at])) == found.cost
+    expect found.cost <= known.cost
+    if found.cost < known.cost { improved += 1 }
+
+    tables = model.Tables(shop, order)
+    fixed = design.fixed_threads()
+    own = Set.of(found.threads + fixed).keys()
+    for out in model.available(shop, order).filter(thread => not fixed.has(thread)) {
+      for other in model.available(shop, order) {
+        spools = Set.of(own.filter(spool => spool != out) + [other]).keys()
+        if spools.size > order.needles { continue }
+        expect found.cost <= (model.cost_with(shop, order, tables, spools) else found.cost)
+      }
+    }
+  }
+
+  expect improved >= 30
 }

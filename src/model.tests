@@ -471,13 +471,16 @@ pub fn least_cost_with_one_free(shop: Chart, order: Request) -> Int? {
   }
 
   (choices + others.flat_map(at => choices.map(spools => spools + [at])))
-    .filter_map(spools => {
-      var cost = fees(order, spools.map(at => shop.threads[at]))
-      for fabric in 0..tables.misses.size {
-        cost += try tables.least_total(fabric, spools, [], Int.max_value())
-      }
-
-      cost
-    })
+    .filter_map(spools => cost_with(shop, order, tables, spools))
     .min()
+}
+
+// Returns what the order costs if it pays for all of these spools, or none if they can't sew it.
+pub fn cost_with(shop: Chart, order: Request, tables: Tables, spools: [Size]) -> Int? {
+  var cost = fees(order, spools.map(at => shop.threads[at]))
+  for fabric in 0..tables.misses.size {
+    cost += try tables.least_total(fabric, spools, [], Int.max_value())
+  }
+
+  cost
 }

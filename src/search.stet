@@ -12,6 +12,7 @@ const exact_steps = 5_000_000
 const local_steps = 300_000_000
 const last_needle_steps = 200_000_000
 const spool_steps = 100_000_000
+const swap_steps = 50_000_000
 
 // Returns a thread for each color.
 pub fn choose_threads(chart: Chart, design: Design) -> List<Size> fails Obstacle {
@@ -27,8 +28,8 @@ pub fn choose_threads(chart: Chart, design: Design) -> List<Size> fails Obstacle
   var best = local_search.run(chart, design, exact.best, local_steps)
   if last_needle.suits(design) {
     best = last_needle.run(chart, design, best, last_needle_steps)
-  } else if best is none {
-    best = spool_search.run(chart, design, spool_steps)
+  } else if best is none and spool_search.run(chart, design, spool_steps) is some(found) {
+    best = last_needle.swap_spools(chart, design, found, swap_steps)
   }
 
   best?.threads else fail Obstacle { reason: :gave_up }
