@@ -102,8 +102,8 @@ fn too_few_needles(design: Design) -> Obstacle? {
 fn too_many_kept(design: Design) -> Obstacle? {
   claim if result is not none { lacks_needles(design) }
 
-  threads = Set.of(design.kept + design.shades.filter_map(shade => shade.pin()))
-  proof pins_need_needles(design, threads.keys())
+  threads = design.fixed_threads()
+  proof pins_need_needles(design, threads)
   if threads.size <= design.needles { return none }
 
   var colors = List<Size>()
