@@ -78,6 +78,19 @@ fn hard_order(edit rng: random.Rng) -> Text {
   "\{\"needles\":12,\"distinct\":[{pairs.join(",")}],{members}}"
 }
 
+// Ten vivid colors that are each distinct from the next, on ten fabrics, with one needle.
+fn chain_order(edit rng: random.Rng) -> Text {
+  var colors = List<Text>(), fabrics = List<Text>(), pairs = List<Text>()
+  for at in 0..10 {
+    colors.push("\{\"name\":\"{at}\",\"color\":\"oklch(0.6 0.3 {rng.below(360)})\"}")
+    fabrics.push("\{\"name\":\"{at}\",\"color\":\"lch(50 120 {rng.below(360)})\"}")
+    pairs.push("[\"{at}\",\"{(at + 1) % 10}\"]")
+  }
+
+  members = "\"colors\":[{colors.join(",")}],\"fabrics\":[{fabrics.join(",")}]"
+  "\{\"needles\":1,\"distinct\":[{pairs.join(",")}],{members}}"
+}
+
 // Each color is distinct from the `reach` colors before it. The request is padded to `size` bytes.
 fn hard_request(edit rng: random.Rng, needles: Int, reach: Int, size: Int = 0) -> Text {
   var colors = List<Text>(), pairs = List<Text>()
@@ -135,6 +148,15 @@ fn main() {
   }
 
   check_size(receive(send(port, with_kept(hard_order(edit rng), 12))), "colorways", 10)
+
+  // The kept spools leave one needle free, so every thread of the chart is tried on it.
+  last_needle = receive(send(port, with_kept(chain_order(edit rng), 1)))
+  check_size(last_needle, "colorways", 10)
+  check_size(last_needle, "threads", 1 + kept_count)
+
+  // No search can find a set for this, or show that there's none, so each uses all of its steps.
+  hopeless = hard_order(edit rng).replace(`"needles":12,`, `"needles":12,"contrast":45,`)
+  if receive(send(port, hopeless)).at("reason").text() != "gave_up" { panic("it didn't give up") }
 
   // In a flood, everyone hears back, and the work isn't spread so thin that none of it finishes.
   var clients = List<net.Socket>(), matched = 0
