@@ -1,7 +1,6 @@
 // A color as a request writes it, and its measurement. The library reads any CSS color into 8 bits
 // of sRGB, which would dull a vivid one. So the notations that reach further are measured here, by
 // CSS Color 4's formulas.
-import arrays
 import colors
 import ./color { Difference, Lab }
 
@@ -88,14 +87,18 @@ type Matrix = [Triple; 3]
 const d65: Triple = [0.3127 / 0.329, 1.0, 0.3583 / 0.329]
 const d50: Triple = [0.3457 / 0.3585, 1.0, 0.2958 / 0.3585]
 
+fn map_three<T>(items: [T; 3], convert: fn(T) -> F64) -> Triple {
+  [convert(items[0]), convert(items[1]), convert(items[2])]
+}
+
 fn times(matrix: Matrix, parts: Triple) -> Triple {
-  arrays.map(matrix, row => row[0] * parts[0] + row[1] * parts[1] + row[2] * parts[2])
+  map_three(matrix, row => row[0] * parts[0] + row[1] * parts[1] + row[2] * parts[2])
 }
 
 // CSS's CIELAB is under D50. CSS clamps its lightness, and Oklab's too.
 fn from_lab(lightness: F64, axes: (F64, F64)) -> Triple {
   middle = (lightness.clamp(0.0, 100.0) + 16.0) / 116.0
-  [x, y, z] = arrays.map([middle + axes.0 / 500.0, middle, middle - axes.1 / 200.0], part => {
+  [x, y, z] = map_three([middle + axes.0 / 500.0, middle, middle - axes.1 / 200.0], part => {
     if part > 6.0 / 29.0 { part.powi(3) } else { (116.0 * part - 16.0) * 27.0 / 24389.0 }
   })
 
@@ -104,20 +107,19 @@ fn from_lab(lightness: F64, axes: (F64, F64)) -> Triple {
 
 fn from_oklab(lightness: F64, axes: (F64, F64)) -> Triple {
   roots = times(oklab_to_cones, [lightness.clamp(0.0, 1.0), axes.0, axes.1])
-  times(cones_to_xyz, arrays.map(roots, root => root.powi(3)))
+  times(cones_to_xyz, map_three(roots, root => root.powi(3)))
 }
 
 // A channel may be outside 0 to 1, and a negative one mirrors a positive one.
 fn from_space(space: Str, channels: Triple) -> Triple? {
   match space {
-    "srgb" => times(srgb_to_xyz, arrays.map(channels, colors.srgb_to_linear))
+    "srgb" => times(srgb_to_xyz, map_three(channels, colors.srgb_to_linear))
     "srgb-linear" => times(srgb_to_xyz, channels)
-    "display-p3" => times(p3_to_xyz, arrays.map(channels, colors.srgb_to_linear))
+    "display-p3" => times(p3_to_xyz, map_three(channels, colors.srgb_to_linear))
     "display-p3-linear" => times(p3_to_xyz, channels)
-    "a98-rgb" => times(a98_to_xyz, arrays.map(channels, a98_light))
-    "prophoto-rgb" =>
-      times(d50_to_d65, times(prophoto_to_d50, arrays.map(channels, prophoto_light)))
-    "rec2020" => times(rec2020_to_xyz, arrays.map(channels, rec2020_light))
+    "a98-rgb" => times(a98_to_xyz, map_three(channels, a98_light))
+    "prophoto-rgb" => times(d50_to_d65, times(prophoto_to_d50, map_three(channels, prophoto_light)))
+    "rec2020" => times(rec2020_to_xyz, map_three(channels, rec2020_light))
     "xyz" | "xyz-d65" => channels
     "xyz-d50" => times(d50_to_d65, channels)
     else => none

@@ -1,6 +1,5 @@
 // Colors that a screen may not show, from the request's JSON to the reply. They use the sample
 // chart.
-import arrays
 import colors
 import random
 import ./chart
@@ -41,6 +40,10 @@ fn from_chromaticity(x: F64, y: F64) -> Triple { [x / y, 1.0, (1.0 - x - y) / y]
 const d65 = from_chromaticity(0.3127, 0.329)
 const d50 = from_chromaticity(0.3457, 0.3585)
 
+fn map_three<T, R>(items: [T; 3], convert: fn(T) -> R) -> [R; 3] {
+  [convert(items[0]), convert(items[1]), convert(items[2])]
+}
+
 fn dot(one: Triple, other: Triple) -> F64 {
   one[0] * other[0] + one[1] * other[1] + one[2] * other[2]
 }
@@ -62,7 +65,7 @@ fn over(one: Triple, other: Triple) -> Triple {
 
 fn xyz_of(lab: Lab) -> Triple {
   y = (lab.l + 16.0) / 116.0
-  shares = arrays.map([y + lab.a / 500.0, y, y - lab.b / 200.0], part => {
+  shares = map_three([y + lab.a / 500.0, y, y - lab.b / 200.0], part => {
     if part > 6.0 / 29.0 { part.powi(3) } else { (part - 4.0 / 29.0) * 108.0 / 841.0 }
   })
 
@@ -76,12 +79,12 @@ fn under_d50(xyz: Triple) -> Triple {
     [-0.7502, 1.7135, 0.0367],
     [0.0389, -0.0685, 1.0296],
   ]
-  seen = arrays.map(cones, cone => dot(cone, xyz) * dot(cone, d50) / dot(cone, d65))
-  mix(arrays.map([0, 1, 2], at => [cones[0][at], cones[1][at], cones[2][at]]), seen)
+  seen = map_three(cones, cone => dot(cone, xyz) * dot(cone, d50) / dot(cone, d65))
+  mix(map_three([0, 1, 2], at => [cones[0][at], cones[1][at], cones[2][at]]), seen)
 }
 
 fn css_lab(xyz: Triple) -> Triple {
-  [x, y, z] = arrays.map(over(under_d50(xyz), d50), share => {
+  [x, y, z] = map_three(over(under_d50(xyz), d50), share => {
     if share > 216.0 / 24389.0 { share.cbrt() } else { share * 841.0 / 108.0 + 4.0 / 29.0 }
   })
 
@@ -108,8 +111,8 @@ fn polar(lab: Triple) -> Triple {
 
 // An RGB space is defined by its three primaries, its white and its curve.
 fn rgb(xyz: Triple, primaries: [(F64, F64); 3], white: Triple, curve: fn(F64) -> F64) -> Triple {
-  parts = arrays.map(primaries, ((x, y)) => from_chromaticity(x, y))
-  arrays.map(over(mix(parts, xyz), mix(parts, white)), light => curve(light.abs()).copysign(light))
+  parts = map_three(primaries, ((x, y)) => from_chromaticity(x, y))
+  map_three(over(mix(parts, xyz), mix(parts, white)), light => curve(light.abs()).copysign(light))
 }
 
 // Returns every way to write this color, other than those that are only for a screen.
