@@ -45,6 +45,7 @@
 - If no thread is available at all, a color on the cloth is `lost_on_fabric`, even at a contrast of
   0.
 - A refusal names the colors that it blames once each, in the request's order.
+- A color whose alpha rounds to 255 out of 255 counts as opaque, in any notation.
 - A `fabrics` or `on_fabric` of null counts as left out.
 - Two fabrics whose colorways are equally far off, and would each do for the other, get the same
   one.

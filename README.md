@@ -196,16 +196,17 @@ Those figures come from drawn orders, and aren't proved. Past the limit, the rep
 that was found, and doesn't say so.
 
 **If the local search finds no set,** the server looks for any spools that can sew every fabric
-(src/spool_search.stet), and then swaps them one at a time while that's cheaper.
-On the sample chart, that matched every drawn order that had a set, with up to
-10 colors, 10 fabrics and 15 pairs, at contrasts of up to 45. Expect `gave_up`:
+(src/spool_search.stet), and then swaps them one at a time while that's cheaper. On the sample chart,
+that matched every drawn order that had a set, with up to 10 colors, 10 fabrics and 15 pairs, at
+contrasts of up to 45. Expect `gave_up`:
 
 - where there's no set, but the full search couldn't show it. This is the usual cause, as when a large
   order is a needle or two short, or its contrast is more than the chart allows.
 - now and then where there is one, if the order has about 20 distinct pairs or more, or over 10 colors,
   and few sets would do. One more needle can then turn a match into `gave_up`.
-- on a chart of over 48 threads, if just a few of them would do. This last search only tries the 48
-  that are most unlike each other, besides the kept spools and the pins.
+- now and then where there is one, if over 48 threads are available and just a few of them would do.
+  This last search only tries the 48 that are most unlike each other, besides the kept spools and the
+  pins.
 
 ## What's proved, and what's tested
 

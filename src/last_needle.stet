@@ -1,5 +1,6 @@
 // When the kept spools and the pins leave one needle free, there's only one spool to choose. This
-// tries each thread on that needle, and gives each fabric its nearest colorway.
+// tries each thread on that needle, and gives each fabric its nearest colorway. The same step can
+// improve a set that has more needles free.
 import ./chart { Chart }
 import ./design { Choice, Design }
 import ./fabric_search
