@@ -81,7 +81,7 @@ A color or a cloth that's written as `lab()`, `lch()`, `oklab()`, `oklch()` or `
 as written, whether or not a screen can show it. Each has its meaning in CSS Color 4. So `lab()` and
 `lch()` are under D50, and are adapted to the chart's D65. A lightness outside its range is clamped,
 and a negative chroma counts as 0. Any other way to write a color, such as hex, a name, `rgb()` or
-`hsl()`, is rounded and clamped to 8 bits of sRGB.
+`hsl()`, is rounded and clamped to 8 bits of sRGB. `color(rec2020 …)` uses BT.2020's own curve.
 
 These make a request `invalid`:
 
@@ -101,8 +101,8 @@ A kept spool counts as loaded, whether or not `loaded` lists it. So it may be ma
 if it's out of stock, and using it costs what using a loaded spool does. No color has to use it.
 
 `threads` has the spools that are used, in order of first use, and then the kept ones that aren't, in
-order of first mention. A spool that's only in `loaded`, and isn't used, is left out. For a logo in
-navy, red and white, that's:
+order of first mention. A spool that's only in `loaded`, and isn't used, is left out and takes no
+needle. For a logo in navy, red and white, that's:
 
     "threads":[{"code":"136","name":"Navy","loaded":false},{"code":"111","name":"Scarlet","loaded":false},
                {"code":"101","name":"White","loaded":true},{"code":"107","name":"Black","loaded":true}]
