@@ -1,65 +1,8 @@
 // Kept spools, from the request's JSON to the reply. The examples use the sample chart.
 import json
-import ./chart
-import ./color { Difference }
-import ./messages { Match, Matched, NoMatch, Reply }
-import ./protocol
-
-const sample_chart: Str = embed "../sample/chart.csv"
-
-const logo = `"colors":[{"name":"text","color":"#1b2950"},{"name":"shield","color":"#c8202f"},`
-  + `{"name":"star","color":"#ffffff"}],"distinct":[["shield","star"]]`
-
-const shirts = `"on_fabric":["text","shield"],`
-  + `"fabrics":[{"name":"white","color":"#f5f5f2"},{"name":"navy","color":"#1c2748"}]`
-
-const black_and_white = `"keep":["107","101"]`
-
-fn logo_with(members: Str, needles: Int = 10) -> Text {
-  "\{\"needles\":{needles},{logo},{members}}"
-}
-
-fn with_pin(request: Str, color: Str, thread: Str) -> Text {
-  request.replace("\"name\":\"{color}\"", "\"name\":\"{color}\",\"pin\":\"{thread}\"")
-}
-
-fn reply(request: Str) -> Reply { protocol.reply_to(chart.parse(sample_chart), request) }
-
-fn matched(request: Str) -> Matched {
-  :matched(set) = reply(request) else panic("{request} wasn't matched")
-  set
-}
-
-fn matches(request: Str) -> List<Match> { matched(request).matches else panic("it's an order") }
-
-// A color's thread, and how far off that is.
-fn match_of(request: Str, color: Str) -> (Text, Difference) {
-  found = matches(request).first_where(one => one.color == color) else panic("no such color")
-  (found.thread, found.difference)
-}
-
-// The threads of each fabric's colorway.
-fn colorways(request: Str) -> List<Text> {
-  listed = matched(request).colorways else panic("it has no colorways")
-  listed.map(colorway => colorway.matches.map(found => Text(found.thread)).join(" "))
-}
-
-// The codes in `threads`, with a star after each that's marked as loaded.
-fn spools(request: Str) -> Text {
-  matched(request).threads
-    .map(spool => "{spool.code}{if spool.loaded { "*" } else { "" }}")
-    .join(" ")
-}
-
-// A refusal's reason and colors, and its message.
-fn refusal(request: Str) -> (Text, Text) {
-  :no_match(found) = reply(request) else panic("{request} wasn't refused")
-  (([Text(found.reason.name)] + found.colors.map(name => Text(name))).join(" "), found.message)
-}
-
-fn is_invalid(request: Str, reason: Str) -> Bool {
-  reply(request) is :invalid(problem) and problem.message.contains(reason)
-}
+import ./messages { NoMatch }
+import ./testing/examples { black_and_white, logo_with, on_shirts, with_needles, with_pin }
+import ./testing/replies { colorways, is_invalid, match_of, matches, poor, refusal, reply, spools }
 
 test "a kept spool that no color uses is listed after those that are used" {
   expect json.encode(reply(logo_with(black_and_white)))
@@ -79,8 +22,8 @@ test "unused spools are listed once, in order of first mention, and only if they
 }
 
 test "an order lists its kept spools after those of every colorway" {
-  request = logo_with("{black_and_white},{shirts}")
-  expect colorways(request) == ["136 111 101", "135 111 101"]
+  request = logo_with("{black_and_white},{on_shirts}")
+  expect colorways(request) == ["white: 136 111 101", "navy: 135 111 101 poor text"]
   expect spools(request) == "136 111 101* 135 107*"
 }
 
@@ -91,12 +34,12 @@ test "each kept spool takes one needle, and the colors get the rest" {
 }
 
 test "an order's colorways share the needles that the kept spools leave" {
-  expect spools(logo_with("{black_and_white},{shirts}", 5)) == "136 111 101* 135 107*"
+  expect spools(logo_with("{black_and_white},{on_shirts}", 5)) == "136 111 101* 135 107*"
 
   // With no needle for Royal, the text on the navy shirts gets the kept Black.
-  crowded = logo_with("{black_and_white},{shirts}", 4)
+  crowded = logo_with("{black_and_white},{on_shirts}", 4)
   expect spools(crowded) == "136 111 101* 107*"
-  expect colorways(crowded) == ["136 111 101", "107 111 101"]
+  expect colorways(crowded) == ["white: 136 111 101", "navy: 107 111 101 poor text"]
 }
 
 test "there's no match if the kept spools leave too few needles" {
@@ -114,17 +57,22 @@ test "a refusal says when the kept spools and the pins need too many needles" {
     + `"colors":[{"name":"text","color":"#1b2950"},{"name":"shield","color":"#c8202f"}]}`
   pinned = with_pin(with_pin(plain, "text", "136"), "shield", "111")
   message = "the kept spools and the pins need more needles than there are"
-  expect refusal(pinned) == ("impossible text shield", message)
-  expect refusal(plain.replace(`"needles":3`, `"needles":1`)) == ("impossible", message)
-  expect reply(pinned.replace(`"needles":3`, `"needles":4`)) is :matched(_)
-  expect refusal(pinned.replace(`"needles":3`, `"needles":1`)).0 == "too_many_pins text shield"
+  crowded = NoMatch { id: none, reason: :impossible, message, fabric: none, colors: [] }
+  expect refusal(pinned) == NoMatch { ..crowded, colors: ["text", "shield"] }
+  expect refusal(with_needles(plain, 1)) == crowded
+  expect reply(with_needles(pinned, 4)) is :matched(_)
+
+  found = refusal(with_needles(pinned, 1))
+  expect found.reason == :too_many_pins and found.colors == ["text", "shield"]
 }
 
 test "any other impossible request is told that its kept spools were counted" {
   request = `{"needles":2,"keep":["136","137"],"distinct":[["a","b"]],`
     + `"colors":[{"name":"a","color":"#000000"},{"name":"b","color":"#ffffff"}]}`
   message = "no set of the available threads keeps these colors apart with this many needles"
-  expect refusal(request) == ("impossible", message + ", counting one for each kept spool")
+  found = refusal(request)
+  expect found.reason == :impossible and found.colors.is_empty()
+  expect found.message == message + ", counting one for each kept spool"
 }
 
 test "a kept spool is favored as a loaded one is" {
@@ -146,12 +94,12 @@ test "a kept spool may be pinned though it's out of stock" {
   expect is_invalid(pinned, "neither in stock nor loaded")
 
   kept = pinned.replace(black_and_white, `"keep":["124"]`)
-  expect match_of(kept, "star") == ("124", 20.11) and matched(kept).poor == ["star"]
+  expect match_of(kept, "star") == ("124", 20.11) and poor(kept) == ["star"]
   expect spools(kept) == "136 111 124*"
 }
 
 test "a fabric may pin a kept spool that's out of stock" {
-  pinned = shirts.replace(`"navy"`, `"navy","pins":[{"color":"text","thread":"110"}]`)
+  pinned = on_shirts.replace(`"navy"`, `"navy","pins":[{"color":"text","thread":"110"}]`)
   expect spools(logo_with(`"keep":["110"],` + pinned)) == "136 111 101 110*"
 }
 

@@ -2,6 +2,7 @@
 import semaphore
 import sim
 import server/scenarios { checkpoint, send_sigterm, udp_connect_to, write_bytes }
+import ./testing/examples { sample_file }
 
 with scenarios
 
@@ -148,11 +149,10 @@ test "a bad option exits with 2, and a port that can't be opened with 1" {
   })
 }
 
-const sample_chart: Str = embed "../sample/chart.csv"
 const sample_badge: [u8] = embed "../sample/badge.json"
 
 test "the sample badge gets the reply that the README shows" {
-  scenarios.run(main, settings: settings, files: [("chart.csv", sample_chart)], () => {
+  scenarios.run(main, settings: settings, files: [("chart.csv", sample_file)], () => {
     expect ask("tool", sample_badge)
       == `{"status":"matched","id":"badge","matches":[`
         + `{"color":"field","thread":"136","difference":0.62},`
@@ -170,7 +170,7 @@ test "the sample badge gets the reply that the README shows" {
 const sample_order: [u8] = embed "../sample/order.json"
 
 test "the sample order gets the reply that the README shows" {
-  scenarios.run(main, settings: settings, files: [("chart.csv", sample_chart)], () => {
+  scenarios.run(main, settings: settings, files: [("chart.csv", sample_file)], () => {
     expect ask("tool", sample_order)
       == `{"status":"matched","colorways":[{"fabric":"white","matches":[`
         + `{"color":"text","thread":"136","difference":0.62,"contrast":74.50},`

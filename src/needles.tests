@@ -8,8 +8,7 @@ import ./css_color { CssColor }
 import ./messages { DesignColor, Fabric, Matched, Pin, Request }
 import ./model
 import ./protocol
-
-const sample_chart: Str = embed "../sample/chart.csv"
+import ./testing/examples { sample_chart }
 
 const cloths = [
   ("gray", "#9a9a9a"),
@@ -71,7 +70,7 @@ test "the one free needle gets the spool that makes the cheapest set" {
     "navy red green maroon sky gray",
   )
   (order, spool, cost) = each((greens, "126", 917_61), (reds, "111", 1325_46))
-  shop = chart.parse(sample_chart)
+  shop = sample_chart
   set = set_for(shop, order) else panic("it wasn't matched")
   expect set.threads.map(listed => Text(listed.code)).sorted() == ["101", "107", spool]
   expect cost_of(shop, order, set) == cost
@@ -83,7 +82,7 @@ test "an order that's matched on 5 needles is matched on more, at no more cost" 
     "#f03061 #19ad20 #000000 #ffffff #ae6cd6",
     "gold pink navy maroon black charcoal sky",
   )
-  shop = chart.parse(sample_chart)
+  shop = sample_chart
   order = Request { ..five, needles: each(4, 5, 6, 7) }
   if order.needles == 4 {
     expect protocol.reply_to(shop, json.encode(order)) is :no_match(refusal)
@@ -131,7 +130,7 @@ fn with_one_free(edit rng: random.Rng, shop: Chart, take order: Request) -> Requ
 
 test "an order with one needle free gets the model's cheapest set" {
   set_time_limit(120s)
-  shop = chart.parse(sample_chart)
+  shop = sample_chart
   size = each(4, 6, 8, 10)
   var rng = random.new(size), possible = 0
   for _ in 0..25 {
@@ -149,7 +148,7 @@ test "an order with one needle free gets the model's cheapest set" {
 // At these contrasts, each cloth leaves a color few threads, and only a few spools suit them all.
 test "an order of many fabrics at a high contrast is matched whenever its needles are enough" {
   set_time_limit(120s)
-  shop = chart.parse(sample_chart)
+  shop = sample_chart
   size = each(4, 5, 6)
   var rng = random.new(each(0..3) + 10 * size), possible = 0
   while possible < 6 {

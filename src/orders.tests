@@ -2,72 +2,15 @@
 import json
 import random
 import ./chart { Chart, Name, Thread }
-import ./color { Difference }
-import ./messages { Fabric, Matched, NoMatch, Pin, Reason, Reply, Request }
+import ./color
+import ./messages { Fabric, Matched, NoMatch, Pin, Reason, Request }
 import ./model
 import ./protocol
-
-const sample_chart: Str = embed "../sample/chart.csv"
-
-const logo = `"colors":[{"name":"text","color":"#1b2950"},{"name":"shield","color":"#c8202f"},`
-  + `{"name":"star","color":"#ffffff"}],"distinct":[["shield","star"]]`
-
-const shirts = `"fabrics":[{"name":"white","color":"#f5f5f2"},{"name":"navy","color":"#1c2748"}]`
-const on_fabric = `"on_fabric":["text","shield"]`
-const order = "\{\"needles\":6,{logo},{on_fabric},{shirts}}"
-
-fn reply(request: Str) -> Reply { protocol.reply_to(chart.parse(sample_chart), request) }
-
-fn with_needles(request: Str, needles: Int) -> Text {
-  request.replace(`"needles":6`, "\"needles\":{needles}")
+import ./testing/examples {
+  logo, on_fabric, sample_order, shirts, sold_out_chart, with_member, with_needles, with_pin,
+  with_pins_on,
 }
-
-// Adds a member to the color or the fabric that has this name.
-fn with_member(request: Str, name: Str, member: Str) -> Text {
-  request.replace("\"name\":\"{name}\"", "\"name\":\"{name}\",{member}")
-}
-
-fn with_pin(request: Str, color: Str, thread: Str) -> Text {
-  with_member(request, color, "\"pin\":\"{thread}\"")
-}
-
-fn with_pins_on(request: Str, fabric: Str, pins: [(Str, Str)]) -> Text {
-  items = pins.map(((color, thread)) => "\{\"color\":\"{color}\",\"thread\":\"{thread}\"}")
-  with_member(request, fabric, "\"pins\":[{items.join(",")}]")
-}
-
-fn matched(request: Str) -> Matched {
-  :matched(set) = reply(request) else panic("{request} wasn't matched")
-  set
-}
-
-// A line for each fabric, with its threads and then its flagged colors.
-fn colorways(request: Str) -> List<Text> {
-  found = matched(request).colorways else panic("it has no colorways")
-  found.map(colorway => {
-    fabric = colorway.fabric else panic("it has no fabric")
-    words = colorway.matches.map(one => Text(one.thread)) + colorway.poor.map(name => "poor {name}")
-    "{fabric}: {words.join(" ")}"
-  })
-}
-
-// A match's difference and contrast.
-fn measures(request: Str, fabric: Size, color: Size) -> (Difference, Difference?) {
-  all = matched(request).colorways else panic("it has no colorways")
-  found = all[fabric].matches[color]
-  (found.difference, found.contrast)
-}
-
-fn spools(request: Str) -> List<Text> { matched(request).threads.map(spool => Text(spool.code)) }
-
-fn refusal(request: Str) -> NoMatch {
-  :no_match(found) = reply(request) else panic("{request} wasn't refused")
-  found
-}
-
-fn is_invalid(request: Str, reason: Str) -> Bool {
-  reply(request) is :invalid(problem) and problem.message.contains(reason)
-}
+import ./testing/replies { colorways, is_invalid, measures, refusal, reply, spools }
 
 fn plain_order(colors: Int, fabrics: Int) -> Text {
   color_list = List.filled_by(colors, at => "\{\"name\":\"c{at}\",\"color\":\"#{at % 10}48\"}")
@@ -77,7 +20,7 @@ fn plain_order(colors: Int, fabrics: Int) -> Text {
 }
 
 test "navy lettering gets another thread on the navy shirts" {
-  expect json.encode(reply(order))
+  expect json.encode(reply(sample_order))
     == `{"status":"matched","colorways":[{"fabric":"white","matches":[`
       + `{"color":"text","thread":"136","difference":0.62,"contrast":74.50},`
       + `{"color":"shield","thread":"111","difference":3.50,"contrast":48.26},`
@@ -93,19 +36,19 @@ test "navy lettering gets another thread on the navy shirts" {
 }
 
 test "with too few needles, the fabrics share a thread that shows on both" {
-  request = with_needles(order, 3)
+  request = with_needles(sample_order, 3)
   expect colorways(request) == ["white: 135 111 101 poor text", "navy: 135 111 101 poor text"]
   expect measures(request, 0, 0) == (13.84, 59.96)
 }
 
 test "a contrast of 0 allows tone on tone" {
-  request = with_member(order, "navy", `"contrast":0`)
+  request = with_member(sample_order, "navy", `"contrast":0`)
   expect colorways(request) == ["white: 136 111 101", "navy: 136 111 101"]
   expect measures(request, 1, 0) == (0.62, 1.65)
 }
 
 test "exactly the fabric's contrast is enough, and that's the request's unless it has its own" {
-  on_navy = with_pins_on(order, "navy", [("text", "135")])
+  on_navy = with_pins_on(sample_order, "navy", [("text", "135")])
   (request, is_enough) = each(
     (with_member(on_navy, "navy", `"contrast":15.44`), true),
     (with_member(on_navy, "navy", `"contrast":15.45`), false),
@@ -116,32 +59,33 @@ test "exactly the fabric's contrast is enough, and that's the request's unless i
 }
 
 test "a distinct pair needs the request's contrast, whatever the fabric's" {
-  pinned = with_pins_on(order, "navy", [("star", "101"), ("shield", "102")])
+  pinned = with_pins_on(sample_order, "navy", [("star", "101"), ("shield", "102")])
   expect refusal(with_member(pinned, "navy", `"contrast":0`)).reason == :pins_clash
 }
 
 test "every color lies on the cloth unless the request says which do" {
-  request = order.replace("{on_fabric},", "")
+  request = sample_order.replace("{on_fabric},", "")
   expect colorways(request) == ["white: 136 111 108 poor star", "navy: 135 111 101 poor text"]
   expect measures(request, 0, 2) == (18.81, 18.74) and measures(request, 1, 2) == (3.19, 76.67)
 }
 
 test "the list of colors on the cloth may be empty, or repeat one" {
-  bare = order.replace(on_fabric, `"on_fabric":[]`)
+  bare = sample_order.replace(on_fabric, `"on_fabric":[]`)
   expect colorways(bare) == ["white: 136 111 101", "navy: 136 111 101"]
   expect measures(bare, 1, 0) == (0.62, none)
-  expect reply(order.replace(on_fabric, `"on_fabric":["shield","text","shield"]`)) == reply(order)
+  expect reply(sample_order.replace(on_fabric, `"on_fabric":["shield","text","shield"]`))
+    == reply(sample_order)
 }
 
 test "a pin that would vanish into a fabric stops the whole order" {
-  expect json.encode(reply(with_pin(order, "text", "136")))
+  expect json.encode(reply(with_pin(sample_order, "text", "136")))
     == `{"status":"no_match","reason":"lost_on_fabric","message":"`
       + Reason.lost_on_fabric.message
       + `","fabric":"navy","colors":["text"]}`
 }
 
 test "a refusal names the first fabric that loses colors, before any other reason" {
-  pinned = with_pin(with_pin(with_needles(order, 1), "star", "101"), "shield", "111")
+  pinned = with_pin(with_pin(with_needles(sample_order, 1), "star", "101"), "shield", "111")
   backwards = pinned.replace(on_fabric, `"on_fabric":["shield","text"]`)
   hard = with_member(backwards, "navy", `"contrast":101`)
   found = refusal(hard)
@@ -153,34 +97,33 @@ test "a refusal names the first fabric that loses colors, before any other reaso
 }
 
 test "with nothing in stock, the colors on the cloth are lost" {
-  empty = chart.parse("code,name,L,a,b,spools\nK,Black,0,0,0,0\n")
-  request = with_member(order, "white", `"contrast":0`)
-  :no_match(found) = protocol.reply_to(empty, request) else panic("it wasn't refused")
+  found = refusal(with_member(sample_order, "white", `"contrast":0`), sold_out_chart)
   expect found.fabric == "white" and found.colors == ["text", "shield"]
 }
 
 test "a fabric's pin replaces a color's own on that fabric alone" {
-  request = with_pins_on(with_pin(with_needles(order, 3), "text", "136"), "navy", [("text", "101")])
+  request =
+    with_pins_on(with_pin(with_needles(sample_order, 3), "text", "136"), "navy", [("text", "101")])
   expect colorways(request) == ["white: 136 111 101", "navy: 101 111 101 poor text"]
   expect measures(request, 1, 0) == (75.52, 76.67)
-  expect spools(request) == ["136", "111", "101"]
+  expect spools(request) == "136 111 101"
 }
 
 test "the pins of all the fabrics have to fit the needles together" {
-  pinned = with_pin(with_pin(with_needles(order, 2), "text", "136"), "shield", "111")
+  pinned = with_pin(with_pin(with_needles(sample_order, 2), "text", "136"), "shield", "111")
   found = refusal(with_pins_on(pinned, "navy", [("text", "101")]))
   expect found.reason == :too_many_pins and found.colors == ["text", "shield"]
 }
 
 test "a pin that's replaced on every fabric takes no needle" {
-  pinned = with_pin(with_pin(with_needles(order, 2), "text", "136"), "shield", "111")
+  pinned = with_pin(with_pin(with_needles(sample_order, 2), "text", "136"), "shield", "111")
   request =
     with_pins_on(with_pins_on(pinned, "navy", [("text", "101")]), "white", [("text", "111")])
   expect colorways(request) == ["white: 111 111 101 poor text", "navy: 101 111 101 poor text"]
 }
 
 test "a refusal names each blamed color once, in the request's order" {
-  late = with_pins_on(order, "white", [("star", "101")])
+  late = with_pins_on(sample_order, "white", [("star", "101")])
   (request, reason, blamed) = each(
     (
       with_pins_on(with_needles(late, 1), "navy", [("star", "102"), ("text", "119")]),
@@ -188,11 +131,11 @@ test "a refusal names each blamed color once, in the request's order" {
       "text star",
     ),
     (
-      with_pins_on(order, "navy", [("star", "101"), ("shield", "102")]),
+      with_pins_on(sample_order, "navy", [("star", "101"), ("shield", "102")]),
       Reason.pins_clash,
       "shield star",
     ),
-    (with_needles(order, 1), Reason.too_few_needles, "shield star"),
+    (with_needles(sample_order, 1), Reason.too_few_needles, "shield star"),
   )
   found = refusal(request)
   expect if reason == :pins_clash { found.fabric == "navy" } else { found.fabric is none }
@@ -226,22 +169,25 @@ test "a fabric that can't be served is found at once, however many come before i
 
 test "an order that makes no sense is refused, with the reason" {
   replaced =
-    with_pins_on(with_pins_on(order, "navy", [("text", "101")]), "white", [("text", "111")])
+    with_pins_on(with_pins_on(sample_order, "navy", [("text", "101")]), "white", [("text", "111")])
   (request, reason) = each(
-    (order.replace(`"navy"`, `"white"`), "two fabrics are named white"),
-    (order.replace(shirts, `"fabrics":[]`), "fabrics"),
-    (order.replace(",{shirts}", ""), "no fabrics"),
+    (sample_order.replace(`"navy"`, `"white"`), "two fabrics are named white"),
+    (sample_order.replace(shirts, `"fabrics":[]`), "fabrics"),
+    (sample_order.replace(",{shirts}", ""), "no fabrics"),
     ("\{\"needles\":6,{logo},\"on_fabric\":[]}", "no fabrics"),
-    (order.replace(on_fabric, `"on_fabric":["txet"]`), "no color is named txet"),
-    (with_member(order, "navy", `"contrast":-1`), "fabrics[1].contrast"),
-    (order.replace(`"navy"`, `""`), "must be 1 to 64 bytes"),
-    (order.replace("#1c2748", "#1c274880"), "can't be transparent"),
-    (order.replace("#1c2748", "color(xyz 0 90 0)"), "is too extreme to measure"),
-    (with_member(order, "navy", `"pin":"101"`), "Did you mean pins?"),
-    (with_pins_on(order, "navy", [("txet", "101")]), "no color is named txet"),
-    (with_pins_on(order, "navy", [("text", "101"), ("text", "101")]), "text is pinned twice"),
-    (with_pins_on(order, "navy", [("text", "999")]), "thread 999 isn't in the chart"),
-    (with_pins_on(order, "navy", [("text", "110")]), "neither in stock nor loaded"),
+    (sample_order.replace(on_fabric, `"on_fabric":["txet"]`), "no color is named txet"),
+    (with_member(sample_order, "navy", `"contrast":-1`), "fabrics[1].contrast"),
+    (sample_order.replace(`"navy"`, `""`), "must be 1 to 64 bytes"),
+    (sample_order.replace("#1c2748", "#1c274880"), "can't be transparent"),
+    (sample_order.replace("#1c2748", "color(xyz 0 90 0)"), "is too extreme to measure"),
+    (with_member(sample_order, "navy", `"pin":"101"`), "Did you mean pins?"),
+    (with_pins_on(sample_order, "navy", [("txet", "101")]), "no color is named txet"),
+    (
+      with_pins_on(sample_order, "navy", [("text", "101"), ("text", "101")]),
+      "text is pinned twice",
+    ),
+    (with_pins_on(sample_order, "navy", [("text", "999")]), "thread 999 isn't in the chart"),
+    (with_pins_on(sample_order, "navy", [("text", "110")]), "neither in stock nor loaded"),
     (with_pin(replaced, "text", "999"), "thread 999 isn't in the chart"),
     (with_pin(replaced, "text", "110"), "neither in stock nor loaded"),
   )
@@ -249,7 +195,8 @@ test "an order that makes no sense is refused, with the reason" {
 }
 
 test "a fabric may pin a thread that's out of stock if it's loaded" {
-  request = with_pins_on(order, "navy", [("text", "110")]).replace(logo, logo + `,"loaded":["110"]`)
+  request =
+    with_pins_on(sample_order, "navy", [("text", "110")]).replace(logo, logo + `,"loaded":["110"]`)
   expect colorways(request)[1] == "navy: 110 111 101 poor text"
 }
 

@@ -3,38 +3,13 @@ import ./color
 import ./exact_search
 import ./messages { Pair, Reason }
 import ./model
-
-const shop_file = """
-  code,name,L,a,b,spools
-  K,Black,0,0,0,1
-  G50,Gray,50,0,0,1
-  G51,Smoke,51.5,0,0,1
-  G55,Ash,55,0,0,1
-  G70,Silver,70,0,0,1
-  W,White,100,0,0,1
-  R,Red,53.24,80.09,67.2,0
-  D,Dark red,40,65,50,1
-  """
-
-// #777777 is almost exactly G50.
-fn reply(request: Str) -> Reply { reply_to(chart.parse(shop_file), request) }
-
-fn matched(request: Str) -> Matched {
-  :matched(set) = reply(request) else panic("{request} wasn't matched")
-  set
-}
-
-fn matches_in(set: Matched) -> List<messages.Match> { set.matches else panic("it has no matches") }
-fn poor_in(set: Matched) -> List<Name> { set.poor else panic("it has no flags") }
-
-fn codes(request: Str) -> List<Text> {
-  matches_in(matched(request)).map(found => Text(found.thread))
-}
+import ./testing/examples { gray_chart, grays, sold_out_chart }
+import ./testing/replies { codes, poor, refusal, reply, spools }
 
 test "a reply has the request's id, each color's thread and the spools" {
   request = `{"id":"7","needles":2,"loaded":["W"],"colors":[{"name":"ink","color":"#000"},`
     + `{"name":"paper","color":"white"},{"name":"line","color":"#000000"}]}`
-  expect json.encode(reply(request))
+  expect json.encode(reply(request, gray_chart))
     == `{"status":"matched","id":"7","matches":[`
       + `{"color":"ink","thread":"K","difference":0.00},`
       + `{"color":"paper","thread":"W","difference":0.00},`
@@ -44,49 +19,51 @@ test "a reply has the request's id, each color's thread and the spools" {
 }
 
 test "a pinned color keeps its thread, however poor the match" {
-  expect codes(`{"needles":1,"colors":[{"name":"a","color":"#000","pin":"W"}]}`) == ["W"]
+  expect codes(`{"needles":1,"colors":[{"name":"a","color":"#000","pin":"W"}]}`, gray_chart)
+    == ["W"]
 }
 
 test "a thread that's out of stock is only used if it's loaded" {
-  expect codes(`{"needles":1,"colors":[{"name":"a","color":"#f00"}]}`) == ["D"]
-  expect codes(`{"needles":1,"loaded":["R"],"colors":[{"name":"a","color":"#f00"}]}`) == ["R"]
-  expect codes(`{"needles":1,"loaded":["R"],"colors":[{"name":"a","color":"#000","pin":"R"}]}`)
+  expect codes(`{"needles":1,"colors":[{"name":"a","color":"#f00"}]}`, gray_chart) == ["D"]
+  expect codes(`{"needles":1,"loaded":["R"],"colors":[{"name":"a","color":"#f00"}]}`, gray_chart)
     == ["R"]
+  expect codes(
+    `{"needles":1,"loaded":["R"],"colors":[{"name":"a","color":"#000","pin":"R"}]}`,
+    gray_chart,
+  ) == ["R"]
 }
 
-// Each of these is nearest to a thread of its own: G50 and G51.
-const grays = `"colors":[{"name":"a","color":"#777777"},{"name":"b","color":"#7a7a7a"}]`
-
 test "similar colors share a thread unless they touch" {
-  expect codes(`{"needles":9,` + grays + "}") == ["G50", "G50"]
-  expect codes(`{"needles":9,"touching":[["a","b"]],` + grays + "}") == ["G50", "G51"]
+  expect codes(`{"needles":9,` + grays + "}", gray_chart) == ["G50", "G50"]
+  expect codes(`{"needles":9,"touching":[["a","b"]],` + grays + "}", gray_chart) == ["G50", "G51"]
 }
 
 test "a letter doesn't vanish into its background" {
   marked = `{"needles":9,"touching":[["a","b"]],"distinct":[["b","a"]],` + grays
-  expect codes(marked + "}") == ["G50", "G70"]
-  expect codes(marked + `,"contrast":4}`) == ["G50", "G55"]
+  expect codes(marked + "}", gray_chart) == ["G50", "G70"]
+  expect codes(marked + `,"contrast":4}`, gray_chart) == ["G50", "G55"]
 }
 
 test "exactly the required contrast is enough" {
   marked = `{"needles":2,"distinct":[["a","b"]],` + grays
-  expect codes(marked + `,"contrast":100}`).sorted() == ["K", "W"]
-  expect reply(marked + `,"contrast":100.01}`) is :no_match(NoMatch { reason: :impossible, .. })
+  expect codes(marked + `,"contrast":100}`, gray_chart).sorted() == ["K", "W"]
+  expect reply(marked + `,"contrast":100.01}`, gray_chart)
+    is :no_match(NoMatch { reason: :impossible, .. })
 }
 
 test "a loaded spool is favored, unless it's much further off" {
   gray = `{"needles":9,"colors":[{"name":"a","color":"#777777"}]`
-  expect codes(gray + "}") == ["G50"]
-  expect codes(gray + `,"loaded":["G51"]}`) == ["G51"]
-  expect codes(gray + `,"loaded":["G55"]}`) == ["G50"]
+  expect codes(gray + "}", gray_chart) == ["G50"]
+  expect codes(gray + `,"loaded":["G51"]}`, gray_chart) == ["G51"]
+  expect codes(gray + `,"loaded":["G55"]}`, gray_chart) == ["G50"]
 }
 
 test "with too few needles, the most alike colors that don't meet are combined" {
   three = `{"colors":[{"name":"a","color":"#fff"},{"name":"b","color":"#ababab","pin":"G70"},`
     + `{"name":"c","color":"#000"}]`
-  expect codes(three + `,"needles":3}`) == ["W", "G70", "K"]
-  expect codes(three + `,"needles":2}`) == ["G70", "G70", "K"]
-  expect codes(three + `,"needles":2,"touching":[["a","b"]]}`) == ["W", "G70", "G70"]
+  expect codes(three + `,"needles":3}`, gray_chart) == ["W", "G70", "K"]
+  expect codes(three + `,"needles":2}`, gray_chart) == ["G70", "G70", "K"]
+  expect codes(three + `,"needles":2,"touching":[["a","b"]]}`, gray_chart) == ["W", "G70", "G70"]
 }
 
 test "a design that can't be sewn is told which colors are to blame" {
@@ -102,27 +79,25 @@ test "a design that can't be sewn is told which colors are to blame" {
     ),
     (`"needles":2,"touching":[["a","b"],["b","c"]]}`, Reason.impossible, ""),
   )
-  :no_match(refusal) = reply(colors + members) else panic("it was matched")
-  expect refusal.id == "7" and refusal.reason == reason
-  expect refusal.colors.map(name => Text(name)).join(" ") == blamed
+  found = refusal(colors + members, gray_chart)
+  expect found.id == "7" and found.reason == reason
+  expect found.colors.map(name => Text(name)).join(" ") == blamed
 }
 
 test "with nothing in stock, there's no match" {
-  empty = chart.parse("code,name,L,a,b,spools\nK,Black,0,0,0,0\n")
-  expect reply_to(empty, `{"needles":2,` + grays + "}")
-    is :no_match(NoMatch { reason: :impossible, .. })
+  expect refusal(`{"needles":2,` + grays + "}", sold_out_chart).reason == :impossible
 }
 
 test "a machine needs a needle" {
-  expect reply(each(`{"needles":0,`, "\{") + grays + "}") is :invalid(_)
+  expect reply(each(`{"needles":0,`, "\{") + grays + "}", gray_chart) is :invalid(_)
 }
 
 test "matches over the tolerance are flagged, poorest first" {
   colors = `"needles":3,"colors":[{"name":"red","color":"#f00"},{"name":"gray","color":"#777"},`
     + `{"name":"ink","color":"#000","pin":"W"}]`
-  expect poor_in(matched("\{{colors}}")) == ["ink", "red"]
-  expect poor_in(matched("\{\"tolerance\":99.99,{colors}}")) == ["ink"]
-  expect poor_in(matched("\{\"tolerance\":100,{colors}}")) == []
+  expect poor("\{{colors}}", gray_chart) == ["ink", "red"]
+  expect poor("\{\"tolerance\":99.99,{colors}}", gray_chart) == ["ink"]
+  expect poor("\{\"tolerance\":100,{colors}}", gray_chart) == []
 }
 
 test "a request that makes no sense is refused, with its id and the reason" {
@@ -145,14 +120,15 @@ test "a request that makes no sense is refused, with its id and the reason" {
     (`"colors":[{"name":"a","color":"red"}],"touching":[["a","a"]]`, "a is paired with itself"),
     (`"colors":[{"name":"a","color":"red"}],"touching":[["a"]]`, "touching[0]"),
   )
-  :invalid(refusal) = reply("\{\"id\":\"7\",\"needles\":2,{members}}") else panic("it was accepted")
-  expect refusal.id == "7" and refusal.message.contains(reason)
+  :invalid(problem) =
+    reply("\{\"id\":\"7\",\"needles\":2,{members}}", gray_chart) else panic("it was accepted")
+  expect problem.id == "7" and problem.message.contains(reason)
 }
 
 test "a refusal stays short, however long the request" {
-  :invalid(refusal) =
-    reply(`{"` + "é".repeat(30_000) + `":{"a":1,"a":2}}`) else panic("it was accepted")
-  expect refusal.id is none and refusal.message.size <= 300
+  :invalid(problem) =
+    reply(`{"` + "é".repeat(30_000) + `":{"a":1,"a":2}}`, gray_chart) else panic("it was accepted")
+  expect problem.id is none and problem.message.size <= 300
 }
 
 test "a design that's too large to search in full is still matched" {
@@ -176,8 +152,8 @@ test "a search that runs out of steps says so, and doesn't call the design impos
 
   for edit wanted in request.colors { wanted.pin = none }
 
-  :no_match(refusal) = reply_to(shop, json.encode(request)) else panic("it was matched")
-  expect refusal.reason == :gave_up and refusal.colors.is_empty()
+  found = refusal(json.encode(request), shop)
+  expect found.reason == :gave_up and found.colors.is_empty()
 }
 
 // The search would run out of steps before it had placed the last pin.
@@ -198,22 +174,22 @@ test "the reply to a small design is the model's, in every part" (seed: Int) {
   least = model.least_cost(shop, request)
   set = match reply_to(shop, json.encode(request)) {
     :matched(found) => found
-    :no_match(refusal) => {
-      expect least is none and refusal.reason != :gave_up
+    :no_match(found) => {
+      expect least is none and found.reason != :gave_up
       return
     }
     :invalid(_) | :busy(_) | :failed(_) => panic("the request is valid")
   }
 
-  threads = matches_in(set).map(found => {
+  listed = set.matches else panic("it has no matches")
+  threads = listed.map(found => {
     shop.threads.first_where(thread => thread.code == found.thread) else panic("no such thread")
   })
 
   expect least is not none and model.cost_of(request, threads) == least
   for at, wanted in request.colors {
     difference = color.difference(wanted.color.lab(), threads[at].color)
-    expect matches_in(set)[at].difference == difference
-      and poor_in(set).has(wanted.name) == (difference > 5)
+    expect listed[at].difference == difference and set.poor?.has(wanted.name) == (difference > 5)
   }
 
   expect set.threads == model.spools_for(shop, request, threads)
@@ -221,7 +197,7 @@ test "the reply to a small design is the model's, in every part" (seed: Int) {
 
 test "a request may begin with whitespace or a byte-order mark" {
   request = each("\r\n ", "\u{feff}") + `{"needles":1,"colors":[{"name":"a","color":"#000"}]}`
-  expect is_request(request) and codes(request) == ["K"]
+  expect is_request(request) and codes(request, gray_chart) == ["K"]
 }
 
 test "a medium design is matched exactly when the model finds a set" {
@@ -235,9 +211,9 @@ test "a medium design is matched exactly when the model finds a set" {
         expect model.has_set(shop, request)
         possible += 1
       }
-      :no_match(refusal) => {
-        expect refusal.reason != :gave_up and not model.has_set(shop, request)
-        reasons.push(refusal.reason)
+      :no_match(found) => {
+        expect found.reason != :gave_up and not model.has_set(shop, request)
+        reasons.push(found.reason)
       }
       :invalid(_) | :busy(_) | :failed(_) => panic("the request is valid")
     }
@@ -261,16 +237,16 @@ test "what a refusal says of the colors that it blames is true" {
       model.medium_problem(seed, keeps)
     }
 
-    :no_match(refusal) = reply_to(shop, json.encode(request)) else continue
-    blamed = request.colors.filter(wanted => refusal.colors.has(wanted.name))
+    :no_match(found) = reply_to(shop, json.encode(request)) else continue
+    blamed = request.colors.filter(wanted => found.colors.has(wanted.name))
     pins = blamed.filter_map(wanted => wanted.pin)
     pairs = request.touching + request.distinct
     all_touch = blamed.all(one => {
       blamed.all(other => one.name == other.name or is_listed(pairs, one.name, other.name))
     })
 
-    expect blamed.size == refusal.colors.size
-    match refusal.reason {
+    expect blamed.size == found.colors.size
+    match found.reason {
       :too_many_pins => expect pins.size == blamed.size and Set.of(pins).size > request.needles
       :pins_clash => {
         expect blamed.size == 2 and pins.size == 2 and all_touch
@@ -280,11 +256,11 @@ test "what a refusal says of the colors that it blames is true" {
       }
       :too_few_needles => expect all_touch and blamed.size > request.needles
       :lost_on_fabric => panic("there are no fabrics")
-      :impossible => expect (refusal.message, refusal.colors) == model.why_impossible(request)
+      :impossible => expect (found.message, found.colors) == model.why_impossible(request)
       :gave_up => panic("these are small enough to search in full")
     }
 
-    reasons.push_unique(refusal.reason)
+    reasons.push_unique(found.reason)
   }
 
   expect reasons.size == 4
@@ -296,7 +272,8 @@ test "the contrast is 15 and the tolerance is 5, unless the request says otherwi
 }
 
 test "a distinct pair gets different threads even at a contrast of 0" {
-  expect codes(`{"needles":9,"contrast":0,"distinct":[["a","b"]],` + grays + "}") == ["G50", "G51"]
+  expect codes(`{"needles":9,"contrast":0,"distinct":[["a","b"]],` + grays + "}", gray_chart)
+    == ["G50", "G51"]
 }
 
 test "a pair's order, and listing it again, change nothing" {
@@ -306,18 +283,19 @@ test "a pair's order, and listing it again, change nothing" {
     `"distinct":[["a","b"],["b","a"],["a","b"]]`,
     `"distinct":[["a","b"]],"touching":[["a","b"]]`,
   )
-  expect codes("\{\"needles\":9,{pairs},{grays}}") == ["G50", "G70"]
+  expect codes("\{\"needles\":9,{pairs},{grays}}", gray_chart) == ["G50", "G70"]
 }
 
 test "a loaded spool that isn't used takes up no needle" {
-  set = matched(`{"needles":1,"loaded":["W","R","W"],"colors":[{"name":"a","color":"#000"}]}`)
-  expect set.threads.map(spool => (Text(spool.code), spool.loaded)) == [("K", false)]
+  request = `{"needles":1,"loaded":["W","R","W"],"colors":[{"name":"a","color":"#000"}]}`
+  expect spools(request, gray_chart) == "K"
 }
 
 test "an rgb() outside sRGB is brought into it, and an oklch() outside it is still matched" {
-  expect reply(`{"needles":1,"colors":[{"name":"a","color":"rgb(300 -20 0)"}]}`)
-    == reply(`{"needles":1,"colors":[{"name":"a","color":"#f00"}]}`)
-  expect codes(`{"needles":1,"colors":[{"name":"a","color":"oklch(0.6 0.4 29)"}]}`) == ["D"]
+  expect reply(`{"needles":1,"colors":[{"name":"a","color":"rgb(300 -20 0)"}]}`, gray_chart)
+    == reply(`{"needles":1,"colors":[{"name":"a","color":"#f00"}]}`, gray_chart)
+  expect codes(`{"needles":1,"colors":[{"name":"a","color":"oklch(0.6 0.4 29)"}]}`, gray_chart)
+    == ["D"]
 }
 
 // A larger request's reply might not fit in a datagram, and would never arrive.
@@ -326,7 +304,10 @@ test "a request may have 100 colors, and 64 bytes in a name or an id, but no mor
     each((100, 64, 64, true), (101, 64, 64, false), (1, 65, 64, false), (1, 64, 65, false))
   colors =
     List.filled_by(count, at => "\{\"name\":\"{at.zero_pad(name_size)}\",\"color\":\"#000\"}")
-  found = reply("\{\"id\":\"{"7".repeat(id_size)}\",\"needles\":1,\"colors\":[{colors.join(",")}]}")
+  found = reply(
+    "\{\"id\":\"{"7".repeat(id_size)}\",\"needles\":1,\"colors\":[{colors.join(",")}]}",
+    gray_chart,
+  )
   expect if is_allowed { found is :matched(_) } else { found is :invalid(_) }
 }
 

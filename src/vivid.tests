@@ -2,22 +2,14 @@
 // chart.
 import colors
 import random
-import ./chart
 import ./color { Lab }
-import ./messages { Match, Matched, Reply }
-import ./protocol
-
-const sample_chart: Str = embed "../sample/chart.csv"
-
-fn reply(request: Str) -> Reply { protocol.reply_to(chart.parse(sample_chart), request) }
-
-fn design_in(written: Str) -> Text {
-  "\{\"needles\":1,\"colors\":[\{\"name\":\"a\",\"color\":\"{written}\"}]}"
-}
+import ./messages { Match, Matched }
+import ./testing/examples { design_in, sample_chart }
+import ./testing/replies { matched, reply }
 
 test "a vivid color is flagged if its thread is far from the color as it's written" {
   request = design_in(each("lab(45.8 -45 -22)", "lch(45.8 50.09 206.05)"))
-  :matched(set) = reply(request) else panic("it wasn't matched")
+  set = matched(request)
   expect set.matches == [Match { color: "a", thread: "130", difference: 7.36 }]
   expect set.poor == ["a"]
 }
@@ -164,15 +156,14 @@ fn random_lab(edit rng: random.Rng) -> Lab {
 }
 
 test "the thread, the difference and the flag are true of a color however it's written" {
-  shop = chart.parse(sample_chart)
-  stock = shop.threads.filter(thread => thread.is_in_stock)
+  stock = sample_chart.threads.filter(thread => thread.is_in_stock)
   var rng = random.new(1)
   for _ in 0..200 {
     lab = random_lab(edit rng)
     nearest = stock.min_by(thread => color.difference(lab, thread.color)) else panic("no stock")
     difference = color.difference(lab, nearest.color)
     for written in spellings(lab) {
-      :matched(set) = protocol.reply_to(shop, design_in(written)) else panic("{written} is valid")
+      set = matched(design_in(written))
       expect set.matches == [Match { color: "a", thread: nearest.code, difference }]
       expect set.poor?.has("a") == (difference > 5)
     }
@@ -180,8 +171,7 @@ test "the thread, the difference and the flag are true of a color however it's w
 }
 
 test "a pin is lost on a cloth just when it lacks the contrast, however the cloth is written" {
-  shop = chart.parse(sample_chart)
-  stock = shop.threads.filter(thread => thread.is_in_stock)
+  stock = sample_chart.threads.filter(thread => thread.is_in_stock)
   var rng = random.new(2)
   for _ in 0..100 {
     lab = random_lab(edit rng)
@@ -190,10 +180,10 @@ test "a pin is lost on a cloth just when it lacks the contrast, however the clot
     for written in spellings(lab) {
       order = `"needles":1,"colors":[{"name":"a","color":"red","pin":"`
         + "{pin.code}\"}],\"fabrics\":[\{\"name\":\"f\",\"color\":\"{written}\"}]}"
-      expect protocol.reply_to(shop, "\{\"contrast\":{contrast},{order}")
+      expect reply("\{\"contrast\":{contrast},{order}")
           is :matched(Matched { colorways: some([only]), .. })
         and only.matches[0].contrast == contrast
-      expect protocol.reply_to(shop, "\{\"contrast\":{contrast + 0.01},{order}") is :no_match(_)
+      expect reply("\{\"contrast\":{contrast + 0.01},{order}") is :no_match(_)
     }
   }
 }
