@@ -1,12 +1,14 @@
-import ./model
+import ./testing/brute_force
+import ./testing/draw
+import ./testing/model
 
 test "a small design gets its cheapest set, or is rightly called impossible" {
   keeps = each(false, true)
   var possible = 0
   for seed in 0..600 {
-    (shop, request) = model.small_problem(seed, keeps)
+    (shop, request) = draw.small_problem(seed, keeps)
     outcome = run(shop, Design(shop, request), 1_000_000)
-    expect outcome.is_complete and outcome.best?.cost == model.least_cost(shop, request)
+    expect outcome.is_complete and outcome.best?.cost == brute_force.least_cost(shop, request)
     if outcome.best is some(best) {
       expect model.cost_of(request, best.threads.map(at => shop.threads[at])) == best.cost
       possible += 1
@@ -18,18 +20,18 @@ test "a small design gets its cheapest set, or is rightly called impossible" {
 
 test "a search that's cut short doesn't pass for a complete one" (seed: Int, steps: u8) {
   keeps = each(false, true)
-  (shop, request) = model.small_problem(seed, keeps)
+  (shop, request) = draw.small_problem(seed, keeps)
   outcome = run(shop, Design(shop, request), steps)
-  expect not outcome.is_complete or outcome.best?.cost == model.least_cost(shop, request)
+  expect not outcome.is_complete or outcome.best?.cost == brute_force.least_cost(shop, request)
 }
 
 test "a small order gets its cheapest set, or is rightly called impossible" {
   keeps = each(false, true)
   var possible = 0
   for seed in 0..400 {
-    (shop, order) = model.small_order(seed, keeps)
+    (shop, order) = draw.small_order(seed, keeps)
     outcome = run(shop, Design(shop, order), 1_000_000)
-    expect outcome.is_complete and outcome.best?.cost == model.least_order_cost(shop, order)
+    expect outcome.is_complete and outcome.best?.cost == brute_force.least_order_cost(shop, order)
     if outcome.best is some(best) {
       expect model.cost_of_order(order, best.threads.map(at => shop.threads[at])) == best.cost
       possible += 1

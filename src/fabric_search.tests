@@ -1,13 +1,15 @@
 import random
-import ./model
+import ./testing/draw
+import ./testing/model
+import ./testing/spool_trials
 
 test "each fabric gets the model's nearest colorway from any spools, if that's under the limit" {
   keeps = each(false, true)
   var rng = random.new(1), possible = 0
   for seed in 0..400 {
-    (shop, order) = model.medium_order(seed, keeps)
+    (shop, order) = draw.medium_order(seed, keeps)
     design = Design(shop, order)
-    tables = model.Tables(shop, order)
+    tables = spool_trials.Tables(shop, order)
     spools = model.available(shop, order).filter(_ => rng.chance(0.8))
     fabric = rng.below(design.colorway_count())
     var steps_left = 100_000_000

@@ -1,6 +1,9 @@
 import ./messages { Request }
-import ./model
 import ./spool_search
+import ./testing/brute_force
+import ./testing/draw
+import ./testing/model
+import ./testing/spool_trials
 
 fn with_one_free(order: Request) -> Request {
   Request { ..order, needles: model.fixed_spools(order).size + 1 }
@@ -17,15 +20,15 @@ test "it finds the cheapest set of each of these orders" {
   var possible = 0
   for seed in 0..400 {
     (shop, drawn) = if is_small {
-      model.small_order(seed, keeps)
+      draw.small_order(seed, keeps)
     } else {
-      model.medium_order(seed, keeps)
+      draw.medium_order(seed, keeps)
     }
 
     order = with_one_free(drawn)
     best = cheapest(shop, Design(shop, order), none, 100_000_000)
-    expect best?.cost == model.least_cost_with_one_free(shop, order)
-    expect not is_small or best?.cost == model.least_order_cost(shop, order)
+    expect best?.cost == spool_trials.least_cost_with_one_free(shop, order)
+    expect not is_small or best?.cost == brute_force.least_order_cost(shop, order)
 
     found = best else continue
     expect model.cost_of_order(order, found.threads.map(at => shop.threads[at])) == found.cost
@@ -36,17 +39,18 @@ test "it finds the cheapest set of each of these orders" {
 }
 
 test "it finds the cheapest set of a design that has no fabrics" (seed: Int) {
-  (shop, drawn) = model.small_problem(seed, keeps: true)
+  (shop, drawn) = draw.small_problem(seed, keeps: true)
   pins = drawn.colors.filter_map(wanted => wanted.pin)
   request = Request { ..drawn, needles: Set.of(pins + drawn.keep).size + 1 }
-  expect run(shop, Design(shop, request), none, 1_000_000)?.cost == model.least_cost(shop, request)
+  expect run(shop, Design(shop, request), none, 1_000_000)?.cost
+    == brute_force.least_cost(shop, request)
 }
 
 test "a set that's cut short is still acceptable, and no worse than the known one" (
   seed: Int,
   steps: u16,
 ) {
-  (shop, drawn) = model.small_order(seed, keeps: true)
+  (shop, drawn) = draw.small_order(seed, keeps: true)
   order = with_one_free(drawn)
   design = Design(shop, order)
   known = cheapest(shop, design, none, 1000)
@@ -62,7 +66,7 @@ test "after the swaps, no set that differs by one spool is cheaper" {
   keeps = each(false, true)
   var improved = 0
   for seed in 0..300 {
-    (shop, drawn) = model.medium_order(seed, keeps)
+    (shop, drawn) = draw.medium_order(seed, keeps)
     order = Request { ..drawn, needles: model.fixed_spools(drawn).size + 2 + seed % 3 }
     design = Design(shop, order)
     known = spool_search.run(shop, design, 1_000_000) else continue
@@ -71,14 +75,14 @@ test "after the swaps, no set that differs by one spool is cheaper" {
     expect found.cost <= known.cost
     if found.cost < known.cost { improved += 1 }
 
-    tables = model.Tables(shop, order)
+    tables = spool_trials.Tables(shop, order)
     fixed = design.fixed_threads()
     own = Set.of(found.threads + fixed).keys()
     for out in model.available(shop, order).filter(thread => not fixed.has(thread)) {
       for other in model.available(shop, order) {
         spools = Set.of(own.filter(spool => spool != out) + [other]).keys()
         if spools.size > order.needles { continue }
-        expect found.cost <= (model.cost_with(shop, order, tables, spools) else found.cost)
+        expect found.cost <= (spool_trials.cost_with(shop, order, tables, spools) else found.cost)
       }
     }
   }

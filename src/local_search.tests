@@ -2,14 +2,16 @@ import ./chart { Thread }
 import ./color { Difference }
 import ./exact_search
 import ./messages { Request }
-import ./model
+import ./testing/brute_force
+import ./testing/draw
+import ./testing/model
 
 test "it finds the cheapest set of each of these small designs" {
   keeps = each(false, true)
   for seed in 0..300 {
-    (shop, request) = model.small_problem(seed, keeps)
+    (shop, request) = draw.small_problem(seed, keeps)
     best = run(shop, Design(shop, request), none, 50_000)
-    expect best?.cost == model.least_cost(shop, request)
+    expect best?.cost == brute_force.least_cost(shop, request)
     if best is some(found) {
       expect model.cost_of(request, found.threads.map(at => shop.threads[at])) == found.cost
     }
@@ -18,8 +20,8 @@ test "it finds the cheapest set of each of these small designs" {
 
 test "a medium design comes within 1% of its cheapest set" {
   var rng = random.new(each(0..6))
-  shop = model.random_chart(edit rng, 60)
-  (request, _) = model.planted_problem(edit rng, shop, 9, 5, 0.5, 25)
+  shop = draw.random_chart(edit rng, 60)
+  (request, _) = draw.planted_problem(edit rng, shop, 9, 5, 0.5, 25)
   design = Design(shop, request)
   exact = exact_search.run(shop, design, 100_000_000)
   least = exact.best?.cost else panic("there's a hidden answer")
@@ -36,9 +38,9 @@ test "a large design with a hidden answer gets a set that's at least as cheap" {
     (100, 15, 0.06, 15),
   )
   var rng = random.new(each(0..3))
-  shop = model.random_chart(edit rng, 200)
+  shop = draw.random_chart(edit rng, 200)
   (request, hidden) =
-    model.planted_problem(edit rng, shop, size, needles, density, Difference(contrast))
+    draw.planted_problem(edit rng, shop, size, needles, density, Difference(contrast))
   found = run(shop, Design(shop, request), none, 20_000_000) else panic("no set was found")
   expect model.cost_of(request, found.threads.map(at => shop.threads[at])) == found.cost
   expect model.cost_of(request, hidden) is some(hidden_cost) and found.cost <= hidden_cost
@@ -49,7 +51,7 @@ test "a set that's cut short is still acceptable, and no worse than the known on
   steps: u8,
 ) {
   keeps = each(false, true)
-  (shop, request) = model.small_problem(seed, keeps)
+  (shop, request) = draw.small_problem(seed, keeps)
   design = Design(shop, request)
   known = exact_search.run(shop, design, 40).best
   if run(shop, design, known, steps) is some(found) {
@@ -63,9 +65,9 @@ test "a set that's cut short is still acceptable, and no worse than the known on
 test "it finds the cheapest set of each of these small orders" {
   keeps = each(false, true)
   for seed in 0..300 {
-    (shop, order) = model.small_order(seed, keeps)
+    (shop, order) = draw.small_order(seed, keeps)
     best = run(shop, Design(shop, order), none, 1_000_000)
-    expect best?.cost == model.least_order_cost(shop, order)
+    expect best?.cost == brute_force.least_order_cost(shop, order)
     if best is some(found) {
       expect model.cost_of_order(order, found.threads.map(at => shop.threads[at])) == found.cost
     }
@@ -75,8 +77,8 @@ test "it finds the cheapest set of each of these small orders" {
 test "a large order with a hidden answer gets a set that's at least as cheap" {
   (size, fabrics, needles) = each((4, 10, 3), (10, 10, 6), (20, 5, 4), (50, 2, 12))
   var rng = random.new(each(0..3))
-  shop = model.random_chart(edit rng, 200)
-  (order, hidden) = model.planted_order(edit rng, shop, size, fabrics, needles)
+  shop = draw.random_chart(edit rng, 200)
+  (order, hidden) = draw.planted_order(edit rng, shop, size, fabrics, needles)
   found = run(shop, Design(shop, order), none, 10_000_000) else panic("no set was found")
   expect model.cost_of_order(order, found.threads.map(at => shop.threads[at])) == found.cost
   expect model.cost_of_order(order, hidden) is some(hidden_cost) and found.cost <= hidden_cost
@@ -84,7 +86,7 @@ test "a large order with a hidden answer gets a set that's at least as cheap" {
 
 test "an order's set that's cut short is still acceptable" (seed: Int, steps: u16) {
   keeps = each(false, true)
-  (shop, order) = model.small_order(seed, keeps)
+  (shop, order) = draw.small_order(seed, keeps)
   found = run(shop, Design(shop, order), none, steps) else return
   expect model.cost_of_order(order, found.threads.map(at => shop.threads[at])) == found.cost
 }
@@ -92,11 +94,11 @@ test "an order's set that's cut short is still acceptable" (seed: Int, steps: u1
 // The hidden answer needs every needle that the spare kept spools leave.
 test "a large design or order is fitted around its kept spools" {
   var rng = random.new(each(0..3))
-  shop = model.random_chart(edit rng, 200)
+  shop = draw.random_chart(edit rng, 200)
   (planted, hidden) = if each(false, true) {
-    model.planted_order(edit rng, shop, 10, 10, 6)
+    draw.planted_order(edit rng, shop, 10, 10, 6)
   } else {
-    model.planted_problem(edit rng, shop, 40, 6, 0.5, 25)
+    draw.planted_problem(edit rng, shop, 40, 6, 0.5, 25)
   }
 
   spare = rng.sample(shop.threads.filter(thread => not hidden.has(thread)), each(1, 4))

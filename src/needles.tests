@@ -6,9 +6,11 @@ import ./chart { Chart }
 import ./color { Difference }
 import ./css_color { CssColor }
 import ./messages { DesignColor, Fabric, Matched, Pin, Request }
-import ./model
 import ./protocol
+import ./testing/draw
 import ./testing/examples { sample_chart }
+import ./testing/model
+import ./testing/spool_trials
 
 const cloths = [
   ("gray", "#9a9a9a"),
@@ -97,7 +99,7 @@ test "an order that's matched on 5 needles is matched on more, at no more cost" 
 // Returns an order like a shop's, on 6 to 10 of the cloths, that keeps black and white.
 fn random_order(edit rng: random.Rng, size: Int, pairs: Int, contrast: Difference) -> Request {
   colors = List.filled_by(size, at => {
-    DesignColor { name: "c{at}", color: model.written(model.random_color(edit rng, 256)) }
+    DesignColor { name: "c{at}", color: draw.written(draw.random_color(edit rng, 256)) }
   })
 
   count = 6 + rng.below(5)
@@ -138,7 +140,7 @@ test "an order with one needle free gets the model's cheapest set" {
     contrast = Difference(20 + 5 * rng.below(5))
     order = with_one_free(edit rng, shop, random_order(edit rng, size, pairs, contrast))
     cost = set_for(shop, order).map(set => cost_of(shop, order, set))
-    expect cost == model.least_cost_with_one_free(shop, order)
+    expect cost == spool_trials.least_cost_with_one_free(shop, order)
     if cost is not none { possible += 1 }
   }
 
@@ -154,7 +156,7 @@ test "an order of many fabrics at a high contrast is matched whenever its needle
   while possible < 6 {
     contrast = Difference(35 + 5 * rng.below(2))
     drawn = random_order(edit rng, size, size + 1, contrast)
-    needles = model.enough_needles(edit rng, shop, drawn) else continue
+    needles = spool_trials.enough_needles(edit rng, shop, drawn) else continue
     expect set_for(shop, Request { ..drawn, needles }) is not none
     possible += 1
   }

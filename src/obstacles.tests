@@ -1,12 +1,13 @@
-import ./model
+import ./testing/brute_force
+import ./testing/draw
 
 test "an obstacle is only found where there's no acceptable set" {
   keeps = each(false, true)
   var reasons = List<Reason>()
   for seed in 0..1000 {
-    (shop, request) = model.small_problem(seed, keeps)
+    (shop, request) = draw.small_problem(seed, keeps)
     obstacle = find(shop, Design(shop, request)) else continue
-    expect model.least_cost(shop, request) is none
+    expect brute_force.least_cost(shop, request) is none
     reasons.push_unique(obstacle.reason)
   }
 

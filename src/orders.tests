@@ -4,12 +4,14 @@ import random
 import ./chart { Chart, Name, Thread }
 import ./color
 import ./messages { Fabric, Matched, NoMatch, Pin, Reason, Request }
-import ./model
 import ./protocol
+import ./testing/brute_force
+import ./testing/draw
 import ./testing/examples {
   logo, on_fabric, sample_order, shirts, sold_out_chart, with_member, with_needles, with_pin,
   with_pins_on,
 }
+import ./testing/model
 import ./testing/replies { colorways, is_invalid, measures, refusal, reply, spools }
 
 fn plain_order(colors: Int, fabrics: Int) -> Text {
@@ -240,7 +242,7 @@ fn clashes_on(shop: Chart, request: Request, fabric: Fabric) -> List<List<Name>>
 }
 
 fn check_refusal(shop: Chart, request: Request, found: NoMatch) {
-  expect model.least_order_cost(shop, request) is none and found.reason != :gave_up
+  expect brute_force.least_order_cost(shop, request) is none and found.reason != :gave_up
   if first_loss(shop, request) is some((fabric, colors)) {
     expect found.reason == :lost_on_fabric and found.fabric == fabric and found.colors == colors
     return
@@ -298,10 +300,10 @@ test "the reply to a small order is the model's, in every part" {
   keeps = each(false, true)
   var reasons = List<Reason>(), possible = 0
   for seed in 0..1000 {
-    (shop, request) = model.small_order(seed, keeps)
+    (shop, request) = draw.small_order(seed, keeps)
     match protocol.reply_to(shop, json.encode(request)) {
       :matched(set) => {
-        expect check_set(shop, request, set) == model.least_order_cost(shop, request)
+        expect check_set(shop, request, set) == brute_force.least_order_cost(shop, request)
         possible += 1
       }
       :no_match(found) => {
@@ -333,7 +335,7 @@ fn with_many_pins(edit rng: random.Rng, shop: Chart, request: Request) -> Reques
 test "a refusal names the fabric that has the trouble, however many fabrics have pins" {
   var rng = random.new(1), later_clashes = 0
   for seed in 0..1000 {
-    (shop, drawn) = model.small_order(seed, seed % 2 == 0)
+    (shop, drawn) = draw.small_order(seed, seed % 2 == 0)
     request = Request { ..with_many_pins(edit rng, shop, drawn), needles: 5, on_fabric: [] }
     :no_match(found) = protocol.reply_to(shop, json.encode(request)) else continue
     check_refusal(shop, request, found)
@@ -346,7 +348,7 @@ test "a refusal names the fabric that has the trouble, however many fabrics have
 test "the colors that crowd out the kept spools are those with another pin in force" {
   var rng = random.new(1), blames = 0
   for seed in 0..1000 {
-    (shop, drawn) = model.small_order(seed, keeps: true)
+    (shop, drawn) = draw.small_order(seed, keeps: true)
     request = Request { ..with_many_pins(edit rng, shop, drawn), needles: 3, on_fabric: [] }
     :no_match(found) = protocol.reply_to(shop, json.encode(request)) else continue
     check_refusal(shop, request, found)
@@ -359,8 +361,8 @@ test "the colors that crowd out the kept spools are those with another pin in fo
 test "an order that's too large to search in full still keeps every rule" {
   set_time_limit(120s)
   var rng = random.new(1)
-  shop = model.random_chart(edit rng, 200)
-  (request, hidden) = model.planted_order(edit rng, shop, 10, 10, 6)
+  shop = draw.random_chart(edit rng, 200)
+  (request, hidden) = draw.planted_order(edit rng, shop, 10, 10, 6)
   :matched(set) = protocol.reply_to(shop, json.encode(request)) else panic("it wasn't matched")
   expect model.cost_of_order(request, hidden) is some(most)
     and check_set(shop, request, set) <= most

@@ -2,8 +2,10 @@ import random
 import ./color
 import ./exact_search
 import ./messages { Pair, Reason }
-import ./model
+import ./testing/brute_force
+import ./testing/draw
 import ./testing/examples { gray_chart, grays, sold_out_chart }
+import ./testing/model
 import ./testing/replies { codes, poor, refusal, reply, spools }
 
 test "a reply has the request's id, each color's thread and the spools" {
@@ -133,8 +135,8 @@ test "a refusal stays short, however long the request" {
 
 test "a design that's too large to search in full is still matched" {
   var rng = random.new(1)
-  shop = model.random_chart(edit rng, 200)
-  (request, _) = model.planted_problem(edit rng, shop, 16, 6, 0.5, 20)
+  shop = draw.random_chart(edit rng, 200)
+  (request, _) = draw.planted_problem(edit rng, shop, 16, 6, 0.5, 20)
   expect not exact_search.run(shop, Design(shop, request), 5_000_000).is_complete
   expect reply_to(shop, json.encode(request)) is :matched(_)
 }
@@ -143,8 +145,8 @@ test "a design that's too large to search in full is still matched" {
 test "a search that runs out of steps says so, and doesn't call the design impossible" {
   set_time_limit(120s)
   var rng = random.new(1)
-  shop = model.random_chart(edit rng, 200)
-  (planted, _) = model.planted_problem(edit rng, shop, 40, 2, 0.0, 0)
+  shop = draw.random_chart(edit rng, 200)
+  (planted, _) = draw.planted_problem(edit rng, shop, 40, 2, 0.0, 0)
   var request = planted
   for at in 0..5 { request.touching.push(("c{at}", "c{(at + 1) % 5}")) }
 
@@ -159,8 +161,8 @@ test "a search that runs out of steps says so, and doesn't call the design impos
 // The search would run out of steps before it had placed the last pin.
 test "pins that don't fit beside the kept spools are refused at once, however large the design" {
   var rng = random.new(1)
-  shop = model.random_chart(edit rng, 200)
-  (planted, hidden) = model.planted_problem(edit rng, shop, 100, 50, 1.0, 20)
+  shop = draw.random_chart(edit rng, 200)
+  (planted, hidden) = draw.planted_problem(edit rng, shop, 100, 50, 1.0, 20)
   spare = shop.threads.first_where(thread => not hidden.has(thread)) else panic("there are 200")
   var request = Request { ..planted, keep: [spare.code] }
   for at in 0..50 { request.colors[at].pin = hidden[at].code }
@@ -170,8 +172,8 @@ test "pins that don't fit beside the kept spools are refused at once, however la
 
 test "the reply to a small design is the model's, in every part" (seed: Int) {
   keeps = each(false, true)
-  (shop, request) = model.small_problem(seed, keeps)
-  least = model.least_cost(shop, request)
+  (shop, request) = draw.small_problem(seed, keeps)
+  least = brute_force.least_cost(shop, request)
   set = match reply_to(shop, json.encode(request)) {
     :matched(found) => found
     :no_match(found) => {
@@ -205,14 +207,14 @@ test "a medium design is matched exactly when the model finds a set" {
   keeps = each(false, true)
   var reasons = List<Reason>(), possible = 0
   for seed in 0..150 {
-    (shop, request) = model.medium_problem(seed, keeps)
+    (shop, request) = draw.medium_problem(seed, keeps)
     match reply_to(shop, json.encode(request)) {
       :matched(_) => {
-        expect model.has_set(shop, request)
+        expect brute_force.has_set(shop, request)
         possible += 1
       }
       :no_match(found) => {
-        expect found.reason != :gave_up and not model.has_set(shop, request)
+        expect found.reason != :gave_up and not brute_force.has_set(shop, request)
         reasons.push(found.reason)
       }
       :invalid(_) | :busy(_) | :failed(_) => panic("the request is valid")
@@ -232,9 +234,9 @@ test "what a refusal says of the colors that it blames is true" {
   var reasons = List<Reason>()
   for seed in 0..500 {
     (shop, request) = if seed % 2 == 0 {
-      model.small_problem(seed, keeps)
+      draw.small_problem(seed, keeps)
     } else {
-      model.medium_problem(seed, keeps)
+      draw.medium_problem(seed, keeps)
     }
 
     :no_match(found) = reply_to(shop, json.encode(request)) else continue

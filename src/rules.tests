@@ -2,7 +2,9 @@ import colors
 import random
 import ./chart { Name }
 import ./messages { Colorway, Spool }
-import ./model
+import ./testing/brute_force
+import ./testing/draw
+import ./testing/model
 
 fn set_of(request: Request, threads: [Thread]) -> ThreadSet {
   var matches = List<Match>(), spools = List<Spool>()
@@ -23,8 +25,8 @@ fn set_of(request: Request, threads: [Thread]) -> ThreadSet {
 test "the check passes just the sets that the model accepts" {
   keeps = each(false, true)
   for seed in 0..100 {
-    (shop, request) = model.small_problem(seed, keeps)
-    for threads in model.all_sets(shop, request) {
+    (shop, request) = draw.small_problem(seed, keeps)
+    for threads in brute_force.all_sets(shop, request) {
       is_allowed_by_model = model.cost_of(request, threads) is not none
       expect is_acceptable(shop, request, set_of(request, threads)) == is_allowed_by_model
     }
@@ -33,7 +35,7 @@ test "the check passes just the sets that the model accepts" {
 
 test "the check refuses a set with a part that's missing or made up" {
   shop = chart.parse("code,name,L,a,b,spools\nK,Black,0,0,0,1\n")
-  ink = DesignColor { name: "ink", color: model.written(colors.rgb(0, 0, 0)) }
+  ink = DesignColor { name: "ink", color: draw.written(colors.rgb(0, 0, 0)) }
   request = Request { needles: 1, colors: [ink] }
   set = set_of(request, shop.threads)
   expect is_acceptable(shop, request, set)
@@ -54,7 +56,7 @@ test "the check refuses a set with a part that's missing or made up" {
 
 test "the check refuses a set if a pair doesn't name two of its colors" {
   shop = chart.parse("code,name,L,a,b,spools\nK,Black,0,0,0,1\nW,White,100,0,0,1\n")
-  ink = DesignColor { name: "ink", color: model.written(colors.rgb(0, 0, 0)) }
+  ink = DesignColor { name: "ink", color: draw.written(colors.rgb(0, 0, 0)) }
   plain = Request { needles: 2, colors: [ink, DesignColor { ..ink, name: "sky" }] }
   (one, other, is_right) =
     each(("ink", "sky", true), ("inc", "sky", false), ("ink", "ski", false), ("ink", "ink", false))
@@ -65,8 +67,8 @@ test "the check refuses a set if a pair doesn't name two of its colors" {
 
 test "the check refuses a colorway that's further off than one that would suit its fabric" {
   shop = chart.parse("code,name,L,a,b,spools\nK,Black,0,0,0,1\nG,Gray,50,0,0,1\n")
-  ink = DesignColor { name: "ink", color: model.written(colors.rgb(0, 0, 0)) }
-  white = Fabric { name: "white", color: model.written(colors.rgb(255, 255, 255)) }
+  ink = DesignColor { name: "ink", color: draw.written(colors.rgb(0, 0, 0)) }
+  white = Fabric { name: "white", color: draw.written(colors.rgb(255, 255, 255)) }
   (second, is_needed) = each(
     (Fabric { ..white, name: "other" }, false),
     (Fabric { name: "other", color: ink.color }, true),
@@ -106,8 +108,8 @@ test "the check passes just the orders' sets that the model accepts" {
   keeps = each(false, true)
   var rng = random.new(1), passed = 0
   for seed in 0..200 {
-    (shop, order) = model.small_order(seed, keeps)
-    sets = model.all_sets(shop, order)
+    (shop, order) = draw.small_order(seed, keeps)
+    sets = brute_force.all_sets(shop, order)
     for _ in 0..100 {
       sewn = model.fabrics_of(order).map(_ => sets[rng.below(sets.size)])
       is_allowed_by_model =

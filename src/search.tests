@@ -3,7 +3,8 @@ import random
 import ./chart { Thread }
 import ./color
 import ./messages { DesignColor, Request }
-import ./model
+import ./testing/draw
+import ./testing/model
 
 fn near(edit rng: random.Rng, channel: u8) -> u8 {
   u8((Int(channel) + rng.between(-12, 12)).clamp(0, 255))
@@ -13,12 +14,12 @@ fn near(edit rng: random.Rng, channel: u8) -> u8 {
 // hidden answer is a cheap one, and taking the first colors' nearest threads runs out of needles.
 fn shaded_problem(seed: Int, size: Int, needles: Int) -> (Chart, Request, List<Thread>) {
   var rng = random.new(seed)
-  dyes = List.filled_by(needles, _ => model.random_color(edit rng, 256))
+  dyes = List.filled_by(needles, _ => draw.random_color(edit rng, 256))
   spools = List.filled_by(needles, at => {
     Thread { code: "H{at}", name: "Hidden", color: color.from_screen(dyes[at]), is_in_stock: true }
   })
 
-  others = model.random_chart(edit rng, 200).threads
+  others = draw.random_chart(edit rng, 200).threads
   shop = Chart(others + spools) catch _ { panic("the codes differ") }
   dye_of = List.filled_by(size, _ => rng.below(needles))
   wanted = List.filled_by(size, at => {
@@ -27,7 +28,7 @@ fn shaded_problem(seed: Int, size: Int, needles: Int) -> (Chart, Request, List<T
     green = near(edit rng, dye.green())
     DesignColor {
       name: "c{at}",
-      color: model.written(colors.rgb(red, green, near(edit rng, dye.blue()))),
+      color: draw.written(colors.rgb(red, green, near(edit rng, dye.blue()))),
     }
   })
 

@@ -1,13 +1,16 @@
 import random
 import ./messages { Request }
-import ./model
+import ./testing/brute_force
+import ./testing/draw
+import ./testing/model
+import ./testing/spool_trials
 
 test "it finds a set for each of these small orders that has one" {
   keeps = each(false, true)
   for seed in 0..1000 {
-    (shop, order) = model.small_order(seed, keeps)
+    (shop, order) = draw.small_order(seed, keeps)
     found = run(shop, Design(shop, order), 100_000_000)
-    expect (found is none) == (model.least_order_cost(shop, order) is none)
+    expect (found is none) == (brute_force.least_order_cost(shop, order) is none)
     if found is some(set) {
       expect model.cost_of_order(order, set.threads.map(at => shop.threads[at])) == set.cost
     }
@@ -17,8 +20,8 @@ test "it finds a set for each of these small orders that has one" {
 test "it finds a set for a medium order on the fewest needles that any set takes, and no fewer" {
   var possible = 0
   for seed in 0..200 {
-    (shop, drawn) = model.medium_order(seed)
-    tables = model.Tables(shop, drawn)
+    (shop, drawn) = draw.medium_order(seed)
+    tables = spool_trials.Tables(shop, drawn)
     var choices: List<List<Size>> = [[]]
     for at in model.available(shop, drawn) { choices = choices + choices.map(one => one + [at]) }
 
@@ -35,14 +38,14 @@ test "it finds a set for a medium order on the fewest needles that any set takes
 
 test "on a large chart, it finds a set among the most unlike threads" {
   var rng = random.new(each(0..3))
-  shop = model.random_chart(edit rng, 400)
-  (order, _) = model.planted_order(edit rng, shop, 10, 10, 6)
+  shop = draw.random_chart(edit rng, 400)
+  (order, _) = draw.planted_order(edit rng, shop, 10, 10, 6)
   found = run(shop, Design(shop, order), 100_000_000) else panic("no set was found")
   expect model.cost_of_order(order, found.threads.map(at => shop.threads[at])) == found.cost
 }
 
 test "a set that's cut short is still acceptable" (seed: Int, steps: u16) {
-  (shop, order) = model.medium_order(seed, each(false, true))
+  (shop, order) = draw.medium_order(seed, each(false, true))
   found = run(shop, Design(shop, order), steps) else return
   expect model.cost_of_order(order, found.threads.map(at => shop.threads[at])) == found.cost
 }
