@@ -31,9 +31,9 @@ test "a small order gets its cheapest set, or is rightly called impossible" {
   for seed in 0..400 {
     (shop, order) = draw.small_order(seed, keeps)
     outcome = run(shop, Design(shop, order), 1_000_000)
-    expect outcome.is_complete and outcome.best?.cost == brute_force.least_order_cost(shop, order)
+    expect outcome.is_complete and outcome.best?.cost == brute_force.least_cost(shop, order)
     if outcome.best is some(best) {
-      expect model.cost_of_order(order, best.threads.map(at => shop.threads[at])) == best.cost
+      expect model.cost_of(order, best.threads.map(at => shop.threads[at])) == best.cost
       possible += 1
     }
   }

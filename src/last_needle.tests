@@ -28,10 +28,10 @@ test "it finds the cheapest set of each of these orders" {
     order = with_one_free(drawn)
     best = cheapest(shop, Design(shop, order), none, 100_000_000)
     expect best?.cost == spool_trials.least_cost_with_one_free(shop, order)
-    expect not is_small or best?.cost == brute_force.least_order_cost(shop, order)
+    expect not is_small or best?.cost == brute_force.least_cost(shop, order)
 
     found = best else continue
-    expect model.cost_of_order(order, found.threads.map(at => shop.threads[at])) == found.cost
+    expect model.cost_of(order, found.threads.map(at => shop.threads[at])) == found.cost
     possible += 1
   }
 
@@ -40,8 +40,7 @@ test "it finds the cheapest set of each of these orders" {
 
 test "it finds the cheapest set of a design that has no fabrics" (seed: Int) {
   (shop, drawn) = draw.small_problem(seed, keeps: true)
-  pins = drawn.colors.filter_map(wanted => wanted.pin)
-  request = Request { ..drawn, needles: Set.of(pins + drawn.keep).size + 1 }
+  request = with_one_free(drawn)
   expect run(shop, Design(shop, request), none, 1_000_000)?.cost
     == brute_force.least_cost(shop, request)
 }
@@ -55,7 +54,7 @@ test "a set that's cut short is still acceptable, and no worse than the known on
   design = Design(shop, order)
   known = cheapest(shop, design, none, 1000)
   if cheapest(shop, design, known, steps) is some(found) {
-    expect model.cost_of_order(order, found.threads.map(at => shop.threads[at])) == found.cost
+    expect model.cost_of(order, found.threads.map(at => shop.threads[at])) == found.cost
     expect found.cost <= (known?.cost else found.cost)
   } else {
     expect known is none
@@ -71,7 +70,7 @@ test "after the swaps, no set that differs by one spool is cheaper" {
     design = Design(shop, order)
     known = spool_search.run(shop, design, 1_000_000) else continue
     found = swap_spools(shop, design, known, 100_000_000)
-    expect model.cost_of_order(order, found.threads.map(at => shop.threads[at])) == found.cost
+    expect model.cost_of(order, found.threads.map(at => shop.threads[at])) == found.cost
     expect found.cost <= known.cost
     if found.cost < known.cost { improved += 1 }
 

@@ -1,4 +1,3 @@
-import ./chart { Thread }
 import ./color { Difference }
 import ./exact_search
 import ./messages { Request }
@@ -67,9 +66,9 @@ test "it finds the cheapest set of each of these small orders" {
   for seed in 0..300 {
     (shop, order) = draw.small_order(seed, keeps)
     best = run(shop, Design(shop, order), none, 1_000_000)
-    expect best?.cost == brute_force.least_order_cost(shop, order)
+    expect best?.cost == brute_force.least_cost(shop, order)
     if best is some(found) {
-      expect model.cost_of_order(order, found.threads.map(at => shop.threads[at])) == found.cost
+      expect model.cost_of(order, found.threads.map(at => shop.threads[at])) == found.cost
     }
   }
 }
@@ -80,15 +79,15 @@ test "a large order with a hidden answer gets a set that's at least as cheap" {
   shop = draw.random_chart(edit rng, 200)
   (order, hidden) = draw.planted_order(edit rng, shop, size, fabrics, needles)
   found = run(shop, Design(shop, order), none, 10_000_000) else panic("no set was found")
-  expect model.cost_of_order(order, found.threads.map(at => shop.threads[at])) == found.cost
-  expect model.cost_of_order(order, hidden) is some(hidden_cost) and found.cost <= hidden_cost
+  expect model.cost_of(order, found.threads.map(at => shop.threads[at])) == found.cost
+  expect model.cost_of(order, hidden) is some(hidden_cost) and found.cost <= hidden_cost
 }
 
 test "an order's set that's cut short is still acceptable" (seed: Int, steps: u16) {
   keeps = each(false, true)
   (shop, order) = draw.small_order(seed, keeps)
   found = run(shop, Design(shop, order), none, steps) else return
-  expect model.cost_of_order(order, found.threads.map(at => shop.threads[at])) == found.cost
+  expect model.cost_of(order, found.threads.map(at => shop.threads[at])) == found.cost
 }
 
 // The hidden answer needs every needle that the spare kept spools leave.
@@ -105,14 +104,6 @@ test "a large design or order is fitted around its kept spools" {
   keep = (spare + [hidden[0], hidden[1]]).map(thread => thread.code)
   request = Request { ..planted, needles: planted.needles + spare.size, keep }
   found = run(shop, Design(shop, request), none, 20_000_000) else panic("no set was found")
-  expect cost_of(request, found.threads.map(at => shop.threads[at])) == found.cost
-  expect cost_of(request, hidden) is some(hidden_cost) and found.cost <= hidden_cost
-}
-
-fn cost_of(request: Request, threads: [Thread]) -> Int? {
-  if request.fabrics is none {
-    model.cost_of(request, threads)
-  } else {
-    model.cost_of_order(request, threads)
-  }
+  expect model.cost_of(request, found.threads.map(at => shop.threads[at])) == found.cost
+  expect model.cost_of(request, hidden) is some(hidden_cost) and found.cost <= hidden_cost
 }

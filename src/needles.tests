@@ -53,11 +53,11 @@ fn set_for(shop: Chart, order: Request) -> Matched? {
 
 fn cost_of(shop: Chart, order: Request, set: Matched) -> Int {
   colorways = set.colorways else panic("it has no colorways")
-  threads = colorways.flat_map(colorway => colorway.matches.map(found => {
-    shop.threads.first_where(thread => thread.code == found.thread) else panic("no such thread")
-  }))
+  threads = colorways.flat_map(
+    colorway => colorway.matches.map(found => model.thread_with(shop, found.thread))
+  )
 
-  model.cost_of_order(order, threads) else panic("it isn't acceptable")
+  model.cost_of(order, threads) else panic("it isn't acceptable")
 }
 
 test "the one free needle gets the spool that makes the cheapest set" {

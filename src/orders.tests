@@ -1,7 +1,7 @@
 // Orders, from the request's JSON to the reply. The examples use the sample chart.
 import json
 import random
-import ./chart { Chart, Name, Thread }
+import ./chart { Chart, Name }
 import ./color
 import ./messages { Fabric, Matched, NoMatch, Pin, Reason, Request }
 import ./protocol
@@ -212,13 +212,10 @@ test "an order may have 10 fabrics and 100 matches, but no more" {
 
 // The first fabric that loses any colors, and those colors.
 fn first_loss(shop: Chart, request: Request) -> (Name, List<Name>)? {
-  available =
-    shop.threads.filter(thread => thread.is_in_stock or model.is_loaded(request, thread.code))
-  for fabric in model.fabrics_of(request) {
-    lost = model.design_on(request, fabric).colors.filter(wanted => {
-      allowed = available.filter(thread => wanted.pin is none or wanted.pin == thread.code)
+  for fabric in try request.fabrics {
+    lost = request.colors.filter(wanted => {
       model.lies_on_cloth(request, wanted)
-        and allowed.all(thread => model.is_lost(request, fabric, wanted, thread))
+        and shop.threads.all(thread => model.miss_on(request, fabric, wanted, thread) is none)
     })
 
     if not lost.is_empty() { return (fabric.name, lost.map(wanted => wanted.name)) }
@@ -228,9 +225,9 @@ fn first_loss(shop: Chart, request: Request) -> (Name, List<Name>)? {
 }
 
 // The pairs whose pins clash on this fabric, each with its colors in the request's order.
-fn clashes_on(shop: Chart, request: Request, fabric: Fabric) -> List<List<Name>> {
-  pinned = model.design_on(request, fabric).colors.filter_map(wanted => {
-    (wanted.name, try shop.threads.first_where(thread => wanted.pin == thread.code))
+fn clashes_on(shop: Chart, request: Request, fabric: Fabric?) -> List<List<Name>> {
+  pinned = request.colors.filter_map(wanted => {
+    (wanted.name, model.thread_with(shop, try model.pin_on(fabric, wanted)))
   })
 
   (request.touching + request.distinct).filter_map(pair => {
@@ -242,28 +239,30 @@ fn clashes_on(shop: Chart, request: Request, fabric: Fabric) -> List<List<Name>>
 }
 
 fn check_refusal(shop: Chart, request: Request, found: NoMatch) {
-  expect brute_force.least_order_cost(shop, request) is none and found.reason != :gave_up
+  expect brute_force.least_cost(shop, request) is none and found.reason != :gave_up
   if first_loss(shop, request) is some((fabric, colors)) {
     expect found.reason == :lost_on_fabric and found.fabric == fabric and found.colors == colors
     return
   }
 
   expect found.reason != :lost_on_fabric
-  in_force = model.fabrics_of(request).flat_map(fabric => model.design_on(request, fabric).colors)
-  pins = Set.of(in_force.filter_map(wanted => wanted.pin))
-  expect (found.reason == :too_many_pins) == (pins.size > request.needles)
+  pins = model.pins_in_force(request)
+  has_too_many = Set.of(pins.map(pin => pin.thread)).size > request.needles
+  expect (found.reason == :too_many_pins) == has_too_many
   if found.reason == :too_many_pins {
-    pinned = in_force.filter(wanted => wanted.pin is not none).map(wanted => wanted.name)
-    expect found.colors
-      == request.colors.map(wanted => wanted.name).filter(name => pinned.has(name))
-    expect found.fabric is none
+    expect found.colors == model.colors_with(request, pins) and found.fabric is none
     return
   }
 
-  clashing = model.fabrics_of(request)
-    .first_where(fabric => not clashes_on(shop, request, fabric).is_empty())
-  expect (found.reason == :pins_clash) == (clashing is not none) and found.fabric == clashing?.name
-  if clashing is some(fabric) { expect clashes_on(shop, request, fabric).has(found.colors) }
+  for fabric in model.fabrics_of(request) {
+    clashes = clashes_on(shop, request, fabric)
+    if clashes.is_empty() { continue }
+    expect found.reason == :pins_clash and found.fabric == fabric?.name
+    expect clashes.has(found.colors)
+    return
+  }
+
+  expect found.reason != :pins_clash and found.fabric is none
   if found.reason == :impossible {
     expect (found.message, found.colors) == model.why_impossible(request)
   }
@@ -272,11 +271,9 @@ fn check_refusal(shop: Chart, request: Request, found: NoMatch) {
 // Compares a reply with the model, and returns its cost.
 fn check_set(shop: Chart, request: Request, set: Matched) -> Int {
   listed = set.colorways else panic("it has no colorways")
-  sewn: List<List<Thread>> = listed.map(colorway => colorway.matches.map(found => {
-    shop.threads.first_where(thread => thread.code == found.thread) else panic("no such thread")
-  }))
-
-  for at, fabric in model.fabrics_of(request) {
+  sewn = listed.map(colorway => colorway.matches.map(one => model.thread_with(shop, one.thread)))
+  fabrics = request.fabrics else panic("it's an order")
+  for at, fabric in fabrics {
     expect listed[at].fabric == fabric.name
     own = model.total_on(request, fabric, sewn[at]) else panic("it isn't acceptable")
     expect sewn.filter_map(threads => model.total_on(request, fabric, threads)).min() == own
@@ -293,7 +290,7 @@ fn check_set(shop: Chart, request: Request, set: Matched) -> Int {
 
   used = sewn.flat_map(threads => threads)
   expect set.threads == model.spools_for(shop, request, used)
-  model.cost_of_order(request, used) else panic("it isn't acceptable")
+  model.cost_of(request, used) else panic("it isn't acceptable")
 }
 
 test "the reply to a small order is the model's, in every part" {
@@ -303,7 +300,7 @@ test "the reply to a small order is the model's, in every part" {
     (shop, request) = draw.small_order(seed, keeps)
     match protocol.reply_to(shop, json.encode(request)) {
       :matched(set) => {
-        expect check_set(shop, request, set) == brute_force.least_order_cost(shop, request)
+        expect check_set(shop, request, set) == brute_force.least_cost(shop, request)
         possible += 1
       }
       :no_match(found) => {
@@ -320,7 +317,7 @@ test "the reply to a small order is the model's, in every part" {
 // Each fabric pins most of the colors.
 fn with_many_pins(edit rng: random.Rng, shop: Chart, request: Request) -> Request {
   stock = shop.threads.filter(thread => thread.is_in_stock)
-  fabrics = model.fabrics_of(request).map(fabric => {
+  fabrics = request.fabrics?.map(fabric => {
     pinned = request.colors.filter(_ => rng.chance(0.7))
     pins = pinned.filter_map(wanted => {
       Pin { color: wanted.name, thread: try rng.choice(stock)?.code }
@@ -364,6 +361,5 @@ test "an order that's too large to search in full still keeps every rule" {
   shop = draw.random_chart(edit rng, 200)
   (request, hidden) = draw.planted_order(edit rng, shop, 10, 10, 6)
   :matched(set) = protocol.reply_to(shop, json.encode(request)) else panic("it wasn't matched")
-  expect model.cost_of_order(request, hidden) is some(most)
-    and check_set(shop, request, set) <= most
+  expect model.cost_of(request, hidden) is some(most) and check_set(shop, request, set) <= most
 }

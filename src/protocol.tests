@@ -184,9 +184,7 @@ test "the reply to a small design is the model's, in every part" (seed: Int) {
   }
 
   listed = set.matches else panic("it has no matches")
-  threads = listed.map(found => {
-    shop.threads.first_where(thread => thread.code == found.thread) else panic("no such thread")
-  })
+  threads = listed.map(found => model.thread_with(shop, found.thread))
 
   expect least is not none and model.cost_of(request, threads) == least
   for at, wanted in request.colors {

@@ -95,7 +95,7 @@ fn order_of(order: Request, sewn: [List<Thread>]) -> ThreadSet {
   var whole = ThreadSet { colorways: [], threads: [] }
   for at, fabric in model.fabrics_of(order) {
     set = set_of(order, sewn[at])
-    whole.colorways.push(Colorway { ..set.colorways[0], fabric: fabric.name })
+    whole.colorways.push(Colorway { ..set.colorways[0], fabric: fabric?.name })
     for spool in set.threads {
       if not whole.threads.any(listed => listed.code == spool.code) { whole.threads.push(spool) }
     }
@@ -112,8 +112,7 @@ test "the check passes just the orders' sets that the model accepts" {
     sets = brute_force.all_sets(shop, order)
     for _ in 0..100 {
       sewn = model.fabrics_of(order).map(_ => sets[rng.below(sets.size)])
-      is_allowed_by_model =
-        model.cost_of_order(order, sewn.flat_map(threads => threads)) is not none
+      is_allowed_by_model = model.cost_of(order, sewn.flat_map(threads => threads)) is not none
       expect is_acceptable(shop, order, order_of(order, sewn)) == is_allowed_by_model
       if is_allowed_by_model { passed += 1 }
     }

@@ -13,12 +13,15 @@ pub fn all_sets(shop: Chart, request: Request) -> List<List<Thread>> {
   sets
 }
 
+// Returns what the cheapest set costs, or none if there's no set.
 pub fn least_cost(shop: Chart, request: Request) -> Int? {
+  if request.fabrics is not none { return least_order_cost(shop, request) }
   all_sets(shop, request).filter_map(set => cost_of(request, set)).min()
 }
 
-// Tries every choice of spools, and gives each fabric the nearest colorway that they can sew.
-pub fn least_order_cost(shop: Chart, order: Request) -> Int? {
+// An order has too many sets to try. So this tries every choice of spools, and gives each fabric
+// the nearest colorway that they can sew.
+fn least_order_cost(shop: Chart, order: Request) -> Int? {
   sets = all_sets(shop, order)
   options = fabrics_of(order).map(fabric => {
     sets.filter_map(set => (try total_on(order, fabric, set), set)).sorted_by(option => option.0)

@@ -5,7 +5,7 @@ import ../chart { Chart, Thread }
 import ../color { Difference }
 import ../css_color { CssColor }
 import ../messages { DesignColor, Fabric, Opaque, Pair, Pin, Request }
-import ./model { contrast_on, is_loaded }
+import ./model { contrast_on, is_available }
 
 // Colors with a small `spread` are alike, so they compete for the same threads.
 pub fn random_color(edit rng: random.Rng, spread: Int) -> colors.Color {
@@ -97,7 +97,7 @@ pub fn medium_order(seed: Int, keeps: Bool = false) -> (Chart, Request) {
 fn random_order(seed: Int, sizes: Sizes, keeps: Bool) -> (Chart, Request) {
   (shop, design) = random_problem(seed, sizes, keeps)
   var rng = random.new(~seed)
-  usable = shop.threads.filter(thread => thread.is_in_stock or is_loaded(design, thread.code))
+  usable = shop.threads.filter(thread => is_available(design, thread))
   var fabrics = List<Fabric>()
   for at in 0..in_range(edit rng, (1, 3)) {
     cloth = written(random_color(edit rng, [4, 40, 256][rng.below(3)]))

@@ -1,10 +1,10 @@
 // Slow matchers for orders that are too large for brute_force.tests. They try choices of spools,
 // and work out what each can sew.
 import random
-import ../chart { Chart, Thread }
+import ../chart { Chart }
 import ../color { Difference }
-import ../messages { DesignColor, Fabric, Request }
-import ./model { available, design_on, fabrics_of, fees, fixed_spools, is_loaded, is_lost }
+import ../messages { Request }
+import ./model { available, fabrics_of, fees, fixed_spools, miss_on, threads_at }
 
 // An order's rules as tables, so that spools can be tried by the thousand. A thread or a color is
 // its position in the chart or the request.
@@ -16,7 +16,7 @@ pub type Tables {
 }
 
 pub fn Tables.new(shop: Chart, order: Request) -> Tables {
-  misses = fabrics_of(order).map(fabric => design_on(order, fabric).colors.map(wanted => {
+  misses = fabrics_of(order).map(fabric => order.colors.map(wanted => {
     shop.threads.map(thread => miss_on(order, fabric, wanted, thread))
   }))
 
@@ -35,13 +35,6 @@ pub fn Tables.new(shop: Chart, order: Request) -> Tables {
   contrasts =
     shop.threads.map(one => shop.threads.map(other => color.difference(one.color, other.color)))
   Tables { misses, pairs, contrasts }
-}
-
-fn miss_on(order: Request, fabric: Fabric, wanted: DesignColor, thread: Thread) -> Int? {
-  if not thread.is_in_stock and not is_loaded(order, thread.code) { return none }
-  if wanted.pin is some(pin) and pin != thread.code { return none }
-  if is_lost(order, fabric, wanted, thread) { return none }
-  color.difference(wanted.color.lab(), thread.color).units
 }
 
 // Returns the next color's miss with this thread, or none if that breaks a rule.
@@ -82,7 +75,7 @@ pub fn Tables.can_sew(self, spools: [Size]) -> Bool {
 
 // Returns what the order costs if it pays for all of these spools, or none if they can't sew it.
 pub fn cost_with(shop: Chart, order: Request, tables: Tables, spools: [Size]) -> Int? {
-  var cost = fees(order, spools.map(at => shop.threads[at]))
+  var cost = fees(order, threads_at(shop, spools))
   for fabric in 0..tables.misses.size {
     cost += try tables.least_total(fabric, spools, [], Int.max_value())
   }
@@ -90,7 +83,7 @@ pub fn cost_with(shop: Chart, order: Request, tables: Tables, spools: [Size]) ->
   cost
 }
 
-// `least_order_cost`, for a larger order whose kept spools and pins leave one needle free.
+// `brute_force.least_cost`, for a larger order whose kept spools and pins leave one needle free.
 pub fn least_cost_with_one_free(shop: Chart, order: Request) -> Int? {
   tables = Tables(shop, order)
   fixed = fixed_spools(order)
