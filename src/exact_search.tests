@@ -1,6 +1,6 @@
 import ./testing/brute_force
+import ./testing/checks { check_choice }
 import ./testing/draw
-import ./testing/model
 
 test "a small design gets its cheapest set, or is rightly called impossible" {
   keeps = each(false, true)
@@ -10,7 +10,7 @@ test "a small design gets its cheapest set, or is rightly called impossible" {
     outcome = run(shop, Design(shop, request), 1_000_000)
     expect outcome.is_complete and outcome.best?.cost == brute_force.least_cost(shop, request)
     if outcome.best is some(best) {
-      expect model.cost_of(request, best.threads.map(at => shop.threads[at])) == best.cost
+      check_choice(shop, request, best)
       possible += 1
     }
   }
@@ -33,7 +33,7 @@ test "a small order gets its cheapest set, or is rightly called impossible" {
     outcome = run(shop, Design(shop, order), 1_000_000)
     expect outcome.is_complete and outcome.best?.cost == brute_force.least_cost(shop, order)
     if outcome.best is some(best) {
-      expect model.cost_of(order, best.threads.map(at => shop.threads[at])) == best.cost
+      check_choice(shop, order, best)
       possible += 1
     }
   }

@@ -19,7 +19,7 @@ test "each fabric gets the model's nearest colorway from any spools, if that's u
     expect (run(shop, design, fabric, spools, :any, edit steps_left) is none) == (found is none)
 
     colorway = found else continue
-    threads = colorway.threads.map(at => shop.threads[at])
+    threads = model.threads_at(shop, colorway.threads)
     expect model.total_on(order, model.fabrics_of(order)[fabric], threads) == colorway.cost
     expect colorway.threads.all(thread => spools.has(thread))
     expect run(shop, design, fabric, spools, :nearest(colorway.cost), edit steps_left) is none

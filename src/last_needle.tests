@@ -1,6 +1,7 @@
 import ./messages { Request }
 import ./spool_search
 import ./testing/brute_force
+import ./testing/checks { check_choice }
 import ./testing/draw
 import ./testing/model
 import ./testing/spool_trials
@@ -31,7 +32,7 @@ test "it finds the cheapest set of each of these orders" {
     expect not is_small or best?.cost == brute_force.least_cost(shop, order)
 
     found = best else continue
-    expect model.cost_of(order, found.threads.map(at => shop.threads[at])) == found.cost
+    check_choice(shop, order, found)
     possible += 1
   }
 
@@ -54,7 +55,7 @@ test "a set that's cut short is still acceptable, and no worse than the known on
   design = Design(shop, order)
   known = cheapest(shop, design, none, 1000)
   if cheapest(shop, design, known, steps) is some(found) {
-    expect model.cost_of(order, found.threads.map(at => shop.threads[at])) == found.cost
+    check_choice(shop, order, found)
     expect found.cost <= (known?.cost else found.cost)
   } else {
     expect known is none
@@ -70,7 +71,7 @@ test "after the swaps, no set that differs by one spool is cheaper" {
     design = Design(shop, order)
     known = spool_search.run(shop, design, 1_000_000) else continue
     found = swap_spools(shop, design, known, 100_000_000)
-    expect model.cost_of(order, found.threads.map(at => shop.threads[at])) == found.cost
+    check_choice(shop, order, found)
     expect found.cost <= known.cost
     if found.cost < known.cost { improved += 1 }
 

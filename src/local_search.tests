@@ -2,6 +2,7 @@ import ./color { Difference }
 import ./exact_search
 import ./messages { Request }
 import ./testing/brute_force
+import ./testing/checks { check_choice }
 import ./testing/draw
 import ./testing/model
 
@@ -11,9 +12,7 @@ test "it finds the cheapest set of each of these small designs" {
     (shop, request) = draw.small_problem(seed, keeps)
     best = run(shop, Design(shop, request), none, 50_000)
     expect best?.cost == brute_force.least_cost(shop, request)
-    if best is some(found) {
-      expect model.cost_of(request, found.threads.map(at => shop.threads[at])) == found.cost
-    }
+    if best is some(found) { check_choice(shop, request, found) }
   }
 }
 
@@ -41,7 +40,7 @@ test "a large design with a hidden answer gets a set that's at least as cheap" {
   (request, hidden) =
     draw.planted_problem(edit rng, shop, size, needles, density, Difference(contrast))
   found = run(shop, Design(shop, request), none, 20_000_000) else panic("no set was found")
-  expect model.cost_of(request, found.threads.map(at => shop.threads[at])) == found.cost
+  check_choice(shop, request, found)
   expect model.cost_of(request, hidden) is some(hidden_cost) and found.cost <= hidden_cost
 }
 
@@ -54,7 +53,7 @@ test "a set that's cut short is still acceptable, and no worse than the known on
   design = Design(shop, request)
   known = exact_search.run(shop, design, 40).best
   if run(shop, design, known, steps) is some(found) {
-    expect model.cost_of(request, found.threads.map(at => shop.threads[at])) == found.cost
+    check_choice(shop, request, found)
     expect known is none or known is some(given) and found.cost <= given.cost
   } else {
     expect known is none
@@ -67,9 +66,7 @@ test "it finds the cheapest set of each of these small orders" {
     (shop, order) = draw.small_order(seed, keeps)
     best = run(shop, Design(shop, order), none, 1_000_000)
     expect best?.cost == brute_force.least_cost(shop, order)
-    if best is some(found) {
-      expect model.cost_of(order, found.threads.map(at => shop.threads[at])) == found.cost
-    }
+    if best is some(found) { check_choice(shop, order, found) }
   }
 }
 
@@ -79,7 +76,7 @@ test "a large order with a hidden answer gets a set that's at least as cheap" {
   shop = draw.random_chart(edit rng, 200)
   (order, hidden) = draw.planted_order(edit rng, shop, size, fabrics, needles)
   found = run(shop, Design(shop, order), none, 10_000_000) else panic("no set was found")
-  expect model.cost_of(order, found.threads.map(at => shop.threads[at])) == found.cost
+  check_choice(shop, order, found)
   expect model.cost_of(order, hidden) is some(hidden_cost) and found.cost <= hidden_cost
 }
 
@@ -87,7 +84,7 @@ test "an order's set that's cut short is still acceptable" (seed: Int, steps: u1
   keeps = each(false, true)
   (shop, order) = draw.small_order(seed, keeps)
   found = run(shop, Design(shop, order), none, steps) else return
-  expect model.cost_of(order, found.threads.map(at => shop.threads[at])) == found.cost
+  check_choice(shop, order, found)
 }
 
 // The hidden answer needs every needle that the spare kept spools leave.
@@ -104,6 +101,6 @@ test "a large design or order is fitted around its kept spools" {
   keep = (spare + [hidden[0], hidden[1]]).map(thread => thread.code)
   request = Request { ..planted, needles: planted.needles + spare.size, keep }
   found = run(shop, Design(shop, request), none, 20_000_000) else panic("no set was found")
-  expect model.cost_of(request, found.threads.map(at => shop.threads[at])) == found.cost
+  check_choice(shop, request, found)
   expect model.cost_of(request, hidden) is some(hidden_cost) and found.cost <= hidden_cost
 }

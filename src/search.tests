@@ -44,7 +44,7 @@ test "a design that's too large to search in full gets a set as cheap as its hid
   set_time_limit(120s)
   (size, needles) = each((30, 6), (100, 15))
   (shop, request, hidden) = shaded_problem(each(0..2), size, needles)
-  chosen = choose_threads(shop, Design(shop, request)).map(at => shop.threads[at])
+  chosen = model.threads_at(shop, choose_threads(shop, Design(shop, request)))
   expect model.cost_of(request, chosen) is some(cost)
     and model.cost_of(request, hidden) is some(hidden_cost)
     and cost <= hidden_cost

@@ -1,6 +1,7 @@
 import random
 import ./messages { Request }
 import ./testing/brute_force
+import ./testing/checks { check_choice }
 import ./testing/draw
 import ./testing/model
 import ./testing/spool_trials
@@ -11,9 +12,7 @@ test "it finds a set for each of these small orders that has one" {
     (shop, order) = draw.small_order(seed, keeps)
     found = run(shop, Design(shop, order), 100_000_000)
     expect (found is none) == (brute_force.least_cost(shop, order) is none)
-    if found is some(set) {
-      expect model.cost_of(order, set.threads.map(at => shop.threads[at])) == set.cost
-    }
+    if found is some(set) { check_choice(shop, order, set) }
   }
 }
 
@@ -28,7 +27,7 @@ test "it finds a set for a medium order on the fewest needles that any set takes
     needles = choices.filter(one => tables.can_sew(one)).map(one => one.size).min() else continue
     order = Request { ..drawn, needles }
     found = run(shop, Design(shop, order), 100_000_000) else panic("no set was found")
-    expect model.cost_of(order, found.threads.map(at => shop.threads[at])) == found.cost
+    check_choice(shop, order, found)
     expect run(shop, Design { ..Design(shop, order), needles: needles - 1 }, 100_000_000) is none
     possible += 1
   }
@@ -41,11 +40,11 @@ test "on a large chart, it finds a set among the most unlike threads" {
   shop = draw.random_chart(edit rng, 400)
   (order, _) = draw.planted_order(edit rng, shop, 10, 10, 6)
   found = run(shop, Design(shop, order), 100_000_000) else panic("no set was found")
-  expect model.cost_of(order, found.threads.map(at => shop.threads[at])) == found.cost
+  check_choice(shop, order, found)
 }
 
 test "a set that's cut short is still acceptable" (seed: Int, steps: u16) {
   (shop, order) = draw.medium_order(seed, each(false, true))
   found = run(shop, Design(shop, order), steps) else return
-  expect model.cost_of(order, found.threads.map(at => shop.threads[at])) == found.cost
+  check_choice(shop, order, found)
 }
