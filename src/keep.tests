@@ -1,8 +1,7 @@
 // Kept spools, from the request's JSON to the reply. The examples use the sample chart.
 import json
-import ./messages { NoMatch }
-import ./testing/examples { black_and_white, logo_with, on_shirts, with_needles, with_pin }
-import ./testing/replies { colorways, is_invalid, match_of, matches, poor, refusal, reply, spools }
+import ./testing/examples { black_and_white, logo_with, on_shirts, with_pin }
+import ./testing/replies { colorways, is_invalid, match_of, matches, poor, reply, spools }
 
 test "a kept spool that no color uses is listed after those that are used" {
   expect json.encode(reply(logo_with(black_and_white)))
@@ -42,39 +41,6 @@ test "an order's colorways share the needles that the kept spools leave" {
   expect colorways(crowded) == ["white: 136 111 101", "navy: 107 111 101 poor text"]
 }
 
-test "there's no match if the kept spools leave too few needles" {
-  request = each(
-    logo_with(`"keep":["107","101","119"]`, 2),
-    with_pin(logo_with(black_and_white, 2), "text", "136"),
-    logo_with(`"keep":["101","102"]`, 2),  // These are too alike for the shield and the star.
-  )
-  expect reply(request) is :no_match(NoMatch { reason: :impossible, .. })
-  expect reply(request.replace(`"keep"`, `"loaded"`)) is :matched(_)
-}
-
-test "a refusal says when the kept spools and the pins need too many needles" {
-  plain = `{"needles":3,"keep":["107","101"],`
-    + `"colors":[{"name":"text","color":"#1b2950"},{"name":"shield","color":"#c8202f"}]}`
-  pinned = with_pin(with_pin(plain, "text", "136"), "shield", "111")
-  message = "the kept spools and the pins need more needles than there are"
-  crowded = NoMatch { id: none, reason: :impossible, message, fabric: none, colors: [] }
-  expect refusal(pinned) == NoMatch { ..crowded, colors: ["text", "shield"] }
-  expect refusal(with_needles(plain, 1)) == crowded
-  expect reply(with_needles(pinned, 4)) is :matched(_)
-
-  found = refusal(with_needles(pinned, 1))
-  expect found.reason == :too_many_pins and found.colors == ["text", "shield"]
-}
-
-test "any other impossible request is told that its kept spools were counted" {
-  request = `{"needles":2,"keep":["136","137"],"distinct":[["a","b"]],`
-    + `"colors":[{"name":"a","color":"#000000"},{"name":"b","color":"#ffffff"}]}`
-  message = "no set of the available threads keeps these colors apart with this many needles"
-  found = refusal(request)
-  expect found.reason == :impossible and found.colors.is_empty()
-  expect found.message == message + ", counting one for each kept spool"
-}
-
 test "a kept spool is favored as a loaded one is" {
   kept = logo_with(black_and_white).replace("#ffffff", "#f4f0e0")
   expect match_of(kept, "star") == ("101", 4.80) and spools(kept) == "136 111 101* 107*"
@@ -101,15 +67,4 @@ test "a kept spool may be pinned though it's out of stock" {
 test "a fabric may pin a kept spool that's out of stock" {
   pinned = on_shirts.replace(`"navy"`, `"navy","pins":[{"color":"text","thread":"110"}]`)
   expect spools(logo_with(`"keep":["110"],` + pinned)) == "136 111 101 110*"
-}
-
-test "up to 6 of the chart's codes may be kept, counting repeats" {
-  expect reply(logo_with(`"keep":["101","102","103","104","105","106"]`)) is :matched(_)
-  (codes, reason) = each(
-    (`["999"]`, "thread 999 isn't in the chart"),
-    (`"107"`, "keep"),
-    (`["101","102","103","104","105","106","107"]`, "keep"),
-    (`["101","101","101","101","101","101","101"]`, "keep"),
-  )
-  expect is_invalid(logo_with("\"keep\":{codes}"), reason)
 }

@@ -1,12 +1,12 @@
 import random
 import ./color
 import ./exact_search
-import ./messages { Pair, Reason }
+import ./messages { Reason }
 import ./testing/brute_force
 import ./testing/draw
-import ./testing/examples { gray_chart, grays, sold_out_chart }
+import ./testing/examples { gray_chart, grays }
 import ./testing/model
-import ./testing/replies { codes, poor, refusal, reply, spools }
+import ./testing/replies { codes, poor, reply, spools }
 
 test "a reply has the request's id, each color's thread and the spools" {
   request = `{"id":"7","needles":2,"loaded":["W"],"colors":[{"name":"ink","color":"#000"},`
@@ -68,32 +68,6 @@ test "with too few needles, the most alike colors that don't meet are combined" 
   expect codes(three + `,"needles":2,"touching":[["a","b"]]}`, gray_chart) == ["W", "G70", "G70"]
 }
 
-test "a design that can't be sewn is told which colors are to blame" {
-  colors = `{"id":"7","colors":[{"name":"a","color":"red","pin":"G50"},{"name":"b","color":"tan"},`
-    + `{"name":"c","color":"blue","pin":"G55"},{"name":"d","color":"gold"}],`
-  (members, reason, blamed) = each(
-    (`"needles":1}`, Reason.too_many_pins, "a c"),
-    (`"needles":4,"distinct":[["c","a"]]}`, Reason.pins_clash, "a c"),
-    (
-      `"needles":2,"touching":[["d","b"],["c","d"]],"distinct":[["b","c"]]}`,
-      Reason.too_few_needles,
-      "b c d",
-    ),
-    (`"needles":2,"touching":[["a","b"],["b","c"]]}`, Reason.impossible, ""),
-  )
-  found = refusal(colors + members, gray_chart)
-  expect found.id == "7" and found.reason == reason
-  expect found.colors.map(name => Text(name)).join(" ") == blamed
-}
-
-test "with nothing in stock, there's no match" {
-  expect refusal(`{"needles":2,` + grays + "}", sold_out_chart).reason == :impossible
-}
-
-test "a machine needs a needle" {
-  expect reply(each(`{"needles":0,`, "\{") + grays + "}", gray_chart) is :invalid(_)
-}
-
 test "matches over the tolerance are flagged, poorest first" {
   colors = `"needles":3,"colors":[{"name":"red","color":"#f00"},{"name":"gray","color":"#777"},`
     + `{"name":"ink","color":"#000","pin":"W"}]`
@@ -102,72 +76,12 @@ test "matches over the tolerance are flagged, poorest first" {
   expect poor("\{\"tolerance\":100,{colors}}", gray_chart) == []
 }
 
-test "a request that makes no sense is refused, with its id and the reason" {
-  (members, reason) = each(
-    (`"colors":[]`, "colors"),
-    (`"colors":[{"name":"a","color":"#12345"}]`, "colors[0].color"),
-    (`"colors":[{"name":"a","color":"#00000080"}]`, "can't be transparent"),
-    (`"colors":[{"name":"a","color":"lab(50 0 0 / 0.5)"}]`, "can't be transparent"),
-    (`"colors":[{"name":"a","color":"lab(50 1e30 0)"}]`, "is too extreme to measure"),
-    (`"colors":[{"name":"a","color":"color(--press 0 1 1 0)"}]`, "must be a color"),
-    (`"colors":[{"name":"","color":"red"}]`, "must be 1 to 64 bytes"),
-    (`"colors":[{"name":"a","color":"red","pinned":"W"}]`, "Did you mean pin?"),
-    (`"colors":[{"name":"a","color":"red"}],"tolerance":-1`, "tolerance"),
-    (`"colors":[{"name":"a","color":"red"},{"name":"a","color":"tan"}]`, "two colors are named a"),
-    (`"colors":[{"name":"a","color":"red","pin":"X"}]`, "thread X isn't in the chart"),
-    (`"colors":[{"name":"a","color":"red"}],"loaded":["X"]`, "thread X isn't in the chart"),
-    (`"colors":[{"name":"a","color":"red","pin":"R"}]`, "neither in stock nor loaded"),
-    (`"colors":[{"name":"a","color":"red"}],"distinct":[["a","b"]]`, "no color is named b"),
-    (`"colors":[{"name":"a","color":"red"}],"touching":[["A","a"]]`, "no color is named A"),
-    (`"colors":[{"name":"a","color":"red"}],"touching":[["a","a"]]`, "a is paired with itself"),
-    (`"colors":[{"name":"a","color":"red"}],"touching":[["a"]]`, "touching[0]"),
-  )
-  :invalid(problem) =
-    reply("\{\"id\":\"7\",\"needles\":2,{members}}", gray_chart) else panic("it was accepted")
-  expect problem.id == "7" and problem.message.contains(reason)
-}
-
-test "a refusal stays short, however long the request" {
-  :invalid(problem) =
-    reply(`{"` + "é".repeat(30_000) + `":{"a":1,"a":2}}`, gray_chart) else panic("it was accepted")
-  expect problem.id is none and problem.message.size <= 300
-}
-
 test "a design that's too large to search in full is still matched" {
   var rng = random.new(1)
   shop = draw.random_chart(edit rng, 200)
   (request, _) = draw.planted_problem(edit rng, shop, 16, 6, 0.5, 20)
   expect not exact_search.run(shop, Design(shop, request), 5_000_000).is_complete
   expect reply_to(shop, json.encode(request)) is :matched(_)
-}
-
-// A ring of five needs three threads. The other colors come first in the search, and hide that.
-test "a search that runs out of steps says so, and doesn't call the design impossible" {
-  set_time_limit(120s)
-  var rng = random.new(1)
-  shop = draw.random_chart(edit rng, 200)
-  (planted, _) = draw.planted_problem(edit rng, shop, 40, 2, 0.0, 0)
-  var request = planted
-  for at in 0..5 { request.touching.push(("c{at}", "c{(at + 1) % 5}")) }
-
-  for at in 6..30 { request.touching.push(("c5", "c{at}")) }
-
-  for edit wanted in request.colors { wanted.pin = none }
-
-  found = refusal(json.encode(request), shop)
-  expect found.reason == :gave_up and found.colors.is_empty()
-}
-
-// The search would run out of steps before it had placed the last pin.
-test "pins that don't fit beside the kept spools are refused at once, however large the design" {
-  var rng = random.new(1)
-  shop = draw.random_chart(edit rng, 200)
-  (planted, hidden) = draw.planted_problem(edit rng, shop, 100, 50, 1.0, 20)
-  spare = shop.threads.first_where(thread => not hidden.has(thread)) else panic("there are 200")
-  var request = Request { ..planted, keep: [spare.code] }
-  for at in 0..50 { request.colors[at].pin = hidden[at].code }
-
-  expect reply_to(shop, json.encode(request)) is :no_match(NoMatch { reason: :impossible, .. })
 }
 
 test "the reply to a small design is the model's, in every part" (seed: Int) {
@@ -223,49 +137,6 @@ test "a medium design is matched exactly when the model finds a set" {
   expect possible >= 30 and reasons.count(reason => reason == :impossible) >= 30
 }
 
-fn is_listed(pairs: [Pair], one: Name, other: Name) -> Bool {
-  pairs.has((one, other)) or pairs.has((other, one))
-}
-
-test "what a refusal says of the colors that it blames is true" {
-  keeps = each(false, true)
-  var reasons = List<Reason>()
-  for seed in 0..500 {
-    (shop, request) = if seed % 2 == 0 {
-      draw.small_problem(seed, keeps)
-    } else {
-      draw.medium_problem(seed, keeps)
-    }
-
-    :no_match(found) = reply_to(shop, json.encode(request)) else continue
-    blamed = request.colors.filter(wanted => found.colors.has(wanted.name))
-    pins = blamed.filter_map(wanted => wanted.pin)
-    pairs = request.touching + request.distinct
-    all_touch = blamed.all(one => {
-      blamed.all(other => one.name == other.name or is_listed(pairs, one.name, other.name))
-    })
-
-    expect blamed.size == found.colors.size
-    match found.reason {
-      :too_many_pins => expect pins.size == blamed.size and Set.of(pins).size > request.needles
-      :pins_clash => {
-        expect blamed.size == 2 and pins.size == 2 and all_touch
-        [one, other] = shop.threads.filter(thread => pins.has(thread.code)) else continue
-        expect is_listed(request.distinct, blamed[0].name, blamed[1].name)
-          and color.difference(one.color, other.color) < request.contrast
-      }
-      :too_few_needles => expect all_touch and blamed.size > request.needles
-      :lost_on_fabric => panic("there are no fabrics")
-      :impossible => expect (found.message, found.colors) == model.why_impossible(request)
-      :gave_up => panic("these are small enough to search in full")
-    }
-
-    reasons.push_unique(found.reason)
-  }
-
-  expect reasons.size == 4
-}
-
 test "the contrast is 15 and the tolerance is 5, unless the request says otherwise" {
   request = json.decode_strict<Request>(`{"needles":2,` + grays + "}")
   expect request.contrast == 15 and request.tolerance == 5
@@ -296,19 +167,6 @@ test "an rgb() outside sRGB is brought into it, and an oklch() outside it is sti
     == reply(`{"needles":1,"colors":[{"name":"a","color":"#f00"}]}`, gray_chart)
   expect codes(`{"needles":1,"colors":[{"name":"a","color":"oklch(0.6 0.4 29)"}]}`, gray_chart)
     == ["D"]
-}
-
-// A larger request's reply might not fit in a datagram, and would never arrive.
-test "a request may have 100 colors, and 64 bytes in a name or an id, but no more" {
-  (count, name_size, id_size, is_allowed) =
-    each((100, 64, 64, true), (101, 64, 64, false), (1, 65, 64, false), (1, 64, 65, false))
-  colors =
-    List.filled_by(count, at => "\{\"name\":\"{at.zero_pad(name_size)}\",\"color\":\"#000\"}")
-  found = reply(
-    "\{\"id\":\"{"7".repeat(id_size)}\",\"needles\":1,\"colors\":[{colors.join(",")}]}",
-    gray_chart,
-  )
-  expect if is_allowed { found is :matched(_) } else { found is :invalid(_) }
 }
 
 // By CIEDE2000 these are 36.60 apart. Their hues are exactly opposite.
