@@ -1,4 +1,8 @@
 import random
+import ./messages { Match, Matched }
+import ./testing/examples { design_in, gray_chart, sample_chart }
+import ./testing/notations { spellings }
+import ./testing/replies { codes, matched, refusal, reply }
 
 fn measured(text: Str) -> Lab? { CssColor.read(text)?.measured }
 
@@ -115,4 +119,68 @@ test "whatever the library reads as one of these notations is measured, if its n
   }
 
   expect accepted >= 1000
+}
+
+// The rest go from a request to its reply.
+
+test "an rgb() outside sRGB is brought into it, and an oklch() outside it is still matched" {
+  expect reply(design_in("rgb(300 -20 0)"), gray_chart) == reply(design_in("#f00"), gray_chart)
+  expect codes(design_in("oklch(0.6 0.4 29)"), gray_chart) == ["D"]
+}
+
+test "a vivid color is flagged if its thread is far from the color as it's written" {
+  request = design_in(each("lab(45.8 -45 -22)", "lch(45.8 50.09 206.05)"))
+  set = matched(request)
+  expect set.matches == [Match { color: "a", thread: "130", difference: 7.36 }]
+  expect set.poor == ["a"]
+}
+
+test "a thread that stands out from a vivid cloth isn't lost on it" {
+  request = `{"needles":1,"contrast":6,"colors":[{"name":"a","color":"#2b7880","pin":"130"}],`
+    + `"fabrics":[{"name":"teal","color":"lab(45.8 -45 -22)"}]}`
+  :matched(Matched { colorways: some([only]), .. }) = reply(request) else panic("it wasn't matched")
+  expect only.matches == [Match { color: "a", thread: "130", difference: 1.66, contrast: 7.36 }]
+  expect refusal(request.replace(`"contrast":6`, `"contrast":8`)).reason == :lost_on_fabric
+}
+
+// Most of these are outside sRGB.
+fn random_lab(edit rng: random.Rng) -> Lab {
+  Lab {
+    l: 15.0 + 70.0 * rng.float(),
+    a: 200.0 * rng.float() - 100.0,
+    b: 200.0 * rng.float() - 100.0,
+  }
+}
+
+test "the thread, the difference and the flag are true of a color however it's written" {
+  stock = sample_chart.threads.filter(thread => thread.is_in_stock)
+  var rng = random.new(1)
+  for _ in 0..200 {
+    lab = random_lab(edit rng)
+    nearest = stock.min_by(thread => color.difference(lab, thread.color)) else panic("no stock")
+    difference = color.difference(lab, nearest.color)
+    for written in spellings(lab) {
+      set = matched(design_in(written))
+      expect set.matches == [Match { color: "a", thread: nearest.code, difference }]
+      expect set.poor?.has("a") == (difference > 5)
+    }
+  }
+}
+
+test "a pin is lost on a cloth just when it lacks the contrast, however the cloth is written" {
+  stock = sample_chart.threads.filter(thread => thread.is_in_stock)
+  var rng = random.new(2)
+  for _ in 0..100 {
+    lab = random_lab(edit rng)
+    pin = stock[rng.below(stock.size)]
+    contrast = color.difference(lab, pin.color)
+    for written in spellings(lab) {
+      order = `"needles":1,"colors":[{"name":"a","color":"red","pin":"`
+        + "{pin.code}\"}],\"fabrics\":[\{\"name\":\"f\",\"color\":\"{written}\"}]}"
+      expect reply("\{\"contrast\":{contrast},{order}")
+          is :matched(Matched { colorways: some([only]), .. })
+        and only.matches[0].contrast == contrast
+      expect reply("\{\"contrast\":{contrast + 0.01},{order}") is :no_match(_)
+    }
+  }
 }

@@ -2,7 +2,7 @@
 import semaphore
 import sim
 import server/scenarios { checkpoint, send_sigterm, udp_connect_to, write_bytes }
-import ./testing/examples { sample_file }
+import ./testing/examples { sample_chart_file, sample_order_file }
 
 with scenarios
 
@@ -152,7 +152,7 @@ test "a bad option exits with 2, and a port that can't be opened with 1" {
 const sample_badge: [u8] = embed "../sample/badge.json"
 
 test "the sample badge gets the reply that the README shows" {
-  scenarios.run(main, settings: settings, files: [("chart.csv", sample_file)], () => {
+  scenarios.run(main, settings: settings, files: [("chart.csv", sample_chart_file)], () => {
     expect ask("tool", sample_badge)
       == `{"status":"matched","id":"badge","matches":[`
         + `{"color":"field","thread":"136","difference":0.62},`
@@ -167,11 +167,9 @@ test "the sample badge gets the reply that the README shows" {
   })
 }
 
-const sample_order: [u8] = embed "../sample/order.json"
-
 test "the sample order gets the reply that the README shows" {
-  scenarios.run(main, settings: settings, files: [("chart.csv", sample_file)], () => {
-    expect ask("tool", sample_order)
+  scenarios.run(main, settings: settings, files: [("chart.csv", sample_chart_file)], () => {
+    expect ask("tool", sample_order_file)
       == `{"status":"matched","colorways":[{"fabric":"white","matches":[`
         + `{"color":"text","thread":"136","difference":0.62,"contrast":74.50},`
         + `{"color":"shield","thread":"111","difference":3.50,"contrast":48.26},`

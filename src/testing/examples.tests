@@ -1,8 +1,9 @@
 // The charts that the tests' examples use, and the pieces that their requests are built from.
 import ../chart
 
-pub const sample_file: Str = embed "../../sample/chart.csv"
-pub const sample_chart = chart.parse(sample_file)
+pub const sample_order_file: Str = embed "../../sample/order.json"
+pub const sample_chart_file: Str = embed "../../sample/chart.csv"
+pub const sample_chart = chart.parse(sample_chart_file)
 
 // Most of these differ only in lightness, so it's easy to see which is nearest to a color.
 const gray_file = """
@@ -33,7 +34,7 @@ pub const on_fabric = `"on_fabric":["text","shield"]`
 pub const on_shirts = "{on_fabric},{shirts}"
 pub const black_and_white = `"keep":["107","101"]`
 
-// This is the order in sample/order.json.
+// The same order as the sample file, in a form that the functions below can change.
 pub const sample_order = logo_with(on_shirts, 6)
 
 pub fn logo_with(members: Str, needles: Int = 10) -> Text {

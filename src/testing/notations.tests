@@ -1,30 +1,8 @@
-// Colors that a screen may not show, from the request's JSON to the reply. They use the sample
-// chart.
+// Writes a known color in each of CSS's notations. It goes the other way from the server, and from
+// each space's definition, so it shares none of the server's matrices.
 import colors
-import random
-import ./color { Lab }
-import ./messages { Match, Matched }
-import ./testing/examples { design_in, sample_chart }
-import ./testing/replies { matched, reply }
+import ../color { Lab }
 
-test "a vivid color is flagged if its thread is far from the color as it's written" {
-  request = design_in(each("lab(45.8 -45 -22)", "lch(45.8 50.09 206.05)"))
-  set = matched(request)
-  expect set.matches == [Match { color: "a", thread: "130", difference: 7.36 }]
-  expect set.poor == ["a"]
-}
-
-test "a thread that stands out from a vivid cloth isn't lost on it" {
-  request = `{"needles":1,"contrast":6,"colors":[{"name":"a","color":"#2b7880","pin":"130"}],`
-    + `"fabrics":[{"name":"teal","color":"lab(45.8 -45 -22)"}]}`
-  :matched(Matched { colorways: some([only]), .. }) = reply(request) else panic("it wasn't matched")
-  expect only.matches == [Match { color: "a", thread: "130", difference: 1.66, contrast: 7.36 }]
-  expect reply(request.replace(`"contrast":6`, `"contrast":8`)) is :no_match(refusal)
-    and refusal.reason == :lost_on_fabric
-}
-
-// The rest of this file writes a known color in each notation. It goes the other way from the
-// server, and from each space's definition, so it shares none of the server's matrices.
 type Triple = [F64; 3]
 
 fn from_chromaticity(x: F64, y: F64) -> Triple { [x / y, 1.0, (1.0 - x - y) / y] }
@@ -108,7 +86,7 @@ fn rgb(xyz: Triple, primaries: [(F64, F64); 3], white: Triple, curve: fn(F64) ->
 }
 
 // Returns every way to write this color, other than those that are only for a screen.
-fn spellings(lab: Lab) -> List<Text> {
+pub fn spellings(lab: Lab) -> List<Text> {
   xyz = xyz_of(lab)
   srgb = [(0.64, 0.33), (0.3, 0.6), (0.15, 0.06)]
   p3 = [(0.68, 0.32), (0.265, 0.69), (0.15, 0.06)]
@@ -144,46 +122,4 @@ fn spellings(lab: Lab) -> List<Text> {
   ]
 
   forms.map(((start, parts)) => "{start}{parts[0]} {parts[1]} {parts[2]})")
-}
-
-// Most of these are outside sRGB.
-fn random_lab(edit rng: random.Rng) -> Lab {
-  Lab {
-    l: 15.0 + 70.0 * rng.float(),
-    a: 200.0 * rng.float() - 100.0,
-    b: 200.0 * rng.float() - 100.0,
-  }
-}
-
-test "the thread, the difference and the flag are true of a color however it's written" {
-  stock = sample_chart.threads.filter(thread => thread.is_in_stock)
-  var rng = random.new(1)
-  for _ in 0..200 {
-    lab = random_lab(edit rng)
-    nearest = stock.min_by(thread => color.difference(lab, thread.color)) else panic("no stock")
-    difference = color.difference(lab, nearest.color)
-    for written in spellings(lab) {
-      set = matched(design_in(written))
-      expect set.matches == [Match { color: "a", thread: nearest.code, difference }]
-      expect set.poor?.has("a") == (difference > 5)
-    }
-  }
-}
-
-test "a pin is lost on a cloth just when it lacks the contrast, however the cloth is written" {
-  stock = sample_chart.threads.filter(thread => thread.is_in_stock)
-  var rng = random.new(2)
-  for _ in 0..100 {
-    lab = random_lab(edit rng)
-    pin = stock[rng.below(stock.size)]
-    contrast = color.difference(lab, pin.color)
-    for written in spellings(lab) {
-      order = `"needles":1,"colors":[{"name":"a","color":"red","pin":"`
-        + "{pin.code}\"}],\"fabrics\":[\{\"name\":\"f\",\"color\":\"{written}\"}]}"
-      expect reply("\{\"contrast\":{contrast},{order}")
-          is :matched(Matched { colorways: some([only]), .. })
-        and only.matches[0].contrast == contrast
-      expect reply("\{\"contrast\":{contrast + 0.01},{order}") is :no_match(_)
-    }
-  }
 }
