@@ -2,7 +2,7 @@ import random
 import ./messages { Match, Matched }
 import ./testing/examples { design_in, gray_chart, sample_chart }
 import ./testing/notations { spellings }
-import ./testing/replies { codes, matched, refusal, reply }
+import ./testing/replies { codes, match_of, matched, poor, refusal, reply }
 
 fn measured(text: Str) -> Lab? { CssColor.read(text)?.measured }
 
@@ -183,4 +183,20 @@ test "a pin is lost on a cloth just when it lacks the contrast, however the clot
       expect reply("\{\"contrast\":{contrast + 0.01},{order}") is :no_match(_)
     }
   }
+}
+
+test "8 bits of sRGB and color(srgb) each keep their own conversion" {
+  expect match_of(design_in("#003366"), "a") == ("136", 6.34)
+  expect match_of(design_in("color(srgb 0 0.2 0.4)"), "a") == ("136", 6.33)
+}
+
+test "rec2020 has BT.2020's own curve" {
+  request = design_in("color(rec2020 0.5 0.5 0.5)")
+  expect match_of(request, "a") == ("104", 5.28) and poor(request) == ["a"]
+}
+
+test "an alpha that rounds to 255 out of 255 is opaque" {
+  expect match_of(design_in("lab(45.8 -45 -22 / 0.999)"), "a") == ("130", 7.36)
+  expect reply(design_in("lab(45.8 -45 -22 / 0.99)")) is :invalid(problem)
+    and problem.message.ends_with("can't be transparent")
 }

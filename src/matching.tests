@@ -3,7 +3,8 @@ import ./chart
 import ./messages { NoMatch }
 import ./testing/examples {
   black_and_white, design_in, gray_chart, grays, logo, logo_with, on_fabric, on_shirts,
-  sample_order, sample_order_file, with_member, with_needles, with_pin, with_pins_on,
+  sample_chart_file, sample_order, sample_order_file, with_member, with_needles, with_pin,
+  with_pins_on,
 }
 import ./testing/replies {
   codes, colorways, is_invalid, match_of, measures, poor, refusal, reply, spools,
@@ -105,6 +106,18 @@ test "threads of opposite hues get no more contrast than they have" {
   marked = `{"needles":2,"distinct":[["a","b"]],` + grays
   expect reply(marked + `,"contrast":36.6}`, shop) is :matched(_)
   expect reply(marked + `,"contrast":36.61}`, shop) is :no_match(_)
+}
+
+test "touching colors may get two codes that look the same, but distinct ones may not" {
+  shop = chart.parse(sample_chart_file + "236,Navy 60wt,17.8,7.3,-24.6,1\n")
+  touching = `{"needles":6,"touching":[["a","b"]],`
+    + `"colors":[{"name":"a","color":"#1b2950"},{"name":"b","color":"#24345f"}]}`
+  expect match_of(touching, "a", shop) == ("136", 0.62)
+  expect match_of(touching, "b", shop) == ("236", 3.55) and poor(touching, shop) == []
+
+  distinct = touching.replace("touching", "distinct")
+  expect match_of(distinct, "a", shop) == ("136", 0.62)
+  expect match_of(distinct, "b", shop) == ("134", 12.87) and poor(distinct, shop) == ["b"]
 }
 
 // Cloths

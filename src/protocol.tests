@@ -3,9 +3,9 @@ import ./messages { Reason }
 import ./testing/brute_force
 import ./testing/checks { check_refusal, check_set }
 import ./testing/draw
-import ./testing/examples { gray_chart, grays }
+import ./testing/examples { design_in, gray_chart, grays }
 import ./testing/model
-import ./testing/replies { codes }
+import ./testing/replies { codes, match_of, matched, reply }
 
 test "a request may begin with whitespace or a byte-order mark" {
   request = each("\r\n ", "\u{feff}") + `{"needles":1,"colors":[{"name":"a","color":"#000"}]}`
@@ -15,6 +15,13 @@ test "a request may begin with whitespace or a byte-order mark" {
 test "the contrast is 15 and the tolerance is 5, unless the request says otherwise" {
   request = json.decode_strict<Request>(`{"needles":2,` + grays + "}")
   expect request.contrast == 15 and request.tolerance == 5
+}
+
+test "a null counts as left out" {
+  request =
+    `{"needles":1,"colors":[{"name":"a","color":"#1b2950"}],"fabrics":null,"on_fabric":null}`
+  expect reply(request) == reply(design_in("#1b2950"))
+  expect match_of(request, "a") == ("136", 0.62) and matched(request).colorways is none
 }
 
 test "the reply to a small design is the model's, in every part" (seed: Int) {

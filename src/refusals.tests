@@ -11,7 +11,7 @@ import ./testing/examples {
   with_member, with_needles, with_pin, with_pins_on,
 }
 import ./testing/model
-import ./testing/replies { refusal, reply }
+import ./testing/replies { colorways, refusal, reply, spools }
 
 test "a design that can't be sewn is told which colors are to blame" {
   colors = `{"id":"7","colors":[{"name":"a","color":"red","pin":"G50"},{"name":"b","color":"tan"},`
@@ -137,6 +137,28 @@ test "a refusal says when the kept spools and the pins need too many needles" {
 
   found = refusal(with_needles(pinned, 1))
   expect found.reason == :too_many_pins and found.colors == ["text", "shield"]
+}
+
+test "an order's kept spools are counted with the pins of all its fabrics" {
+  request = `{"needles":3,"keep":["107","101"],"on_fabric":["text"],`
+    + `"colors":[{"name":"text","color":"#1b2950","pin":"136"},{"name":"shield","color":"#c8202f"},`
+    + `{"name":"star","color":"#ffffff","pin":"101"}],`
+    + `"fabrics":[{"name":"white","color":"#f5f5f2"},{"name":"navy","color":"#1c2748",`
+    + `"pins":[{"color":"text","thread":"101"},{"color":"shield","thread":"111"}]}]}`
+  expect refusal(request) == NoMatch {
+    id: none,
+    reason: :impossible,
+    message: "the kept spools and the pins need more needles than there are",
+    fabric: none,
+    colors: ["text", "shield"],
+  }
+
+  on_two = refusal(with_needles(request, 2))
+  expect on_two.reason == :too_many_pins and on_two.colors == ["text", "shield", "star"]
+
+  on_four = with_needles(request, 4)
+  expect colorways(on_four) == ["white: 136 111 101", "navy: 101 111 101 poor text"]
+  expect spools(on_four) == "136 111 101* 107*"
 }
 
 test "any other impossible request is told that its kept spools were counted" {

@@ -1,7 +1,7 @@
 // What a `matched` reply says of its set.
 import json
 import ./testing/examples { black_and_white, gray_chart, logo_with, on_shirts }
-import ./testing/replies { colorways, matches, poor, reply, spools }
+import ./testing/replies { colorways, match_of, matches, poor, reply, spools }
 
 test "a reply has the request's id, each color's thread and the spools" {
   request = `{"id":"7","needles":2,"loaded":["W"],"colors":[{"name":"ink","color":"#000"},`
@@ -21,6 +21,13 @@ test "matches over the tolerance are flagged, poorest first" {
   expect poor("\{{colors}}", gray_chart) == ["ink", "red"]
   expect poor("\{\"tolerance\":99.99,{colors}}", gray_chart) == ["ink"]
   expect poor("\{\"tolerance\":100,{colors}}", gray_chart) == []
+}
+
+test "equally poor matches are flagged in the request's order" {
+  request = `{"needles":2,"tolerance":0,"colors":[{"name":"z","color":"#c8202f"},`
+    + `{"name":"m","color":"#1b2950"},{"name":"a","color":"#c8202f"}]}`
+  expect match_of(request, "z") == ("111", 3.50) and match_of(request, "a") == ("111", 3.50)
+  expect match_of(request, "m") == ("136", 0.62) and poor(request) == ["z", "a", "m"]
 }
 
 test "a kept spool that no color uses is listed after those that are used" {

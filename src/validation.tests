@@ -57,6 +57,22 @@ test "an order that makes no sense is refused, with the reason" {
   expect is_invalid(request, reason)
 }
 
+test "a request with several mistakes is told of one at a time" {
+  var request = `{"needles":3,"keep":["999"],"touching":[["a","z"]],"on_fabric":[],`
+    + `"colors":[{"name":"a","color":"#1b2950","pin":"110"}]}`
+  for (mistake, message) in [
+    (`"keep":["999"],`, "thread 999 isn't in the chart"),
+    (`,"pin":"110"`, "thread 110 is pinned, but it's neither in stock nor loaded"),
+    (`"touching":[["a","z"]],`, "no color is named z"),
+    (`"on_fabric":[],`, "there's an on_fabric, but no fabrics"),
+  ] {
+    expect reply(request) is :invalid(problem) and problem.message == message
+    request = request.replace(mistake, "")
+  }
+
+  expect reply(request) is :matched(_)
+}
+
 test "a refusal stays short, however long the request" {
   :invalid(problem) =
     reply(`{"` + "é".repeat(30_000) + `":{"a":1,"a":2}}`, gray_chart) else panic("it was accepted")
