@@ -1,11 +1,7 @@
 // Runs the built server on real sockets, while one machine sends it far more than it can search.
-import exec
-import io
-import json
 import net
 import random
-import settings
-import tasks
+import ./harness
 
 // A ring of five can't be sewn with two needles, and the search spends all of its steps on it.
 const hard_request = `{"needles":2,"colors":[{"name":"a","color":"red"},{"name":"b","color":"red"},`
@@ -33,29 +29,15 @@ fn send(socket: net.Socket, port: net.Port, request: Str) {
   if Udp.send(socket, "127.0.0.1", port, request) is not :sent { panic("the request wasn't sent") }
 }
 
-fn expect_match(socket: net.Socket) {
-  var bytes = List<u8>()
-  received = tasks.limit_waits(60s, () => Udp.receive(socket, edit bytes, 65_535))
-  if received is not :ok(_, _) { panic("no reply came") }
-  reply = json.parse(bytes) catch _ { panic("the reply isn't JSON") }
-  if reply.at("status").text() != "matched" { panic("another machine's request wasn't matched") }
-}
+fn main() { harness.with_server(chart_file(), port => crowd(port)) }
 
-fn main() {
-  program = Env.get("PROGRAM") else panic("PROGRAM isn't set")
-  port = settings.port("PORT") else panic("PORT isn't set")
-  io.save("chart.csv", chart_file())
-  command = exec.any_program(program, ["--listen", "127.0.0.1:{port}", "--chart", "chart.csv"])
-  :started(server) = exec.start(command, exec.Start { output: :pipe, error: :inherit })
-    else panic("the server didn't start")
-  if Exec.stream(server, :output)?.next() is none { panic("the server didn't start") }
-
+fn crowd(port: net.Port) {
   // These are few enough to fit in the socket's buffer, so none is lost.
   crowder = machine("127.0.0.2")
   for _ in 0..150 { send(crowder, port, hard_request) }
 
   neighbor = machine("127.0.0.3")
   send(neighbor, port, easy_request)
-  expect_match(neighbor)
-  if exec.stop(server, :term, 10s) is not :exited(0) { panic("the server didn't stop cleanly") }
+  status = harness.receive(neighbor).at("status").text()
+  if status != "matched" { panic("another machine's request wasn't matched") }
 }

@@ -1,11 +1,8 @@
 // Runs the built server on real sockets, with the largest chart, requests and replies, and a flood.
-import exec
-import io
 import json
 import net
 import random
-import settings
-import tasks
+import ./harness { receive }
 
 const chart_size = 4096
 const design_size = 100
@@ -65,41 +62,48 @@ fn order_for_largest_reply() -> Text {
   "\{\"id\":{json.quote(awkward(0, 64))},\"needles\":100,\"tolerance\":0,\"contrast\":0,{members}}"
 }
 
-// Ten colors that are all distinct, on ten fabrics, with only two needles to spare.
-fn hard_order(edit rng: random.Rng) -> Text {
-  var colors = List<Text>(), fabrics = List<Text>(), pairs = List<Text>()
-  for at in 0..10 {
-    colors.push("\{\"name\":\"{at}\",\"color\":\"#{rng.below(1 << 24).hex(6)}\"}")
-    fabrics.push("\{\"name\":\"{at}\",\"color\":\"#{rng.below(1 << 24).hex(6)}\"}")
-    for earlier in 0..at { pairs.push("[\"{earlier}\",\"{at}\"]") }
+fn random_hex(edit rng: random.Rng) -> Text { "#{rng.below(1 << 24).hex(6)}" }
+fn named(number: Int, color: Str) -> Text { "\{\"name\":\"{number}\",\"color\":\"{color}\"}" }
+fn pair(one: Int, other: Int) -> Text { "[\"{one}\",\"{other}\"]" }
+
+// Pairs each of `count` colors with the `reach` colors before it.
+fn pairs_within(count: Int, reach: Int) -> Text {
+  var pairs = List<Text>()
+  for at in 0..count {
+    for earlier in max(at - reach, 0)..at { pairs.push(pair(earlier, at)) }
   }
 
-  members = "\"colors\":[{colors.join(",")}],\"fabrics\":[{fabrics.join(",")}]"
-  "\{\"needles\":12,\"distinct\":[{pairs.join(",")}],{members}}"
+  pairs.join(",")
 }
 
-// Ten vivid colors that are each distinct from the next, on ten fabrics, with one needle.
-fn chain_order(edit rng: random.Rng) -> Text {
-  var colors = List<Text>(), fabrics = List<Text>(), pairs = List<Text>()
+// An order of ten colors on ten fabrics. `draw` returns a color and a cloth.
+fn ten_by_ten(needles: Int, distinct: Str, draw: fn() -> (Text, Text)) -> Text {
+  var colors = List<Text>(), fabrics = List<Text>()
   for at in 0..10 {
-    colors.push("\{\"name\":\"{at}\",\"color\":\"oklch(0.6 0.3 {rng.below(360)})\"}")
-    fabrics.push("\{\"name\":\"{at}\",\"color\":\"lch(50 120 {rng.below(360)})\"}")
-    pairs.push("[\"{at}\",\"{(at + 1) % 10}\"]")
+    (color, cloth) = draw()
+    colors.push(named(at, color))
+    fabrics.push(named(at, cloth))
   }
 
   members = "\"colors\":[{colors.join(",")}],\"fabrics\":[{fabrics.join(",")}]"
-  "\{\"needles\":1,\"distinct\":[{pairs.join(",")}],{members}}"
+  "\{\"needles\":{needles},\"distinct\":[{distinct}],{members}}"
+}
+
+// The colors are all distinct, and there are only two needles to spare.
+fn hard_order(edit rng: random.Rng) -> Text {
+  ten_by_ten(12, pairs_within(10, 10), () => (random_hex(edit rng), random_hex(edit rng)))
+}
+
+// The colors are vivid, each is distinct from the next, and there's one needle.
+fn chain_order(edit rng: random.Rng) -> Text {
+  ring = List.filled_by(10, at => pair(at, (at + 1) % 10)).join(",")
+  ten_by_ten(1, ring, () => ("oklch(0.6 0.3 {rng.below(360)})", "lch(50 120 {rng.below(360)})"))
 }
 
 // Each color is distinct from the `reach` colors before it. The request is padded to `size` bytes.
 fn hard_request(edit rng: random.Rng, needles: Int, reach: Int, size: Int = 0) -> Text {
-  var colors = List<Text>(), pairs = List<Text>()
-  for at in 0..design_size {
-    colors.push("\{\"name\":\"{at}\",\"color\":\"#{rng.below(1 << 24).hex(6)}\"}")
-    for earlier in max(at - reach, 0)..at { pairs.push("[\"{earlier}\",\"{at}\"]") }
-  }
-
-  members = "\"colors\":[{colors.join(",")}],\"distinct\":[{pairs.join(",")}]"
+  colors = List.filled_by(design_size, at => named(at, random_hex(edit rng)))
+  members = "\"colors\":[{colors.join(",")}],\"distinct\":[{pairs_within(design_size, reach)}]"
   "\{\"needles\":{needles},\"contrast\":8,{members}}".pad_end(size)
 }
 
@@ -109,27 +113,20 @@ fn send(port: net.Port, request: Str) -> net.Socket {
   socket
 }
 
-fn receive(socket: net.Socket) -> json.Doc {
-  var bytes = List<u8>()
-  received = tasks.limit_waits(60s, () => Udp.receive(socket, edit bytes, 65_535))
-  if received is not :ok(_, _) { panic("no reply came") }
-  json.parse(bytes) catch _ { panic("the reply isn't JSON") }
-}
-
 fn check_size(reply: json.Doc, list: Str, size: Int) {
   if reply.at(list).items().count() != size { panic("the reply doesn't have {size} {list}") }
 }
 
 fn main() {
-  program = Env.get("PROGRAM") else panic("PROGRAM isn't set")
-  port = settings.port("PORT") else panic("PORT isn't set")
   var rng = random.new(1)
-  io.save("chart.csv", chart_file(edit rng))
-  command = exec.any_program(program, ["--listen", "127.0.0.1:{port}", "--chart", "chart.csv"])
-  :started(server) = exec.start(command, exec.Start { output: :pipe, error: :inherit })
-    else panic("the server didn't start")
-  if Exec.stream(server, :output)?.next() is none { panic("the server didn't start") }
+  threads = chart_file(edit rng)
+  harness.with_server(threads, port => {
+    send_largest(edit rng, port)
+    send_flood(edit rng, port)
+  })
+}
 
+fn send_largest(edit rng: random.Rng, port: net.Port) {
   largest = receive(send(port, request_for_largest_reply()))
   for list in ["matches", "threads", "poor"] { check_size(largest, list, design_size) }
 
@@ -157,8 +154,10 @@ fn main() {
   // No search can find a set for this, or show that there's none, so each uses all of its steps.
   hopeless = hard_order(edit rng).replace(`"needles":12,`, `"needles":12,"contrast":45,`)
   if receive(send(port, hopeless)).at("reason").text() != "gave_up" { panic("it didn't give up") }
+}
 
-  // In a flood, everyone hears back, and the work isn't spread so thin that none of it finishes.
+// Everyone hears back, and the work isn't spread so thin that none of it finishes.
+fn send_flood(edit rng: random.Rng, port: net.Port) {
   var clients = List<net.Socket>(), matched = 0
   for _ in 0..30 { clients.push(send(port, hard_request(edit rng, 6, 1))) }
 
@@ -171,5 +170,4 @@ fn main() {
   }
 
   if matched < 2 { panic("the flood stopped the server's work") }
-  if exec.stop(server, :term, 10s) is not :exited(0) { panic("the server didn't stop cleanly") }
 }
