@@ -183,7 +183,7 @@ design with a copy of each color for each fabric, and the largest takes about as
 
 **With one needle free,** once the kept spools and the pins have theirs, a design of up to 10 colors
 gets the cheapest set, on any number of fabrics. After the local search, the server tries each thread
-on that needle (src/last_needle.stet). That has a limit on its work, which is enough for about this
+on that needle (src/needle_search.stet). That has a limit on its work, which is enough for about this
 many pairs, counting both `touching` and `distinct`, with 10 colors on 10 fabrics:
 
 | Threads in the chart | Pairs |

@@ -71,7 +71,10 @@ pub fn Design.pins(self) -> List<Size> { Set.of(@shades.filter_map(shade => shad
 // The kept threads and the pins, once each. They take a needle whatever the other colors get.
 pub fn Design.fixed_threads(self) -> List<Size> { Set.of(@kept + @pins()).keys() }
 
-// The other threads that some color may have.
+// How many needles those leave. It's negative if they don't fit.
+pub fn Design.free_needles(self) -> Int { @needles - @fixed_threads().size }
+
+// The threads that could go on those needles, because some color may have them.
 pub fn Design.free_threads(self) -> List<Size> {
   var threads = Set<Size>()
   for shade in @shades { threads.extend(shade.candidates) }

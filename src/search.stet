@@ -1,36 +1,53 @@
-// Looks for a design's cheapest acceptable set, within a fixed amount of work.
+// Looks for a design's cheapest acceptable set, within a fixed amount of work. This decides which
+// of the searches run, and in what order.
 import ./chart { Chart }
-import ./design { Design }
+import ./design { Choice, Design }
 import ./exact_search
-import ./last_needle
 import ./local_search
+import ./needle_search
 import ./obstacles { Obstacle }
 import ./spool_search
+import ./swap_search
 
-// Together these take about a second and a half at most.
+// The most work that each search may do. README.md says how long that takes.
 const exact_steps = 5_000_000
 const local_steps = 300_000_000
-const last_needle_steps = 200_000_000
+const needle_steps = 200_000_000
 const spool_steps = 100_000_000
 const swap_steps = 50_000_000
+
+// The needle search is only run on a design of up to this many colors.
+const max_needle_search_colors = 10
 
 // Returns a thread for each color.
 pub fn choose_threads(chart: Chart, design: Design) -> List<Size> fails Obstacle {
   proved require design.keeps_threads_of(chart)
   claim if fails obstacle { obstacle.reason == :gave_up or design.is_impossible(chart) }
 
+  // Only these first two steps are proved never to miss a set, so only they may say there's none.
   if obstacles.find(chart, design) is some(obstacle) { fail obstacle }
   exact = exact_search.run(chart, design, exact_steps)
   if exact.is_complete {
     return exact.best?.threads else fail Obstacle { reason: :impossible }
   }
 
-  var best = local_search.run(chart, design, exact.best, local_steps)
-  if last_needle.suits(design) {
-    best = last_needle.run(chart, design, best, last_needle_steps)
-  } else if best is none and spool_search.run(chart, design, spool_steps) is some(found) {
-    best = last_needle.swap_spools(chart, design, found, swap_steps)
+  best_effort(chart, design, exact.best)?.threads else fail Obstacle { reason: :gave_up }
+}
+
+// For a design that's too large to search in full. The set is no dearer than `known`.
+fn best_effort(chart: Chart, design: Design, known: Choice?) -> Choice? {
+  // The local search serves most designs. But it moves a few shades at a time, so it can miss a
+  // spool that only helps if many move together. The searches after it choose spools instead.
+  local = local_search.run(chart, design, known, local_steps)
+
+  // With just one spool to choose, every thread can be tried, whatever the local search found.
+  if design.free_needles() == 1 and design.colorway_size <= max_needle_search_colors {
+    return needle_search.run(chart, design, local, needle_steps)
   }
 
-  best?.threads else fail Obstacle { reason: :gave_up }
+  if local is not none { return local }
+
+  // The last resort before giving up is to take any spools that will do, and then improve on them.
+  acceptable = try spool_search.run(chart, design, spool_steps)
+  swap_search.run(chart, design, acceptable, swap_steps)
 }

@@ -1,5 +1,4 @@
-// Looks for any spools that can sew every fabric, whatever they cost. The local search moves a
-// color at a time, so it can miss a spool that only helps if many colors move together.
+// Looks for any spools that can sew every fabric, whatever they cost.
 //
 // Whenever the spools so far fail a fabric, this learns a need: some threads, one of which a set
 // has to have. From then on, it only tries spools that meet that need.
@@ -9,7 +8,7 @@ import ./design { Choice, Design }
 import ./fabric_search
 
 // On a larger chart, it only tries this many threads, besides the kept ones and the pins.
-const max_threads = 48
+const shortlist_size = 48
 
 // Returns none if it finds no set, which doesn't mean that there is none.
 pub fn run(chart: Chart, design: Design, steps: Int) -> Choice? {
@@ -29,7 +28,7 @@ pub fn run(chart: Chart, design: Design, steps: Int) -> Choice? {
 fn most_unlike(chart: Chart, threads: [Size]) -> List<Size> {
   var picked = List<Size>(), last = Lab { l: 50.0, a: 0.0, b: 0.0 }
   var waiting = threads.map(thread => Waiting { thread, gap: Int.max_value() })
-  while picked.size < max_threads {
+  while picked.size < shortlist_size {
     for edit one in waiting {
       one.gap = min(one.gap, color.difference(last, chart.threads[one.thread].color).units)
     }

@@ -1,54 +1,38 @@
-// When the kept spools and the pins leave one needle free, there's only one spool to choose. This
-// tries each thread on that needle, and gives each fabric its nearest colorway. The same step can
-// improve a set that has more needles free.
+// Chooses the spool for one needle, given those on the others. It tries each thread there, and
+// gives each fabric its nearest colorway.
 import ./chart { Chart }
 import ./design { Choice, Design }
 import ./fabric_search
 
-const max_colors = 10
-
-pub fn suits(design: Design) -> Bool {
-  design.colorway_size <= max_colors and design.fixed_threads().size + 1 == design.needles
-}
-
-// Returns the cheapest set, unless the steps run out. It's `known` if no other beats that.
+// For a design with only one spool to choose. Returns the cheapest set, unless the steps run out.
+// It's `known` if no other beats that.
 pub fn run(chart: Chart, design: Design, take known: Choice?, steps: Int) -> Choice? {
-  require suits(design)
+  require design.free_needles() == 1
 
-  var search = Search.new(chart, design, known, steps)
+  var search = NeedleSearch.new(chart, design, known, steps)
   search.fill_needle([])
   take search.best
 }
 
-// Improves a set that has more needles free. It treats each of them in turn as the last, until no
-// other spool would be cheaper on any.
-pub fn swap_spools(chart: Chart, design: Design, take known: Choice, steps: Int) -> Choice {
-  var search = Search.new(chart, design, known, steps)
-  fixed = design.fixed_threads()
-  loop {
-    before = copy search.best else panic("it began with a set")
-    chosen = Set.of(before.threads).difference(Set.of(fixed)).keys()
-    if fixed.size + chosen.size < design.needles { search.fill_needle(chosen) }
-    for out in chosen { search.fill_needle(chosen.filter(spool => spool != out)) }
-
-    if search.best == before { return before }
-  }
-}
-
-type Search {
+pub type NeedleSearch {
   chart: read Chart,
   design: read Design,
   free: List<Size>,  // the threads to choose from
-  best: Choice?,
+  pub readonly best: Choice?,
   steps_left: Int,
 }
 
-fn Search.new(chart: Chart, design: Design, take known: Choice?, steps: Int) -> Search {
-  Search { chart, design, free: design.free_threads(), best: known, steps_left: steps }
+pub fn NeedleSearch.new(
+  chart: Chart,
+  design: Design,
+  take known: Choice?,
+  steps: Int,
+) -> NeedleSearch {
+  NeedleSearch { chart, design, free: design.free_threads(), best: known, steps_left: steps }
 }
 
 // Tries no thread, and then each one, on a needle beside these spools, the kept ones and the pins.
-fn Search.fill_needle(edit self, chosen: [Size]) {
+pub fn NeedleSearch.fill_needle(edit self, chosen: [Size]) {
   design = @design
   paid = design.pins() + chosen
   spare = design.kept.filter(thread => not paid.has(thread))
@@ -61,7 +45,7 @@ fn Search.fill_needle(edit self, chosen: [Size]) {
 // Tries the sets that use all of `paid`, and any of `spare`. A kept spool costs nothing unless it's
 // used, so the nearest set may not be the cheapest.
 // allow(may-not-terminate): each level has fewer spare spools.
-fn Search.try_spools(edit self, paid: [Size], spare: [Size]) {
+fn NeedleSearch.try_spools(edit self, paid: [Size], spare: [Size]) {
   if @steps_left <= 0 { return }
   design = @design
   least = @best?.cost else Int.max_value()
@@ -73,7 +57,7 @@ fn Search.try_spools(edit self, paid: [Size], spare: [Size]) {
 }
 
 // Returns the nearest set that these spools can sew, if its misses come to less than `limit`.
-fn Search.nearest_set(edit self, spools: [Size], limit: Int) -> List<Size>? {
+fn NeedleSearch.nearest_set(edit self, spools: [Size], limit: Int) -> List<Size>? {
   design = @design
   @steps_left -= design.shades.size * spools.size
 

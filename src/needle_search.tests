@@ -1,5 +1,4 @@
 import ./messages { Request }
-import ./spool_search
 import ./testing/brute_force
 import ./testing/checks { check_choice }
 import ./testing/draw
@@ -10,9 +9,9 @@ fn with_one_free(order: Request) -> Request {
   Request { ..order, needles: model.fixed_spools(order).size + 1 }
 }
 
-// A pin that's lost on its cloth holds no needle, so that order doesn't suit. Nor has it a set.
+// A pin that's lost on its cloth holds no needle, so that order has more free. But it has no set.
 fn cheapest(shop: Chart, design: Design, known: Choice?, steps: Int) -> Choice? {
-  if suits(design) { run(shop, design, known, steps) } else { none }
+  if design.free_needles() == 1 { run(shop, design, known, steps) } else { none }
 }
 
 // Their colors are often so alike that the fees decide which kept spools are worth using.
@@ -60,32 +59,4 @@ test "a set that's cut short is still acceptable, and no worse than the known on
   } else {
     expect known is none
   }
-}
-
-test "after the swaps, no set that differs by one spool is cheaper" {
-  keeps = each(false, true)
-  var improved = 0
-  for seed in 0..300 {
-    (shop, drawn) = draw.medium_order(seed, keeps)
-    order = Request { ..drawn, needles: model.fixed_spools(drawn).size + 2 + seed % 3 }
-    design = Design(shop, order)
-    known = spool_search.run(shop, design, 1_000_000) else continue
-    found = swap_spools(shop, design, known, 100_000_000)
-    check_choice(shop, order, found)
-    expect found.cost <= known.cost
-    if found.cost < known.cost { improved += 1 }
-
-    tables = spool_trials.Tables(shop, order)
-    fixed = design.fixed_threads()
-    own = Set.of(found.threads + fixed).keys()
-    for out in model.available(shop, order).filter(thread => not fixed.has(thread)) {
-      for other in model.available(shop, order) {
-        spools = Set.of(own.filter(spool => spool != out) + [other]).keys()
-        if spools.size > order.needles { continue }
-        expect found.cost <= (spool_trials.cost_with(shop, order, tables, spools) else found.cost)
-      }
-    }
-  }
-
-  expect improved >= 30
 }
