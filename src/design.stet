@@ -43,7 +43,7 @@ pub fn Shade.can_have(self, thread: Size) -> Bool {
 // The contrast is 0 if the two colors only need different threads.
 pub data Neighbor { color: Size, contrast: Int }
 
-// A thread for each color.
+// A whole set, with a thread for each color. Its cost includes the fees.
 pub data Choice { threads: List<Size>, cost: Int }
 
 // Returns which of the request's colors this shade is a copy of.

@@ -1,13 +1,16 @@
 // Once the spools are chosen, the fabrics have nothing more to share, so each can be searched by
 // itself. Every color starts on its nearest spool, and the search only branches where two clash.
 import ./chart { Chart }
-import ./design { Choice, Design, Shade }
+import ./design { Design, Shade }
 
 // Which colorway to look for: the nearest whose misses come to less than a limit, or any at all.
 pub type Goal = nearest(Int) | any
 
-// Returns a colorway that these spools can sew on this fabric. Its cost has no fees. If the steps
-// run out, it may not be the nearest, or be found.
+// One fabric's thread for each color, and what their misses come to.
+pub data Sewing { threads: List<Size>, total_miss: Int }
+
+// Returns a colorway that these spools can sew on this fabric. If the steps run out, it may not be
+// the nearest, or be found.
 pub fn run(
   chart: Chart,
   design: Design,
@@ -15,7 +18,7 @@ pub fn run(
   spools: [Size],
   goal: Goal,
   edit steps_left: Int,
-) -> Choice? {
+) -> Sewing? {
   start = fabric * design.colorway_size
   shades = design.shades[start..start + design.colorway_size]
   options = shades.map(shade => {
@@ -49,7 +52,7 @@ type Search {
   is_held: List<Bool>,        // for each color, whether its neighbors have to give way to it
   dead_ends: List<Int>,       // for each color, how often it ran out of options, with a head start
   goal: Goal,
-  best: Choice? = none,
+  best: Sewing? = none,
   steps_left: Int,
 }
 
@@ -59,12 +62,12 @@ type Search {
 fn Search.settle(edit self, take ranks: List<Size>) {
   while @steps_left > 0 {
     threads = List.filled_by(ranks.size, color => @options[color][ranks[color]])
-    var cost = 0
-    for color, thread in threads { cost += @shades[color].misses[thread] }
+    var total_miss = 0
+    for color, thread in threads { total_miss += @shades[color].misses[thread] }
 
-    if not @could_win(cost) { return }
+    if not @could_win(total_miss) { return }
     color = @most_pressed(ranks, threads) else {
-      @best = Choice { threads, cost }
+      @best = Sewing { threads, total_miss }
       return
     }
 
@@ -75,9 +78,9 @@ fn Search.settle(edit self, take ranks: List<Size>) {
   }
 }
 
-fn Search.could_win(self, cost: Int) -> Bool {
+fn Search.could_win(self, total_miss: Int) -> Bool {
   match @goal {
-    :nearest(limit) => cost < (@best?.cost else limit)
+    :nearest(limit) => total_miss < (@best?.total_miss else limit)
     :any => @best is none
   }
 }

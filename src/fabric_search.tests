@@ -14,16 +14,17 @@ test "each fabric gets the model's nearest colorway from any spools, if that's u
     fabric = rng.below(design.colorway_count())
     var steps_left = 100_000_000
     found = run(shop, design, fabric, spools, :nearest(Int.max_value()), edit steps_left)
-    expect found?.cost == tables.least_total(fabric, spools, [], Int.max_value())
+    expect found?.total_miss == tables.least_total(fabric, spools, [], Int.max_value())
 
     expect (run(shop, design, fabric, spools, :any, edit steps_left) is none) == (found is none)
 
     colorway = found else continue
+    total = colorway.total_miss
     threads = model.threads_at(shop, colorway.threads)
-    expect model.total_on(order, model.fabrics_of(order)[fabric], threads) == colorway.cost
+    expect model.total_on(order, model.fabrics_of(order)[fabric], threads) == total
     expect colorway.threads.all(thread => spools.has(thread))
-    expect run(shop, design, fabric, spools, :nearest(colorway.cost), edit steps_left) is none
-    expect run(shop, design, fabric, spools, :nearest(colorway.cost + 1), edit steps_left) == found
+    expect run(shop, design, fabric, spools, :nearest(total), edit steps_left) is none
+    expect run(shop, design, fabric, spools, :nearest(total + 1), edit steps_left) == found
     possible += 1
   }
 

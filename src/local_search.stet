@@ -33,7 +33,7 @@ pub fn run(chart: Chart, design: Design, known: Choice?, steps: Int) -> Choice? 
     search.held = none
     search.polish()
 
-    found = search.choice()
+    found = design.choice(List.filled_by(design.shades.size, color => search.thread_of(color)))
     least = best?.cost else forbidden
     if found.cost <= least + slack * design.colorway_count() { base = found }
     if found.cost < least {
@@ -127,14 +127,6 @@ fn Search.movable_on(edit self, thread: Size) -> List<Size> {
   }
 
   group
-}
-
-fn Search.choice(self) -> Choice {
-  threads = List.filled_by(@threads.size, color => @thread_of(color))
-  var cost = @palette.sum(thread => if @uses[thread] > 0 { @design.fee(thread) } else { 0 })
-  for color, thread in threads { cost += @design.shades[color].misses[thread] }
-
-  Choice { threads, cost }
 }
 
 // A neighbor's thread, and the penalty for not keeping `contrast` from it.

@@ -74,7 +74,7 @@ fn NeedleSearch.nearest_set(edit self, spools: [Size], limit: Int) -> List<Size>
     goal = fabric_search.Goal.nearest(floor + room)
     colorway = try fabric_search.run(@chart, design, fabric, spools, goal, edit @steps_left)
     threads += colorway.threads
-    room -= colorway.cost - floor
+    room -= colorway.total_miss - floor
   }
 
   threads
