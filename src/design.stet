@@ -1,10 +1,10 @@
-// A request as the search sees it: names and codes are checked and turned into positions, and
-// each color is compared with each thread.
+// A request as the search sees it: names and codes are turned into positions, and each color
+// is compared with each thread.
 part fabrics, proofs/design
 
 import ./chart { Chart }
 import ./color
-import ./messages { DesignColor, Fabric, Pair, Pin, Request, max_matches }
+import ./messages { DesignColor, Fabric, Pair, Request }
 import ./rules
 
 // Costs and differences here are whole hundredths of a CIEDE2000 unit. A set's cost is the sum of
@@ -131,37 +131,12 @@ pub spec fn Design.is_impossible(self, chart: Chart) -> Bool {
   every plan: Plan { not @accepts(chart, plan) }
 }
 
-pub type Error =
-  | repeated_color(Text)
-  | unknown_color(Text)
-  | touches_itself(Text)
-  | unknown_thread(Text)
-  | out_of_stock(Text)
-  | no_fabrics
-  | too_many_matches
-  | repeated_fabric(Text)
-  | pinned_twice(Text)
-
-pub fn Error.message(self) -> Text {
-  match self {
-    :repeated_color(name) => "two colors are named {name}"
-    :unknown_color(name) => "no color is named {name}"
-    :touches_itself(name) => "{name} is paired with itself"
-    :unknown_thread(code) => "thread {code} isn't in the chart"
-    :out_of_stock(code) => "thread {code} is pinned, but it's neither in stock nor loaded"
-    :no_fabrics => "there's an on_fabric, but no fabrics"
-    :too_many_matches => "colors times fabrics can't be over {max_matches}"
-    :repeated_fabric(name) => "two fabrics are named {name}"
-    :pinned_twice(name) => "{name} is pinned twice on one fabric"
-  }
-}
-
-pub fn Design.new(chart: Chart, request: Request) -> Design fails Error {
-  claim succeeds == rules.is_valid(chart, request)
-  claim if succeeds { result.measures(chart, request) }
+pub fn Design.new(chart: Chart, request: Request) -> Design {
+  proved require rules.is_valid(chart, request)
+  claim result.measures(chart, request)
 
   // The design asks no more than the request does.
-  claim if succeeds and result.is_impossible(chart) { rules.has_no_set(chart, request) }
+  claim if result.is_impossible(chart) { rules.has_no_set(chart, request) }
 
   positions = positions_of(request.colors)
   is_loaded = mark_loaded(chart, request)
@@ -169,7 +144,6 @@ pub fn Design.new(chart: Chart, request: Request) -> Design fails Error {
   connect(edit shades, positions, request.touching, 0)
   connect(edit shades, positions, request.distinct, request.contrast.units)
   prove are_own_shades(chart, request, shades)
-  check_order(chart, request, is_loaded)
   if request.fabrics is some(fabrics) { shades = shades_on(chart, request, fabrics, shades) }
   design = Design {
     shades,
@@ -183,21 +157,11 @@ pub fn Design.new(chart: Chart, request: Request) -> Design fails Error {
   design
 }
 
-fn positions_of(colors: [DesignColor]) -> Map<Text, Size> fails Error {
-  claim succeeds == colors.all_distinct(wanted => wanted.name)
-  claim if succeeds {
-    (every at, wanted in colors { result.get(wanted.name) == at })
-      and every name, at in result { at < colors.size and colors[at].name == name }
-  }
+fn positions_of(colors: [DesignColor]) -> Map<Text, Size> {
+  claim every name, at in result { at < colors.size and colors[at].name == name }
 
   var positions = Map<Text, Size>()
-  for at, wanted in colors {
-    invariant every name, earlier in positions { earlier < at and colors[earlier].name == name }
-    invariant every earlier in 0..at { positions.get(colors[earlier].name) == earlier }
-
-    if positions.has(wanted.name) { fail :repeated_color(wanted.name) }
-    positions[wanted.name] = at
-  }
+  for at, wanted in colors { positions[wanted.name] = at }
 
   positions
 }
@@ -207,12 +171,8 @@ spec fn marks_loaded(chart: Chart, request: Request, is_loaded: [Bool]) -> Bool 
     and every at, thread in chart.threads { is_loaded[at] == rules.is_loaded(request, thread.code) }
 }
 
-fn mark_loaded(chart: Chart, request: Request) -> List<Bool> fails Error {
-  claim succeeds == every code in request.loaded + request.keep {
-    any thread in chart.threads { thread.code == code }
-  }
-
-  claim if succeeds { marks_loaded(chart, request, result) }
+fn mark_loaded(chart: Chart, request: Request) -> List<Bool> {
+  claim marks_loaded(chart, request, result)
 
   var is_loaded = List.filled(chart.threads.size, false)
   for code in request.loaded + request.keep { is_loaded[thread_with(chart, code)] = true }
@@ -231,12 +191,8 @@ spec fn lists_kept(chart: Chart, request: Request, kept: [Size]) -> Bool {
 }
 
 // They're in order of first mention.
-fn kept_threads(chart: Chart, request: Request) -> List<Size> fails Error {
-  claim succeeds == every code in request.keep {
-    any thread in chart.threads { thread.code == code }
-  }
-
-  claim if succeeds { lists_kept(chart, request, result) }
+fn kept_threads(chart: Chart, request: Request) -> List<Size> {
+  claim lists_kept(chart, request, result)
 
   var kept = List<Size>()
   for code in request.keep { kept.push_unique(thread_with(chart, code)) }
@@ -244,15 +200,12 @@ fn kept_threads(chart: Chart, request: Request) -> List<Size> fails Error {
   kept
 }
 
-fn shades_for(chart: Chart, request: Request, is_loaded: [Bool]) -> List<Shade> fails Error {
+fn shades_for(chart: Chart, request: Request, is_loaded: [Bool]) -> List<Shade> {
   proved require marks_loaded(chart, request, is_loaded)
-  claim succeeds == every wanted in request.colors { rules.has_valid_pin(chart, request, wanted) }
-  claim if succeeds {
-    result.size == request.colors.size and every at, shade in result {
-      are_misses(chart, request.colors[at], shade.misses)
-        and offers_all(chart, request, none, request.colors[at], shade)
-        and shade.neighbors.is_empty()
-    }
+  claim result.size == request.colors.size and every at, shade in result {
+    are_misses(chart, request.colors[at], shade.misses)
+      and offers_all(chart, request, none, request.colors[at], shade)
+      and shade.neighbors.is_empty()
   }
 
   available = available_threads(chart, is_loaded)
@@ -273,14 +226,7 @@ fn available_threads(chart: Chart, is_loaded: [Bool]) -> List<Size> {
   available
 }
 
-fn connect(edit shades: [Shade], positions: Map<Text, Size>, pairs: [Pair], contrast: Int)
-    fails Error {
-  claim succeeds == every pair in pairs {
-    positions.has(pair.0)
-      and positions.has(pair.1)
-      and positions.get(pair.0) != positions.get(pair.1)
-  }
-
+fn connect(edit shades: [Shade], positions: Map<Text, Size>, pairs: [Pair], contrast: Int) {
   claim shades.size == (old shades).size and every at, shade in shades {
     shade == Shade { ..(old shades)[at], neighbors: shade.neighbors }
   }
@@ -293,9 +239,8 @@ fn connect(edit shades: [Shade], positions: Map<Text, Size>, pairs: [Pair], cont
   }
 
   for pair in pairs {
-    one = positions.get(pair.0) else fail :unknown_color(pair.0)
-    other = positions.get(pair.1) else fail :unknown_color(pair.1)
-    if one == other { fail :touches_itself(pair.0) }
+    one = positions.get(pair.0) else panic("the pairs have been checked")
+    other = positions.get(pair.1) else panic("the pairs have been checked")
     shades[one].add_neighbor(other, contrast)
     shades[other].add_neighbor(one, contrast)
   }
@@ -314,29 +259,22 @@ fn Shade.add_neighbor(edit self, other: Size, contrast: Int) {
   }
 }
 
-fn thread_with(chart: Chart, code: Str) -> Size fails Error {
-  chart.find(code) else fail :unknown_thread(code)
+fn thread_with(chart: Chart, code: Str) -> Size {
+  chart.find(code) else panic("the codes have been checked")
 }
 
-fn shade_for(chart: Chart, available: [Size], wanted: DesignColor) -> Shade fails Error {
-  claim if succeeds {
-    are_misses(chart, wanted, result.misses) and result.neighbors.is_empty()
-  }
-
-  claim if succeeds {
-    every at in available {
-      if at < chart.threads.size and (wanted.pin is none or wanted.pin == chart.threads[at].code) {
-        result.allows(at)
-      }
+fn shade_for(chart: Chart, available: [Size], wanted: DesignColor) -> Shade {
+  claim are_misses(chart, wanted, result.misses) and result.neighbors.is_empty()
+  claim every at in available {
+    if at < chart.threads.size and (wanted.pin is none or wanted.pin == chart.threads[at].code) {
+      result.allows(at)
     }
   }
 
   lab = wanted.color.lab()
   misses = chart.threads.map(thread => Int(color.difference(lab, thread.color).units))
   if wanted.pin is some(code) {
-    pinned = thread_with(chart, code)
-    if not available.has(pinned) { fail :out_of_stock(code) }
-    return Shade { misses, candidates: [pinned], is_pinned: true }
+    return Shade { misses, candidates: [thread_with(chart, code)], is_pinned: true }
   }
 
   candidates = available.sorted_by(thread => misses[thread])

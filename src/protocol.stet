@@ -8,6 +8,7 @@ import ./obstacles { Obstacle }
 import ./report
 import ./rules
 import ./search
+import ./validation
 
 // Replies, and datagrams that aren't JSON objects, get no answer. Two servers that answered each
 // other's complaints would never stop.
@@ -90,10 +91,11 @@ pub fn problem(datagram: [u8], message: Str) -> Problem {
 fn answer(chart: Chart, request: Request) -> Reply {
   claim is_right(chart, request, result)
 
-  design = Design(chart, request) catch e {
+  validation.check(chart, request) catch e {
     return :invalid(Problem { id: request.id, message: e.message() })
   }
 
+  design = Design(chart, request)
   chosen = search.choose_threads(chart, design) catch e {
     blamed = Set.of(e.colors.map(shade => design.color_of(shade))).keys().sorted()
     return :no_match(NoMatch {
