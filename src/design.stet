@@ -8,7 +8,7 @@ import ./messages { DesignColor, Fabric, Pair, Request }
 import ./rules
 
 // Costs and differences here are whole hundredths of a CIEDE2000 unit. A set's cost is the sum of
-// its colors' misses, plus a fee for each thread. The fees are what make similar colors share a
+// its shades' misses, plus a fee for each thread. The fees are what make similar colors share a
 // thread, and make a loaded spool beat one that's only a little nearer.
 const loaded_fee = 100
 const unloaded_fee = 300
@@ -18,14 +18,17 @@ pub data Design {
   colorway_size: Size,  // how many colors the request has
   needles: Int,
   is_loaded: List<Bool>,  // for each thread
-  kept: List<Size>,       // the threads that take a needle even if no color has them, once each
+  kept: List<Size>,       // the threads that take a needle even if no shade has them, once each
 }
 
+// A shade is one of the request's colors on one fabric, and it's what the searches give a thread
+// to. So 3 colors on 2 fabrics make 6 shades. Without fabrics, there's one for each color. A shade
+// is referred to by its position in the design, as a color is by its position in the request.
 pub data Shade {
-  misses: List<Int>,       // how far each thread is from this color
+  misses: List<Int>,       // how far each thread is from its color
   candidates: List<Size>,  // the threads that it may have, nearest first
   is_pinned: Bool,
-  neighbors: List<Neighbor> = [],  // the colors that it touches, once each
+  neighbors: List<Neighbor> = [],  // the shades that it touches, once each
   is_lost: List<Bool>? = none,     // if it lies on a cloth, whether each thread is too like that
 }
 
@@ -40,13 +43,13 @@ pub fn Shade.can_have(self, thread: Size) -> Bool {
   if @is_pinned { @pin() == thread } else { not @is_lost_with(thread) }
 }
 
-// The contrast is 0 if the two colors only need different threads.
-pub data Neighbor { color: Size, contrast: Int }
+// The contrast is 0 if the two shades only need different threads. They're on the same fabric.
+pub data Neighbor { shade: Size, contrast: Int }
 
-// A whole set, with a thread for each color. Its cost includes the fees.
+// A whole set, with a thread for each shade. Its cost includes the fees.
 pub data Choice { threads: List<Size>, cost: Int }
 
-// Returns which of the request's colors this shade is a copy of.
+// Returns which of the request's colors this shade is for.
 pub fn Design.color_of(self, shade: Size) -> Size { shade % @colorway_size }
 
 pub fn Design.colorway_count(self) -> Size { @shades.size / @colorway_size }
@@ -68,13 +71,13 @@ pub fn Design.choice(self, take threads: List<Size>) -> Choice {
 
 pub fn Design.pins(self) -> List<Size> { Set.of(@shades.filter_map(shade => shade.pin())).keys() }
 
-// The kept threads and the pins, once each. They take a needle whatever the other colors get.
+// The kept threads and the pins, once each. They take a needle whatever the other shades get.
 pub fn Design.fixed_threads(self) -> List<Size> { Set.of(@kept + @pins()).keys() }
 
 // How many needles those leave. It's negative if they don't fit.
 pub fn Design.free_needles(self) -> Int { @needles - @fixed_threads().size }
 
-// The threads that could go on those needles, because some color may have them.
+// The threads that could go on those needles, because some shade may have them.
 pub fn Design.free_threads(self) -> List<Size> {
   var threads = Set<Size>()
   for shade in @shades { threads.extend(shade.candidates) }
@@ -104,7 +107,7 @@ spec fn are_misses(chart: Chart, wanted: DesignColor, misses: [Int]) -> Bool {
   }
 }
 
-// A thread for each color, and spools that include all of those threads and the kept ones.
+// A thread for each shade, and spools that include all of those threads and the kept ones.
 pub spec data Plan { threads: List<Int>, spools: List<Int> }
 
 pub spec fn Shade.allows(self, thread: Int) -> Bool {
@@ -121,8 +124,8 @@ pub spec fn Design.accepts(self, chart: Chart, plan: Plan) -> Bool {
     and every at, shade in @shades {
       thread = plan.threads[at]
       shade.allows(thread) and plan.spools.has(thread) and every neighbor in shade.neighbors {
-        neighbor.color < @shades.size
-          and chart.are_apart(thread, plan.threads[neighbor.color], neighbor.contrast)
+        neighbor.shade < @shades.size
+          and chart.are_apart(thread, plan.threads[neighbor.shade], neighbor.contrast)
       }
     }
 }
@@ -234,7 +237,7 @@ fn connect(edit shades: [Shade], positions: Map<Text, Size>, pairs: [Pair], cont
   claim every at, shade in shades {
     every neighbor in shade.neighbors {
       (old shades)[at].neighbors.has(neighbor)
-        or neighbor.contrast == contrast and are_paired(positions, pairs, at, neighbor.color)
+        or neighbor.contrast == contrast and are_paired(positions, pairs, at, neighbor.shade)
     }
   }
 
@@ -249,13 +252,13 @@ fn connect(edit shades: [Shade], positions: Map<Text, Size>, pairs: [Pair], cont
 // A pair that's given twice gets the greater contrast.
 fn Shade.add_neighbor(edit self, other: Size, contrast: Int) {
   claim every neighbor in @neighbors {
-    (old @neighbors).has(neighbor) or neighbor == Neighbor { color: other, contrast }
+    (old @neighbors).has(neighbor) or neighbor == Neighbor { shade: other, contrast }
   }
 
-  if edit @neighbors.first_where(neighbor => neighbor.color == other) is some(known) {
+  if edit @neighbors.first_where(neighbor => neighbor.shade == other) is some(known) {
     known.contrast = max(known.contrast, contrast)
   } else {
-    @neighbors.push(Neighbor { color: other, contrast })
+    @neighbors.push(Neighbor { shade: other, contrast })
   }
 }
 

@@ -1,7 +1,7 @@
 // Once the spools are chosen, the fabrics have nothing more to share, so each can be searched by
 // itself. Every color starts on its nearest spool, and the search only branches where two clash.
 import ./chart { Chart }
-import ./design { Design, Shade }
+import ./design { Design, Neighbor, Shade }
 
 // Which colorway to look for: the nearest whose misses come to less than a limit, or any at all.
 pub type Goal = nearest(Int) | any
@@ -19,8 +19,8 @@ pub fn run(
   goal: Goal,
   edit steps_left: Int,
 ) -> Sewing? {
-  start = fabric * design.colorway_size
-  shades = design.shades[start..start + design.colorway_size]
+  first_shade = fabric * design.colorway_size
+  shades = design.shades[first_shade..first_shade + design.colorway_size]
   options = shades.map(shade => {
     spools.filter(spool => shade.can_have(spool)).sorted_by(spool => shade.misses[spool])
   })
@@ -30,7 +30,7 @@ pub fn run(
   var search = Search {
     chart,
     shades,
-    start,
+    first_shade,
     options,
     is_held: List.filled(shades.size, false),
     dead_ends: shades.map(shade => 1 + shade.neighbors.size),
@@ -43,11 +43,12 @@ pub fn run(
   take search.best
 }
 
-// Here a color is its position in the colorway, and a rank is a position in its options.
+// One fabric has just one shade of each color, so this search works with the request's colors. A
+// rank is a position in a color's options.
 type Search {
   chart: read Chart,
-  shades: [Shade],
-  start: Int,                 // the first shade's position in the design
+  shades: [Shade],            // for each color, its shade on this fabric
+  first_shade: Int,           // where those begin in the design
   options: List<List<Size>>,  // for each color, the spools that it may have, nearest first
   is_held: List<Bool>,        // for each color, whether its neighbors have to give way to it
   dead_ends: List<Int>,       // for each color, how often it ran out of options, with a head start
@@ -55,6 +56,9 @@ type Search {
   best: Sewing? = none,
   steps_left: Int,
 }
+
+// This is `Design.color_of`, without a division in the inner loops.
+fn Search.color_of(self, neighbor: Neighbor) -> Size { neighbor.shade - @first_shade }
 
 // Each held color has the option at its rank, and each other has that or a later one. A color that
 // clashes either holds its thread or moves on, and both are tried.
@@ -94,7 +98,7 @@ fn Search.most_pressed(edit self, ranks: [Size], threads: [Size]) -> Size? {
     neighbors = @shades[color].neighbors
     @steps_left -= neighbors.size
     clashes = neighbors.count(neighbor => {
-      not @chart.separates(thread, threads[neighbor.color - @start], neighbor.contrast)
+      not @chart.separates(thread, threads[@color_of(neighbor)], neighbor.contrast)
     })
 
     if clashes == 0 { continue }
@@ -123,7 +127,7 @@ fn Search.make_way(edit self, ranks: [Size], held: Size) -> List<Size>? {
   shades = @shades
   var moved = copy ranks
   for neighbor in shades[held].neighbors {
-    color = Size(neighbor.color - @start)
+    color = @color_of(neighbor)
     if not @is_held[color] { moved[color] = try @next_fit(ranks, color, ranks[color]) }
   }
 
@@ -138,7 +142,7 @@ fn Search.next_fit(edit self, ranks: [Size], color: Size, from: Size) -> Size? {
     thread = @options[color][rank]
     @steps_left -= neighbors.size
     fits = neighbors.all(neighbor => {
-      other = neighbor.color - @start
+      other = @color_of(neighbor)
       not @is_held[other]
         or @chart.separates(thread, @options[other][ranks[other]], neighbor.contrast)
     })

@@ -1,5 +1,5 @@
-// An order is searched as one large design. That has a copy of every color for each fabric, and the
-// copies only touch others on the same fabric, so all that the colorways share is the needles.
+// An order is searched as one large design. That has a shade for every color on each fabric, and a
+// shade only touches others on the same fabric, so all that the colorways share is the needles.
 part of design
 
 // Returns a copy of the design's own shades for each fabric in turn.
@@ -28,13 +28,13 @@ fn copy_of(
   proved require are_own_shades(chart, request, own), marks_lost(chart, request, fabric, is_lost)
   claim is_shade_at(chart, request, fabric, at, result)
 
-  position = at % own.size
+  position = at % own.size  // This is its color's position in the request.
   name = request.colors[position].name
   var shade = own[position]
   shade.take_pin(chart, fabric, name)
   if request.is_on_fabric(name) { shade.lay_on_cloth(is_lost) }
   shade.neighbors = own[position].neighbors.map(neighbor => {
-    Neighbor { ..neighbor, color: at - position + neighbor.color }
+    Neighbor { ..neighbor, shade: at - position + neighbor.shade }
   })
 
   shade

@@ -1,6 +1,6 @@
-// A local search, for designs that are too large to search in full. Each round forces one color
+// A local search, for designs that are too large to search in full. Each round forces one shade
 // onto another thread, repairs the clashes that this causes, and polishes the result. Pins and the
-// needle count hold throughout. A color may clash with a neighbor or with its cloth, but only in
+// needle count hold throughout. A shade may clash with a neighbor or with its cloth, but only in
 // the middle of a round.
 import random
 import ./chart { Chart }
@@ -33,7 +33,7 @@ pub fn run(chart: Chart, design: Design, known: Choice?, steps: Int) -> Choice? 
     search.held = none
     search.polish()
 
-    found = design.choice(List.filled_by(design.shades.size, color => search.thread_of(color)))
+    found = design.choice(List.filled_by(design.shades.size, shade => search.thread_of(shade)))
     least = best?.cost else forbidden
     if found.cost <= least + slack * design.colorway_count() { base = found }
     if found.cost < least {
@@ -48,17 +48,17 @@ pub fn run(chart: Chart, design: Design, known: Choice?, steps: Int) -> Choice? 
 type Search {
   chart: read Chart,
   design: read Design,
-  threads: List<Size?>,  // for each color, or none while it's being moved
-  uses: List<Int>,       // for each thread, how many colors have it
+  threads: List<Size?>,  // for each shade, or none while it's being moved
+  uses: List<Int>,       // for each thread, how many shades have it
   palette: List<Size>,   // the threads that have a needle, because they're kept or in use
-  held: Size? = none,    // the color that was kicked, which would otherwise move straight back
-  penalties: List<Int>,  // what a clash costs, with a row for each color (see `clash`)
-  has_cloth: Bool,       // whether any color lies on one, which saves time if none does
+  held: Size? = none,    // the shade that was kicked, which would otherwise move straight back
+  penalties: List<Int>,  // what a clash costs, with a row for each shade (see `clash`)
+  has_cloth: Bool,       // whether any shade lies on one, which saves time if none does
   rng: random.Rng,
   steps_left: Int,
 }
 
-// Returns none if the pins and the kept threads don't fit the needles, or a color has no thread to
+// Returns none if the pins and the kept threads don't fit the needles, or a shade has no thread to
 // choose from.
 fn Search.start(chart: Chart, design: Design, steps: Int) -> Search? {
   var search = Search {
@@ -73,57 +73,57 @@ fn Search.start(chart: Chart, design: Design, steps: Int) -> Search? {
     steps_left: steps,
   }
 
-  for color, shade in design.shades {
+  for at, shade in design.shades {
     nearest = try shade.candidates.first()
-    if shade.is_pinned { search.place(color, nearest) }
+    if shade.is_pinned { search.place(at, nearest) }
   }
 
   if search.palette.size > design.needles { return none }
-  for color, shade in design.shades {
-    if not shade.is_pinned { search.place(color, search.cheapest_thread([color], none)) }
+  for at, shade in design.shades {
+    if not shade.is_pinned { search.place(at, search.cheapest_thread([at], none)) }
   }
 
   search
 }
 
-fn Search.place(edit self, color: Size, thread: Size) {
-  @threads[color] = thread
+fn Search.place(edit self, shade: Size, thread: Size) {
+  @threads[shade] = thread
   if not @is_threaded(thread) { @palette.push(thread) }
   @uses[thread] += 1
 }
 
-fn Search.lift(edit self, color: Size) {
-  thread = @thread_of(color)
-  @threads[color] = none
+fn Search.lift(edit self, shade: Size) {
+  thread = @thread_of(shade)
+  @threads[shade] = none
   @uses[thread] -= 1
   if not @is_threaded(thread) { @palette.retain(used => used != thread) }
 }
 
 fn Search.restore(edit self, threads: [Size]) {
-  for color, thread in threads {
-    @lift(color)
-    @place(color, thread)
+  for shade, thread in threads {
+    @lift(shade)
+    @place(shade, thread)
   }
 }
 
-fn Search.thread_of(self, color: Size) -> Size { @threads[color] else panic("it has been placed") }
+fn Search.thread_of(self, shade: Size) -> Size { @threads[shade] else panic("it has been placed") }
 fn Search.is_full(self) -> Bool { @palette.size >= @design.needles }
 
 fn Search.is_threaded(self, thread: Size) -> Bool { @uses[thread] > 0 or @design.kept.has(thread) }
 
-// Returns where a clash's penalty is kept. A color's clash with its cloth counts as one with
+// Returns where a clash's penalty is kept. A shade's clash with its cloth counts as one with
 // itself.
-fn Search.clash(self, color: Size, other: Size) -> Int { color * @threads.size + other }
+fn Search.clash(self, shade: Size, other: Size) -> Int { shade * @threads.size + other }
 
-fn Search.can_move(self, color: Size) -> Bool {
-  not @design.shades[color].is_pinned and @held != color
+fn Search.can_move(self, shade: Size) -> Bool {
+  not @design.shades[shade].is_pinned and @held != shade
 }
 
 fn Search.movable_on(edit self, thread: Size) -> List<Size> {
   @steps_left -= @threads.size
   var group = List<Size>()
-  for color, used in @threads {
-    if used == thread and @can_move(color) { group.push(color) }
+  for shade, used in @threads {
+    if used == thread and @can_move(shade) { group.push(shade) }
   }
 
   group
@@ -132,7 +132,7 @@ fn Search.movable_on(edit self, thread: Size) -> List<Size> {
 // A neighbor's thread, and the penalty for not keeping `contrast` from it.
 type Demand { thread: Size, contrast: Int, penalty: Int }
 
-// Returns the cheapest thread for a group of colors that have been lifted, or on a tie `current`.
+// Returns the cheapest thread for a group of shades that have been lifted, or on a tie `current`.
 fn Search.cheapest_thread(edit self, group: [Size], current: Size?) -> Size {
   design = @design
   demands = @demands_on(group)
@@ -157,11 +157,11 @@ fn Search.cheapest_thread(edit self, group: [Size], current: Size?) -> Size {
 fn Search.demands_on(edit self, group: [Size]) -> List<Demand> {
   design = @design
   var demands = List<Demand>()
-  for color in group {
-    @steps_left -= 10 + design.shades[color].neighbors.size
-    for neighbor in design.shades[color].neighbors {
-      thread = @threads[neighbor.color] else continue
-      penalty = @penalties[@clash(color, neighbor.color)]
+  for shade in group {
+    @steps_left -= 10 + design.shades[shade].neighbors.size
+    for neighbor in design.shades[shade].neighbors {
+      thread = @threads[neighbor.shade] else continue
+      penalty = @penalties[@clash(shade, neighbor.shade)]
       demands.push(Demand { thread, contrast: neighbor.contrast, penalty })
     }
   }
@@ -172,7 +172,7 @@ fn Search.demands_on(edit self, group: [Size]) -> List<Demand> {
 // Returns what putting the group on this thread would add. It stops counting at `limit`.
 fn Search.price(edit self, group: [Size], demands: [Demand], thread: Size, limit: Int) -> Int {
   var price = if @uses[thread] == 0 { @design.fee(thread) } else { 0 }
-  for color in group { price += @design.shades[color].misses[thread] }
+  for shade in group { price += @design.shades[shade].misses[thread] }
 
   if @has_cloth { price += @cloth_penalty(group, thread) }
 
@@ -188,34 +188,34 @@ fn Search.price(edit self, group: [Size], demands: [Demand], thread: Size, limit
 
 fn Search.cloth_penalty(edit self, group: [Size], thread: Size) -> Int {
   @steps_left -= group.size
-  group.sum(color => {
-    if @design.shades[color].is_lost_with(thread) { @penalties[@clash(color, color)] } else { 0 }
+  group.sum(shade => {
+    if @design.shades[shade].is_lost_with(thread) { @penalties[@clash(shade, shade)] } else { 0 }
   })
 }
 
-// Moves colors that share a thread to their cheapest one. Returns whether that's another.
+// Moves shades that share a thread to their cheapest one. Returns whether that's another.
 fn Search.improve(edit self, group: [Size]) -> Bool {
   current = @thread_of(group.first() else return false)
-  for color in group { @lift(color) }
+  for shade in group { @lift(shade) }
 
   thread = @cheapest_thread(group, current)
-  for color in group { @place(color, thread) }
+  for shade in group { @place(shade, thread) }
 
   thread != current
 }
 
-// Forces a random color onto a random thread, most often a near one.
+// Forces a random shade onto a random thread, most often a near one.
 fn Search.kick(edit self) {
   @held = none
   @steps_left -= @penalties.size
   for edit penalty in @penalties { penalty = first_penalty }
 
   design = @design
-  color = @rng.below(@threads.size)
-  if not @can_move(color) { return }
-  candidates = design.shades[color].candidates
+  shade = @rng.below(@threads.size)
+  if not @can_move(shade) { return }
+  candidates = design.shades[shade].candidates
   var thread = candidates[@rng.below(min(candidates.size, 2 << @rng.below(12)))]
-  @lift(color)
+  @lift(shade)
 
   // If the new thread needs a needle, it takes one that no pin or kept thread holds.
   var evicted = List<Size>()
@@ -228,36 +228,36 @@ fn Search.kick(edit self) {
 
   for other in evicted { @lift(other) }
 
-  @place(color, thread)
-  @held = color
+  @place(shade, thread)
+  @held = shade
   for other in evicted { @place(other, @cheapest_thread([other], none)) }
 }
 
-// Makes each clash dearer until one of its colors gives way. Returns true once no clash is left.
+// Makes each clash dearer until one of its shades gives way. Returns true once no clash is left.
 fn Search.repair(edit self, attempts: Int) -> Bool {
   design = @design
   for attempt in 1..=attempts {
     if attempt > max_repairs / 2 { @held = none }  // The kick itself may be what can't work.
     var is_clean = true
-    for color, shade in design.shades {
-      if shade.is_lost_with(@thread_of(color)) {
+    for at, shade in design.shades {
+      if shade.is_lost_with(@thread_of(at)) {
         if @steps_left <= 0 { return false }
         is_clean = false
-        @penalties[@clash(color, color)] += first_penalty * attempt
-        @give_way(color)
+        @penalties[@clash(at, at)] += first_penalty * attempt
+        @give_way(at)
       }
 
       @steps_left -= shade.neighbors.size
       for neighbor in shade.neighbors {
-        if @chart.separates(@thread_of(color), @thread_of(neighbor.color), neighbor.contrast) {
+        if @chart.separates(@thread_of(at), @thread_of(neighbor.shade), neighbor.contrast) {
           continue
         }
 
         if @steps_left <= 0 { return false }
         is_clean = false
-        @penalties[@clash(color, neighbor.color)] += first_penalty * attempt
-        @penalties[@clash(neighbor.color, color)] += first_penalty * attempt
-        @give_way(color)
+        @penalties[@clash(at, neighbor.shade)] += first_penalty * attempt
+        @penalties[@clash(neighbor.shade, at)] += first_penalty * attempt
+        @give_way(at)
       }
     }
 
@@ -267,9 +267,9 @@ fn Search.repair(edit self, attempts: Int) -> Bool {
   false
 }
 
-// Moves the color if that's cheaper, alone or with all that share its thread.
-fn Search.give_way(edit self, color: Size) {
-  if @can_move(color) and not @improve([color]) { _ = @improve(@movable_on(@thread_of(color))) }
+// Moves the shade if that's cheaper, alone or with all that share its thread.
+fn Search.give_way(edit self, shade: Size) {
+  if @can_move(shade) and not @improve([shade]) { _ = @improve(@movable_on(@thread_of(shade))) }
 }
 
 // Makes every move that saves something and causes no clash.
@@ -280,8 +280,8 @@ fn Search.polish(edit self) {
   var has_moved = true
   while has_moved and @steps_left > 0 {
     has_moved = false
-    for color in 0..@threads.size {
-      if @can_move(color) and @improve([color]) { has_moved = true }
+    for shade in 0..@threads.size {
+      if @can_move(shade) and @improve([shade]) { has_moved = true }
     }
 
     for thread in copy @palette {

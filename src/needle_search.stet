@@ -61,7 +61,7 @@ fn NeedleSearch.nearest_set(edit self, spools: [Size], limit: Int) -> List<Size>
   design = @design
   @steps_left -= design.shades.size * spools.size
 
-  // No color can do better than its nearest spool, and that's enough to rule out most spools.
+  // No shade can do better than its nearest spool, and that's enough to rule out most spools.
   var floors = List.filled(design.colorway_count(), 0)
   for at, shade in design.shades {
     allowed = spools.filter(spool => shade.can_have(spool))

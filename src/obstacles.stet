@@ -6,11 +6,11 @@ import ./chart { Chart }
 import ./design { Design }
 import ./messages { Reason }
 
-// `colors` are the positions of the shades that are to blame, if any are known. `fabric` is the
-// first colorway that has the trouble, unless that's the whole design's.
+// `shades` are those that are to blame, if any are known. `fabric` is the first colorway that has
+// the trouble, unless that's the whole design's.
 pub data Obstacle {
   reason: Reason,
-  colors: List<Size> = [],
+  shades: List<Size> = [],
   fabric: Size? = none,
   is_crowded: Bool = false,  // whether the kept threads and the pins alone need too many needles
 }
@@ -31,27 +31,27 @@ fn lost_on_fabric(design: Design) -> Obstacle? {
     any shade in design.shades { shade.candidates.is_empty() }
   }
 
-  var colors = List<Size>()
+  var shades = List<Size>()
   for at, shade in design.shades {
-    if shade.is_lost is not none and shade.candidates.is_empty() { colors.push(at) }
+    if shade.is_lost is not none and shade.candidates.is_empty() { shades.push(at) }
   }
 
-  fabric = design.colorway_of(try colors.first())
-  colors.retain(at => design.colorway_of(at) == fabric)
-  Obstacle { reason: :lost_on_fabric, colors, fabric }
+  fabric = design.colorway_of(try shades.first())
+  shades.retain(at => design.colorway_of(at) == fabric)
+  Obstacle { reason: :lost_on_fabric, shades, fabric }
 }
 
 fn too_many_pins(design: Design) -> Obstacle? {
   claim if result is not none { lacks_needles(design) }
 
-  var colors = List<Size>(), threads = Set<Size>()
+  var shades = List<Size>(), threads = Set<Size>()
   for at, shade in design.shades {
     threads.add(shade.pin() else continue)
-    colors.push(at)
+    shades.push(at)
   }
 
   proof pins_need_needles(design, threads.keys())
-  if threads.size > design.needles { Obstacle { reason: :too_many_pins, colors } } else { none }
+  if threads.size > design.needles { Obstacle { reason: :too_many_pins, shades } } else { none }
 }
 
 fn clashing_pins(chart: Chart, design: Design) -> Obstacle? {
@@ -60,10 +60,10 @@ fn clashing_pins(chart: Chart, design: Design) -> Obstacle? {
   for at, shade in design.shades {
     pin = shade.pin() else continue
     for neighbor in shade.neighbors {
-      other_pin = design.shades[neighbor.color].pin() else continue
+      other_pin = design.shades[neighbor.shade].pin() else continue
       if not chart.separates(pin, other_pin, neighbor.contrast) {
         fabric = design.colorway_of(at)
-        return Obstacle { reason: :pins_clash, colors: [at, neighbor.color], fabric }
+        return Obstacle { reason: :pins_clash, shades: [at, neighbor.shade], fabric }
       }
     }
   }
@@ -71,14 +71,14 @@ fn clashing_pins(chart: Chart, design: Design) -> Obstacle? {
   none
 }
 
-// Colors that all touch each other need a needle each. This grows such a group from each color.
+// Shades that all touch each other need a needle each. This grows such a group from each shade.
 fn too_few_needles(design: Design) -> Obstacle? {
   claim if result is not none { lacks_needles(design) }
 
   for first, shade in design.shades {
-    var group: List<Size> = [first], joinable = shade.neighbors.map(neighbor => neighbor.color)
+    var group: List<Size> = [first], joinable = shade.neighbors.map(neighbor => neighbor.shade)
     while joinable.max_by(at => design.shades[at].neighbors.size) is some(best) {
-      // The group's colors all touch, and any color that's still joinable touches them all.
+      // The group's shades all touch, and any shade that's still joinable touches them all.
       invariant all_touch(design, group)
       invariant every member in group {
         every at in joinable { touches(design, member, at) }
@@ -86,19 +86,19 @@ fn too_few_needles(design: Design) -> Obstacle? {
 
       next = Size(best)
       group.push(next)
-      joinable.retain(at => design.shades[next].neighbors.any(neighbor => neighbor.color == at))
+      joinable.retain(at => design.shades[next].neighbors.any(neighbor => neighbor.shade == at))
     }
 
     proof group_needs_needles(design, group)
     if group.size > design.needles {
-      return Obstacle { reason: :too_few_needles, colors: group.sorted() }
+      return Obstacle { reason: :too_few_needles, shades: group.sorted() }
     }
   }
 
   none
 }
 
-// The kept threads and the pins each need a needle, whatever the other colors get.
+// The kept threads and the pins each need a needle, whatever the other shades get.
 fn too_many_kept(design: Design) -> Obstacle? {
   claim if result is not none { lacks_needles(design) }
 
@@ -106,10 +106,10 @@ fn too_many_kept(design: Design) -> Obstacle? {
   proof pins_need_needles(design, threads)
   if threads.size <= design.needles { return none }
 
-  var colors = List<Size>()
+  var shades = List<Size>()
   for at, shade in design.shades {
-    if shade.pin() is some(pin) and not design.kept.has(pin) { colors.push(at) }
+    if shade.pin() is some(pin) and not design.kept.has(pin) { shades.push(at) }
   }
 
-  Obstacle { reason: :impossible, colors, is_crowded: true }
+  Obstacle { reason: :impossible, shades, is_crowded: true }
 }

@@ -97,7 +97,7 @@ fn answer(chart: Chart, request: Request) -> Reply {
 
   design = Design(chart, request)
   chosen = search.choose_threads(chart, design) catch e {
-    blamed = Set.of(e.colors.map(shade => design.color_of(shade))).keys().sorted()
+    blamed = Set.of(e.shades.map(shade => design.color_of(shade))).keys().sorted()
     return :no_match(NoMatch {
       id: request.id,
       reason: e.reason,

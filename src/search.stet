@@ -19,7 +19,7 @@ const swap_steps = 50_000_000
 // The needle search is only run on a design of up to this many colors.
 const max_needle_search_colors = 10
 
-// Returns a thread for each color.
+// Returns a thread for each shade.
 pub fn choose_threads(chart: Chart, design: Design) -> List<Size> fails Obstacle {
   proved require design.keeps_threads_of(chart)
   claim if fails obstacle { obstacle.reason == :gave_up or design.is_impossible(chart) }

@@ -58,7 +58,7 @@ spec fn are_own_shades(chart: Chart, request: Request, shades: [Shade]) -> Bool 
       and offers_all(chart, request, none, request.colors[at], shade)
       and shade.is_lost is none
       and every neighbor in shade.neighbors {
-        asks_either_way(request, at, neighbor.color, neighbor.contrast)
+        asks_either_way(request, at, neighbor.shade, neighbor.contrast)
       }
   }
 }
@@ -77,8 +77,8 @@ spec fn is_shade_at(
   are_misses(chart, wanted, shade.misses)
     and offers_all(chart, request, fabric, wanted, shade)
     and every neighbor in shade.neighbors {
-      neighbor.color / size == at / size
-        and asks_either_way(request, at % size, neighbor.color % size, neighbor.contrast)
+      neighbor.shade / size == at / size
+        and asks_either_way(request, at % size, neighbor.shade % size, neighbor.contrast)
     }
 }
 
@@ -141,14 +141,14 @@ proof fn shade_is_served(chart: Chart, request: Request, set: ThreadSet, at: Siz
   claim shade.allows(thread)
   claim any spool in set.threads { position_of(chart, spool.code) == thread }
   claim every neighbor in shade.neighbors {
-    neighbor.color < request.colorway_count() * size
-      and chart.are_apart(thread, thread_at(chart, set, size, neighbor.color), neighbor.contrast)
+    neighbor.shade < request.colorway_count() * size
+      and chart.are_apart(thread, thread_at(chart, set, size, neighbor.shade), neighbor.contrast)
   } by {
     matches = set.colorways[at / size].matches
-    if asks_for(request, at % size, neighbor.color % size, neighbor.contrast) {
-      pair_is_apart(chart, request, matches, at % size, neighbor.color % size, neighbor.contrast)
+    if asks_for(request, at % size, neighbor.shade % size, neighbor.contrast) {
+      pair_is_apart(chart, request, matches, at % size, neighbor.shade % size, neighbor.contrast)
     } else {
-      pair_is_apart(chart, request, matches, neighbor.color % size, at % size, neighbor.contrast)
+      pair_is_apart(chart, request, matches, neighbor.shade % size, at % size, neighbor.contrast)
     }
   }
 }
@@ -162,8 +162,8 @@ proof fn set_is_a_plan(chart: Chart, request: Request, design: Design, set: Thre
   prove every at, shade in design.shades {
     thread = plan.threads[at]
     shade.allows(thread) and plan.spools.has(thread) and every neighbor in shade.neighbors {
-      neighbor.color < design.shades.size
-        and chart.are_apart(thread, plan.threads[neighbor.color], neighbor.contrast)
+      neighbor.shade < design.shades.size
+        and chart.are_apart(thread, plan.threads[neighbor.shade], neighbor.contrast)
     }
   } by {
     shade_is_served(chart, request, set, at, shade)

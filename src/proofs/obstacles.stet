@@ -1,4 +1,4 @@
-// Why counting pins, or colors that all touch, shows that a design has no plan.
+// Why counting pins, or shades that all touch, shows that a design has no plan.
 part of obstacles
 
 import ../design { Plan }
@@ -29,7 +29,7 @@ proof fn pins_need_needles(design: Design, pins: [Size]) {
 
 spec fn touches(design: Design, one: Size, other: Size) -> Bool {
   one < design.shades.size
-    and any neighbor in design.shades[one].neighbors { neighbor.color == other }
+    and any neighbor in design.shades[one].neighbors { neighbor.shade == other }
 }
 
 spec fn all_touch(design: Design, group: [Size]) -> Bool {
