@@ -10,8 +10,7 @@ pub fn share(design: Design, chosen: [Size]) -> List<List<Size>> {
 }
 
 fn nearest_allowed(shades: [Shade], offers: [List<Size>]) -> List<Size> {
-  allowed =
-    offers.filter(threads => every at, shade in shades { shade.candidates.has(threads[at]) })
+  allowed = offers.filter(threads => every at, shade in shades { shade.can_have(threads[at]) })
   allowed.min_by(threads => total_miss(shades, threads)) else panic("a fabric allows its own")
 }
 

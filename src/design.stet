@@ -25,23 +25,20 @@ pub data Design {
 // to. So 3 colors on 2 fabrics make 6 shades. Without fabrics, there's one for each color. A shade
 // is referred to by its position in the design, as a color is by its position in the request.
 pub data Shade {
-  misses: List<Int>,       // how far each thread is from its color
-  candidates: List<Size>,  // the threads that it may have, nearest first
+  misses: List<Int>,         // how far each thread is from its color
+  candidates: List<Size>,    // the threads that it may have, nearest first
+  is_candidate: List<Bool>,  // the same for each thread, so that `can_have` needn't search
   is_pinned: Bool,
+  is_on_cloth: Bool = false,
   neighbors: List<Neighbor> = [],  // the shades that it touches, once each
-  is_lost: List<Bool>? = none,     // if it lies on a cloth, whether each thread is too like that
 }
-
-pub fn Shade.is_lost_with(self, thread: Size) -> Bool { @is_lost is some(marks) and marks[thread] }
 
 pub fn Shade.pin(self) -> Size? {
   if @is_pinned { @candidates.first() } else { none }
 }
 
-// Whether it may have this thread, given that the thread is in stock or loaded.
-pub fn Shade.can_have(self, thread: Size) -> Bool {
-  if @is_pinned { @pin() == thread } else { not @is_lost_with(thread) }
-}
+// Whether the stock, its pin and its cloth all allow this thread.
+pub fn Shade.can_have(self, thread: Size) -> Bool { @is_candidate[thread] }
 
 // The contrast is 0 if the two shades only need different threads. They're on the same fabric.
 pub data Neighbor { shade: Size, contrast: Int }
@@ -63,10 +60,13 @@ pub fn Design.fees(self, threads: [Size]) -> Int { threads.sum(thread => @fee(th
 
 // Prices a thread for each shade.
 pub fn Design.choice(self, take threads: List<Size>) -> Choice {
-  var cost = @fees(Set.of(threads).keys())
-  for at, thread in threads { cost += @shades[at].misses[thread] }
+  var spools = List<Size>(), total_miss = 0
+  for at, thread in threads {
+    spools.push_unique(thread)
+    total_miss += @shades[at].misses[thread]
+  }
 
-  Choice { threads, cost }
+  Choice { threads, cost: total_miss + @fees(spools) }
 }
 
 pub fn Design.pins(self) -> List<Size> { Set.of(@shades.filter_map(shade => shade.pin())).keys() }
@@ -113,7 +113,7 @@ pub spec data Plan { threads: List<Int>, spools: List<Int> }
 pub spec fn Shade.allows(self, thread: Int) -> Bool {
   (any candidate in @candidates { candidate == thread })
     and (not @is_pinned or @candidates.size == 1)
-    and if @is_lost is some(marks) { marks.get(thread) == false }
+    and @is_candidate.get(thread) == true
 }
 
 // The rules as the search sees them.
@@ -276,10 +276,22 @@ fn shade_for(chart: Chart, available: [Size], wanted: DesignColor) -> Shade {
 
   lab = wanted.color.lab()
   misses = chart.threads.map(thread => Int(color.difference(lab, thread.color).units))
-  if wanted.pin is some(code) {
-    return Shade { misses, candidates: [thread_with(chart, code)], is_pinned: true }
+  candidates: List<Size> = if wanted.pin is some(code) {
+    [thread_with(chart, code)]
+  } else {
+    available.sorted_by(thread => misses[thread])
   }
 
-  candidates = available.sorted_by(thread => misses[thread])
-  Shade { misses, candidates, is_pinned: false }
+  is_candidate = marks_for(chart, candidates)
+  Shade { misses, candidates, is_candidate, is_pinned: wanted.pin is not none }
+}
+
+// Returns, for each thread of the chart, whether it's one of these.
+fn marks_for(chart: Chart, threads: [Size]) -> List<Bool> {
+  claim every thread in threads { result.get(thread) == true }
+
+  var marks = List.filled(chart.threads.size, false)
+  for thread in threads { marks[thread] = true }
+
+  marks
 }

@@ -169,9 +169,9 @@ fn Search.least_miss(edit self, at: Size) -> Int? {
       or every earlier in 0..needle { rules_out(@chart, @design, @threads, at, @palette[earlier]) }
 
     thread = @palette[needle]
+    if not shade.can_have(thread) or not @fits(at, thread) { continue }
     miss = shade.misses[thread]
-    if shade.is_lost_with(thread) { continue }
-    if @fits(at, thread) { least = min(miss, least else miss) }
+    least = min(miss, least else miss)
   }
 
   proof only_the_palette_is_left(@chart, @design, @threads, @palette, at)

@@ -33,6 +33,7 @@ fn copy_of(
   var shade = own[position]
   shade.take_pin(chart, fabric, name)
   if request.is_on_fabric(name) { shade.lay_on_cloth(is_lost) }
+  shade.is_candidate = marks_for(chart, shade.candidates)
   shade.neighbors = own[position].neighbors.map(neighbor => {
     Neighbor { ..neighbor, shade: at - position + neighbor.shade }
   })
@@ -58,5 +59,5 @@ fn Shade.take_pin(edit self, chart: Chart, fabric: Fabric, name: Str) {
 // This can leave it with no candidates, even if it's pinned.
 fn Shade.lay_on_cloth(edit self, is_lost: [Bool]) {
   @candidates.retain(thread => not is_lost[thread])
-  @is_lost = is_lost
+  @is_on_cloth = true
 }

@@ -68,7 +68,7 @@ fn Search.start(chart: Chart, design: Design, steps: Int) -> Search? {
     uses: List.filled(chart.threads.size, 0),
     palette: design.kept,
     penalties: List.filled(design.shades.size * design.shades.size, first_penalty),
-    has_cloth: design.shades.any(shade => shade.is_lost is not none),
+    has_cloth: design.shades.any(shade => shade.is_on_cloth),
     rng: random.new(1),
     steps_left: steps,
   }
@@ -189,7 +189,7 @@ fn Search.price(edit self, group: [Size], demands: [Demand], thread: Size, limit
 fn Search.cloth_penalty(edit self, group: [Size], thread: Size) -> Int {
   @steps_left -= group.size
   group.sum(shade => {
-    if @design.shades[shade].is_lost_with(thread) { @penalties[@clash(shade, shade)] } else { 0 }
+    if @design.shades[shade].can_have(thread) { 0 } else { @penalties[@clash(shade, shade)] }
   })
 }
 
@@ -240,7 +240,8 @@ fn Search.repair(edit self, attempts: Int) -> Bool {
     if attempt > max_repairs / 2 { @held = none }  // The kick itself may be what can't work.
     var is_clean = true
     for at, shade in design.shades {
-      if shade.is_lost_with(@thread_of(at)) {
+      // A pinned shade never moves, so only its cloth can rule out the thread that a shade has.
+      if not shade.can_have(@thread_of(at)) {
         if @steps_left <= 0 { return false }
         is_clean = false
         @penalties[@clash(at, at)] += first_penalty * attempt

@@ -33,7 +33,7 @@ fn lost_on_fabric(design: Design) -> Obstacle? {
 
   var shades = List<Size>()
   for at, shade in design.shades {
-    if shade.is_lost is not none and shade.candidates.is_empty() { shades.push(at) }
+    if shade.is_on_cloth and shade.candidates.is_empty() { shades.push(at) }
   }
 
   fabric = design.colorway_of(try shades.first())

@@ -56,7 +56,7 @@ spec fn are_own_shades(chart: Chart, request: Request, shades: [Shade]) -> Bool 
   shades.size == request.colors.size and every at, shade in shades {
     are_misses(chart, request.colors[at], shade.misses)
       and offers_all(chart, request, none, request.colors[at], shade)
-      and shade.is_lost is none
+      and not shade.is_on_cloth
       and every neighbor in shade.neighbors {
         asks_either_way(request, at, neighbor.shade, neighbor.contrast)
       }
