@@ -99,17 +99,13 @@ pub data NoMatch {
   colors: List<Name>,
 }
 
-pub table Reason  | message: Str {
-  lost_on_fabric  | "no thread that these colors may have stands out enough from this fabric"
-  too_many_pins   | "these colors are pinned to more threads than there are needles"
-  pins_clash      | "these colors touch, and their pinned threads are too alike"
-  too_few_needles | "these colors all touch each other, so they need a needle each"
-  impossible      | "no set of the available threads keeps these colors apart with this many needles"
-  gave_up         | "the search found no acceptable set, though there may be one"
-}
-
-// If the request keeps a spool, `impossible` has one of these messages in place of its own.
-pub const crowded_message = "the kept spools and the pins need more needles than there are"
-pub const counted_message = Reason.impossible.message + ", counting one for each kept spool"
+// obstacles.stet has the message for each cause of these.
+pub type Reason =
+  | lost_on_fabric
+  | too_many_pins
+  | pins_clash
+  | too_few_needles
+  | impossible
+  | gave_up
 
 pub data Problem { id: Name?, message: Text }

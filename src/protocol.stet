@@ -3,8 +3,8 @@ import json
 import ./chart { Chart, Name }
 import ./colorways
 import ./design { Design }
-import ./messages { Colorway, Matched, NoMatch, Problem, Reply, Request, ThreadSet }
-import ./obstacles { Obstacle }
+import ./messages { Colorway, Matched, Problem, Reply, Request, ThreadSet }
+import ./refusals
 import ./report
 import ./rules
 import ./search
@@ -29,14 +29,6 @@ spec fn set_in(request: Request, reply: Matched) -> ThreadSet? {
   }
 }
 
-spec fn has_fitting_message(request: Request, refusal: NoMatch) -> Bool {
-  if refusal.reason == :impossible and not request.keep.is_empty() {
-    refusal.message == messages.crowded_message or refusal.message == messages.counted_message
-  } else {
-    refusal.message == refusal.reason.message
-  }
-}
-
 // All that's proved of the reply to a request.
 pub spec fn is_right(chart: Chart, request: Request, reply: Reply) -> Bool {
   opaque
@@ -49,7 +41,7 @@ pub spec fn is_right(chart: Chart, request: Request, reply: Reply) -> Bool {
       and found.id == request.id
     :no_match(refusal) => rules.is_valid(chart, request)
       and (refusal.reason == :gave_up or rules.has_no_set(chart, request))
-      and has_fitting_message(request, refusal)
+      and refusals.has_fitting_message(request, refusal)
       and refusal.id == request.id
     :invalid(refusal) => not rules.is_valid(chart, request) and refusal.id == request.id
     :busy(_) | :failed(_) => false
@@ -96,26 +88,14 @@ fn answer(chart: Chart, request: Request) -> Reply {
   }
 
   design = Design(chart, request)
-  chosen = search.choose_threads(chart, design) catch e {
-    blamed = Set.of(e.shades.map(shade => design.color_of(shade))).keys().sorted()
-    return :no_match(NoMatch {
-      id: request.id,
-      reason: e.reason,
-      message: message_for(request, e),
-      fabric: if e.fabric is some(at) { request.fabric(at)?.name } else { none },
-      colors: blamed.map(at => request.colors[at].name),
-    })
+  chosen = search.choose_threads(chart, design) catch obstacle {
+    return :no_match(refusals.describe(request, design, obstacle))
   }
 
   set = report.describe(chart, request, design, colorways.share(design, chosen))
   if not rules.is_acceptable(chart, request, set) { panic("the search broke a rule") }
   if not rules.is_consistent(chart, request, set) { panic("a colorway changed needlessly") }
   :matched(lay_out(request, set))
-}
-
-fn message_for(request: Request, obstacle: Obstacle) -> Text {
-  if obstacle.reason != :impossible or request.keep.is_empty() { return obstacle.reason.message }
-  if obstacle.is_crowded { messages.crowded_message } else { messages.counted_message }
 }
 
 fn lay_out(request: Request, take set: ThreadSet) -> Matched {

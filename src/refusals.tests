@@ -3,7 +3,7 @@ import json
 import random
 import ./chart { Chart, Name }
 import ./color
-import ./messages { Fabric, NoMatch, Pair, Pin, Reason, Request }
+import ./messages { Fabric, Pair, Pin, Reason }
 import ./testing/checks { check_refusal }
 import ./testing/draw
 import ./testing/examples {
@@ -54,7 +54,7 @@ test "a refusal names each blamed color once, in the request's order" {
 test "a pin that would vanish into a fabric stops the whole order" {
   expect json.encode(reply(with_pin(sample_order, "text", "136")))
     == `{"status":"no_match","reason":"lost_on_fabric","message":"`
-      + Reason.lost_on_fabric.message
+      + Cause.lost_on_fabric.message()
       + `","fabric":"navy","colors":["text"]}`
 }
 
@@ -94,7 +94,7 @@ test "pins that clash are refused with the first fabric on which they do" {
   )
   expect json.encode(reply(request))
     == `{"status":"no_match","reason":"pins_clash","message":"`
-      + Reason.pins_clash.message
+      + Cause.pins_clash.message()
       + "\",{fabric}\"colors\":[\"text\",\"shield\"]}"
 }
 

@@ -22,16 +22,18 @@ const max_needle_search_colors = 10
 // Returns a thread for each shade.
 pub fn choose_threads(chart: Chart, design: Design) -> List<Size> fails Obstacle {
   proved require design.keeps_threads_of(chart)
-  claim if fails obstacle { obstacle.reason == :gave_up or design.is_impossible(chart) }
+  claim if fails obstacle { obstacle.cause == :gave_up or design.is_impossible(chart) }
+  claim if fails obstacle { obstacle.cause.fits(not design.kept.is_empty()) }
 
   // Only these first two steps are proved never to miss a set, so only they may say there's none.
   if obstacles.find(chart, design) is some(obstacle) { fail obstacle }
   exact = exact_search.run(chart, design, exact_steps)
   if exact.is_complete {
-    return exact.best?.threads else fail Obstacle { reason: :impossible }
+    if exact.best is some(best) { return best.threads }
+    fail Obstacle { cause: if design.kept.is_empty() { :no_set } else { :no_set_with_kept } }
   }
 
-  best_effort(chart, design, exact.best)?.threads else fail Obstacle { reason: :gave_up }
+  best_effort(chart, design, exact.best)?.threads else fail Obstacle { cause: :gave_up }
 }
 
 // For a design that's too large to search in full. The set is no dearer than `known`.
