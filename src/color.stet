@@ -13,7 +13,12 @@ fn is_measurable(l: F64, a: F64, b: F64) -> Bool {
 pub type DeltaE = Decimal(2)
 pub type Difference = DeltaE where 0 <= it <= 600
 
-// Converts a color on the screen, which is in sRGB.
+// Converts a color on the screen, which is 8 bits of sRGB.
+//
+// This has the customary seven-digit matrix and white, by which such colors' CIELAB values are
+// published. css_color.stet has CSS's own for `color(srgb …)`, which differ in their later digits.
+// Merging the two would change answers: `#003366` is 6.34 from the sample's Navy, and the same
+// color as `color(srgb 0 0.2 0.4)` is 6.33 from it.
 pub fn from_screen(color: colors.Color) -> Lab {
   red = light(color.red())
   green = light(color.green())

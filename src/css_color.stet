@@ -51,10 +51,14 @@ fn measure(text: Str, on_screen: colors.Color) -> Lab? {
   color.from_shares(x / d65[0], y / d65[1], z / d65[2])
 }
 
-// `full` is what 100% stands for.
+// CSS's `none` counts as 0.
+fn plain_number(word: Str) -> F64? {
+  if word == "none" { 0.0 } else { word.to_float() }
+}
+
+// Reads a number or a percentage. `full` is what 100% stands for.
 fn number(word: Str, full: F64) -> F64? {
-  if word == "none" { return 0.0 }
-  percent = word.strip_suffix("%") else return word.to_float()
+  percent = word.strip_suffix("%") else return plain_number(word)
   (try percent.to_float()) / 100.0 * full
 }
 
@@ -73,17 +77,19 @@ fn on_wheel(words: [Str], full: F64) -> (F64, F64)? {
 
 const max_hue = 1e9  // Far beyond this, a float can't tell where on the circle an angle ends.
 
+// A hue can't be a percentage, and the library has refused any that is.
 fn degrees(word: Str) -> F64? {
   if word.strip_suffix("grad") is some(grads) { return (try grads.to_float()) * 0.9 }
   if word.strip_suffix("rad") is some(radians) { return radians.to_float()?.to_degrees() }
   if word.strip_suffix("turn") is some(turns) { return (try turns.to_float()) * 360.0 }
-  number(word.trim_suffix("deg"), 0.0)
+  plain_number(word.trim_suffix("deg"))
 }
 
 // The functions below return CIE's X, Y and Z under D65 daylight, which is the chart's.
 type Triple = [F64; 3]
 type Matrix = [Triple; 3]
 
+// CSS's whites. `color.from_screen` has a slightly different D65, and says why.
 const d65: Triple = [0.3127 / 0.329, 1.0, 0.3583 / 0.329]
 const d50: Triple = [0.3457 / 0.3585, 1.0, 0.2958 / 0.3585]
 
@@ -136,6 +142,7 @@ fn prophoto_light(channel: F64) -> F64 {
   }
 }
 
+// This is BT.2020's own curve, and not the plain gamma of 2.4 that some drafts of CSS have.
 fn rec2020_light(channel: F64) -> F64 {
   if channel.abs() < 4.5 * 0.018053968510807 { return channel / 4.5 }
   ((channel.abs() + 0.09929682680944) / 1.09929682680944).pow(1.0 / 0.45).copysign(channel)
@@ -159,6 +166,7 @@ const cones_to_xyz: Matrix = [
   [-0.0763729366746601, -0.4214933324022432, 1.5869240198367816],
 ]
 
+// This is CSS's own matrix. Don't merge it with the one in `color.from_screen`, which says why.
 const srgb_to_xyz: Matrix = [
   [506752.0 / 1228815.0, 87881.0 / 245763.0, 12673.0 / 70218.0],
   [87098.0 / 409605.0, 175762.0 / 245763.0, 12673.0 / 175545.0],

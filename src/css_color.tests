@@ -24,11 +24,16 @@ test "numbers mean what they do in CSS" {
     ("lch(50 120 3.14159265rad)", "lab(50 -120 0)"),
     ("lch(50 120 -2.5turn)", "lab(50 -120 0)"),
     ("lch(50 120 none)", "lab(50 120 none)"),
+    ("lch(50 120 nonedeg)", "lab(50 120 0)"),  // CSS has no such hue, but the library reads it.
     ("lab(+.5e2 -1E2 0)", "lab(50 -100 0)"),
     ("OKLCH( 0.5\t0.3\n90DEG/100% )", "oklab(0.5 0 0.3)"),
     ("Color( Display-P3 0 1 0 / 1)", "color(display-p3 0 1 0)"),
   )
   expect are_same(one, other)
+}
+
+test "a hue can't be a percentage" {
+  expect CssColor.read(each("lch(50 30 50%)", "oklch(0.5 0.1 0%)", "lch(50 30 5%deg)")) is none
 }
 
 test "CSS clamps a lightness and a negative chroma, and nothing else" {
