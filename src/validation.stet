@@ -34,8 +34,7 @@ pub fn check(chart: Chart, request: Request) fails Error {
   claim succeeds == rules.is_valid(chart, request)
 
   names = names_of(request.colors)
-  for code in request.loaded + request.keep { _ = thread_with(chart, code) }
-
+  check_codes(chart, request.loaded + request.keep)
   for wanted in request.colors {
     if wanted.pin is some(code) { check_pin(chart, request, code) }
   }
@@ -69,6 +68,14 @@ fn check_color(names: Set<Name>, name: Name) fails Error {
 
 fn thread_with(chart: Chart, code: Code) -> read Thread fails Error {
   chart.threads[chart.find(code) else fail :unknown_thread(code)]
+}
+
+fn check_codes(chart: Chart, codes: [Code]) fails Error {
+  claim succeeds == every code in codes {
+    any thread in chart.threads { thread.code == code }
+  }
+
+  for code in codes { _ = thread_with(chart, code) }
 }
 
 // A color's own pin and a fabric's are held to the same rule.
