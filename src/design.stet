@@ -161,10 +161,17 @@ pub fn Design.new(chart: Chart, request: Request) -> Design {
 }
 
 fn positions_of(colors: [DesignColor]) -> Map<Text, Size> {
+  proved require colors.all_distinct(wanted => wanted.name)
+  claim every at, wanted in colors { result.get(wanted.name) == at }
   claim every name, at in result { at < colors.size and colors[at].name == name }
 
   var positions = Map<Text, Size>()
-  for at, wanted in colors { positions[wanted.name] = at }
+  for at, wanted in colors {
+    invariant every name, earlier in positions { earlier < at and colors[earlier].name == name }
+    invariant every earlier in 0..at { positions.get(colors[earlier].name) == earlier }
+
+    positions[wanted.name] = at
+  }
 
   positions
 }
@@ -175,6 +182,7 @@ spec fn marks_loaded(chart: Chart, request: Request, is_loaded: [Bool]) -> Bool 
 }
 
 fn mark_loaded(chart: Chart, request: Request) -> List<Bool> {
+  proved require every code in request.loaded + request.keep { is_in_chart(chart, code) }
   claim marks_loaded(chart, request, result)
 
   var is_loaded = List.filled(chart.threads.size, false)
@@ -195,6 +203,7 @@ spec fn lists_kept(chart: Chart, request: Request, kept: [Size]) -> Bool {
 
 // They're in order of first mention.
 fn kept_threads(chart: Chart, request: Request) -> List<Size> {
+  proved require every code in request.keep { is_in_chart(chart, code) }
   claim lists_kept(chart, request, result)
 
   var kept = List<Size>()
@@ -205,10 +214,12 @@ fn kept_threads(chart: Chart, request: Request) -> List<Size> {
 
 fn shades_for(chart: Chart, request: Request, is_loaded: [Bool]) -> List<Shade> {
   proved require marks_loaded(chart, request, is_loaded)
+  proved require every wanted in request.colors { rules.has_valid_pin(chart, request, wanted) }
   claim result.size == request.colors.size and every at, shade in result {
     are_misses(chart, request.colors[at], shade.misses)
       and offers_all(chart, request, none, request.colors[at], shade)
       and shade.neighbors.is_empty()
+      and not shade.is_on_cloth
   }
 
   available = available_threads(chart, is_loaded)
@@ -230,6 +241,7 @@ fn available_threads(chart: Chart, is_loaded: [Bool]) -> List<Size> {
 }
 
 fn connect(edit shades: [Shade], positions: Map<Text, Size>, pairs: [Pair], contrast: Int) {
+  proved require every pair in pairs { positions.has(pair.0) and positions.has(pair.1) }
   claim shades.size == (old shades).size and every at, shade in shades {
     shade == Shade { ..(old shades)[at], neighbors: shade.neighbors }
   }
@@ -263,11 +275,16 @@ fn Shade.add_neighbor(edit self, other: Size, contrast: Int) {
 }
 
 fn thread_with(chart: Chart, code: Str) -> Size {
+  proved require is_in_chart(chart, code)
+
   chart.find(code) else panic("the codes have been checked")
 }
 
 fn shade_for(chart: Chart, available: [Size], wanted: DesignColor) -> Shade {
-  claim are_misses(chart, wanted, result.misses) and result.neighbors.is_empty()
+  proved require if wanted.pin is some(code) { is_in_chart(chart, code) }
+  claim are_misses(chart, wanted, result.misses)
+    and result.neighbors.is_empty()
+    and not result.is_on_cloth
   claim every at in available {
     if at < chart.threads.size and (wanted.pin is none or wanted.pin == chart.threads[at].code) {
       result.allows(at)

@@ -5,6 +5,7 @@ part of design
 // Returns a copy of the design's own shades for each fabric in turn.
 fn shades_on(chart: Chart, request: Request, fabrics: [Fabric], own: [Shade]) -> List<Shade> {
   proved require are_own_shades(chart, request, own)
+  proved require every fabric in fabrics { has_known_pins(chart, fabric) }
   claim result.size == fabrics.size * own.size and every at, shade in result {
     is_shade_at(chart, request, fabrics[at / own.size], at, shade)
   }
@@ -26,6 +27,7 @@ fn copy_of(
   at: Size,
 ) -> Shade {
   proved require are_own_shades(chart, request, own), marks_lost(chart, request, fabric, is_lost)
+  proved require has_known_pins(chart, fabric)
   claim is_shade_at(chart, request, fabric, at, result)
 
   position = at % own.size  // This is its color's position in the request.
@@ -51,6 +53,8 @@ fn mark_lost(chart: Chart, request: Request, fabric: Fabric) -> List<Bool> {
 }
 
 fn Shade.take_pin(edit self, chart: Chart, fabric: Fabric, name: Str) {
+  proved require has_known_pins(chart, fabric)
+
   pin = fabric.pins.first_where(pin => pin.color == name) else return
   @candidates = [thread_with(chart, pin.thread)]
   @is_pinned = true

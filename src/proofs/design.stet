@@ -25,6 +25,14 @@ spec fn may_have(request: Request, fabric: Fabric?, wanted: DesignColor, thread:
     }
 }
 
+spec fn is_in_chart(chart: Chart, code: Str) -> Bool {
+  any thread in chart.threads { thread.code == code }
+}
+
+spec fn has_known_pins(chart: Chart, fabric: Fabric) -> Bool {
+  every pin in fabric.pins { is_in_chart(chart, pin.thread) }
+}
+
 spec fn marks_lost(chart: Chart, request: Request, fabric: Fabric, is_lost: [Bool]) -> Bool {
   is_lost.size == chart.threads.size and every at, thread in chart.threads {
     is_lost[at] != rules.stands_out(request, fabric, thread)
