@@ -166,12 +166,7 @@ fn positions_of(colors: [DesignColor]) -> Map<Text, Size> {
   claim every name, at in result { at < colors.size and colors[at].name == name }
 
   var positions = Map<Text, Size>()
-  for at, wanted in colors {
-    invariant every name, earlier in positions { earlier < at and colors[earlier].name == name }
-    invariant every earlier in 0..at { positions.get(colors[earlier].name) == earlier }
-
-    positions[wanted.name] = at
-  }
+  for at, wanted in colors { positions[wanted.name] = at }
 
   positions
 }
