@@ -34,6 +34,9 @@ A rule about colors holds for a design by itself, and in every colorway of an or
   `fabrics` even if it's empty.
 - If no thread is available at all, a color on the cloth is `lost_on_fabric`, even at a contrast of
   0.
+- Equally poor matches are flagged in the request's order.
+- A request with several mistakes is told of the first that's found. Unknown loaded and kept codes
+  come before the colors' pins, those before the pairs, and those before the fabrics.
 - A refusal names the colors that it blames once each, in the request's order.
 - A color whose alpha rounds to 255 out of 255 counts as opaque, in any notation.
 - A `fabrics` or `on_fabric` of null counts as left out.
@@ -44,5 +47,5 @@ A rule about colors holds for a design by itself, and in every colorway of an or
 - A datagram gets no reply if it doesn't begin as a JSON object, or if it begins `{"status":`, as
   replies do.
 - SIGTERM or Ctrl-C stops the server at once, and requests under way may get no reply. The exit code
-  is 0 once the chart has been read, which takes about 3 s for the largest. A bad option or chart
-  exits with 2, and a port that can't be opened with 1.
+  is 0 once the chart has been read. A bad option or chart exits with 2, and a port that can't be
+  opened with 1.
